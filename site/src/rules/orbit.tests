@@ -1,0 +1,28 @@
+test "well-known points of the set are black" {
+  for (x, y) in [(0.0, 0.0), (-1.0, 0.0), (-2.0, 0.0), (0.0, 1.0), (-0.12, 0.75), (-1.755, 0.0)] {
+    expect escape(x, y, 1000) is none
+  }
+}
+
+test "the orbit of 1 goes 1, 2, 5, 26, 677" {
+  expect escape(1.0, 0.0, 5) == Escape { steps: 5, x: 677.0, y: 0.0, dx: 6813.0, dy: 0.0 }
+  expect escape(1.0, 0.0, 4) is none
+}
+
+test "the distance from the tip of the needle is right to a factor of two" {
+  gap = 10.0.powi(-each(2..12))
+  found = escape(-2.0 - gap, 0.0, 1000) else panic("the point is outside the set")
+  expect gap <= found.distance() <= 2.1 * gap
+}
+
+test "the shortcut takes in no point that would escape" {
+  for column in -150..50 {
+    for row in -80..80 {
+      (cx, cy) = (F64(column) / 100.0, F64(row) / 100.0)
+      if not is_in_main_body(cx, cy) { continue }
+      var x = 0.0, y = 0.0
+      for _ in 0..200 { (x, y) = (x * x - y * y + cx, 2.0 * x * y + cy) }
+      expect x * x + y * y <= 4.0
+    }
+  }
+}

@@ -1,0 +1,47 @@
+// Measures how much coastline a view has. The grid is fixed to the view's circle, and nothing here
+// knows about a screen or a clock.
+import ./orbit
+import ./plane { View }
+
+pub const cells_across = 24
+
+pub type Terrain = water | shore | black
+
+// A cell's middle is given in half cells from the center, so both numbers are odd.
+pub data Cell { x: Int, y: Int }
+
+pub const cells: List<Cell> = cells_in_circle()
+
+fn cells_in_circle() -> List<Cell> {
+  var found = List<Cell>()
+  for y in 1 - cells_across..cells_across by 2 {
+    for x in 1 - cells_across..cells_across by 2 {
+      if x * x + y * y <= cells_across * cells_across { found.push(Cell { x, y }) }
+    }
+  }
+
+  found
+}
+
+// What was found in each of `cells`, in their order.
+pub data Survey { terrain: List<Terrain> }
+
+pub fn Survey.of(view: View) -> Survey {
+  Survey { terrain: cells.map(cell => terrain_at(view, cell)) }
+}
+
+// A cell is shore if the edge of the set comes within about half a cell of its middle.
+fn terrain_at(view: View, cell: Cell) -> Terrain {
+  half_cell = plane.to_float(view.radius()) / F64(cells_across)
+  x = plane.to_float(view.center.x) + F64(cell.x) * half_cell
+  y = plane.to_float(view.center.y) + F64(cell.y) * half_cell
+  escape = orbit.escape(x, y, orbit.step_limit(plane.level_at(view.depth))) else return :black
+  if escape.distance() > half_cell { :water } else { :shore }
+}
+
+pub type Percent = Int where 0 <= it <= 100
+
+pub fn Survey.share(self, kind: Terrain) -> Percent {
+  if @terrain.is_empty() { return 0 }
+  100 * @terrain.count(found => found == kind) / @terrain.size
+}
