@@ -5,10 +5,10 @@
 
 pub const units_per_one = 1 << 50
 
-// A float holds every whole number up to this, which is 8 on the plane.
-pub const edge = 1 << 53
+// A dive can go this far from the origin, which is well clear of the set on every side.
+pub const reach = 3 * units_per_one
 
-pub type Coordinate = Int where -edge <= it <= edge
+pub type Coordinate = Int where -reach <= it <= reach
 
 // The y axis points down the screen. The set is the same either way up.
 pub data Point { x: Coordinate, y: Coordinate }

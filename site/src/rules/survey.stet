@@ -45,3 +45,5 @@ pub fn Survey.share(self, kind: Terrain) -> Percent {
   if @terrain.is_empty() { return 0 }
   100 * @terrain.count(found => found == kind) / @terrain.size
 }
+
+pub fn Survey.is_mostly_black(self) -> Bool { @share(:black) > @share(:water) }

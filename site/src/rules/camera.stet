@@ -1,0 +1,53 @@
+// How the view moves: it zooms steadily, and glides toward the spot that the last press chose.
+import math { tau }
+import ./plane { Coordinate, Point, View }
+
+pub const ticks_per_turn = 64
+
+// The pointer circles at this share of the view's radius.
+pub const pointer_orbit = 0.5
+
+// Each tick closes one part in this many of the gap between the center and the target.
+const glide = 12
+
+pub data Camera { view: View, target: Point }
+
+pub fn Camera.new(view: View) -> Camera { Camera { view, target: view.center } }
+
+// Returns the pointer's angle in radians, clockwise from straight up.
+pub fn heading(depth: F64) -> F64 { tau * depth / F64(ticks_per_turn) }
+
+// Returns the spot that's under the pointer.
+pub fn Camera.pointer(self) -> Point {
+  angle = heading(F64(@view.depth % ticks_per_turn))
+  distance = pointer_orbit * F64(@view.radius())
+  Point {
+    x: moved(@view.center.x, distance * angle.sin()),
+    y: moved(@view.center.y, -distance * angle.cos()),
+  }
+}
+
+fn moved(from: Coordinate, by: F64) -> Coordinate {
+  (F64(from) + by).round().to_int_clamped(-plane.reach, plane.reach)
+}
+
+// Returns the view one tick later. A press on this tick doesn't change it, so the page can draw the
+// moments in between without a jump.
+pub fn Camera.next_view(self) -> View {
+  center = Point { x: toward(@view.center.x, @target.x), y: toward(@view.center.y, @target.y) }
+  View { center, depth: min(@view.depth + 1, plane.sea_floor) }
+}
+
+fn toward(from: Coordinate, to: Coordinate) -> Coordinate {
+  // The view never overshoots its target, or backs away from it.
+  claim min(from, to) <= result <= max(from, to)
+
+  from + (to - from) / glide
+}
+
+pub fn Camera.after_tick(self, is_pressed: Bool) -> Camera {
+  claim result.target == if is_pressed { @pointer() } else { @target }
+  claim result.view.depth == min(@view.depth + 1, plane.sea_floor)
+
+  Camera { view: @next_view(), target: if is_pressed { @pointer() } else { @target } }
+}

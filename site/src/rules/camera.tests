@@ -1,0 +1,30 @@
+fn camera_at(depth: Int) -> Camera { Camera(View { center: Point { x: 0, y: 0 }, depth }) }
+
+test "the pointer starts at the top and goes clockwise, at half the radius" {
+  expect camera_at(0).pointer() == Point { x: 0, y: -plane.units_per_one }
+  for (depth, x, y) in [(2560, 0, -1), (2576, 1, 0), (2592, 0, 1), (2608, -1, 0)] {
+    half = plane.radius_at(depth) / 2
+    pointer = camera_at(depth).pointer()
+    expect (pointer.x - x * half).abs() <= 1 and (pointer.y - y * half).abs() <= 1
+  }
+}
+
+test "without a press the view zooms straight in" {
+  var camera = camera_at(10)
+  for _ in 0..100 { camera = camera.after_tick(false) }
+  expect camera.view == View { center: Point { x: 0, y: 0 }, depth: 110 }
+}
+
+test "two seconds after a press, the spot that was under the pointer is in the middle" {
+  var camera = camera_at(each(0, 17, 1000, 2930))
+  spot = camera.pointer()
+  camera = camera.after_tick(true)
+  for _ in 0..60 { camera = camera.after_tick(false) }
+  gap = F64(camera.view.center.x - spot.x).hypot(F64(camera.view.center.y - spot.y))
+  expect gap < 0.01 * F64(camera.view.radius())
+}
+
+test "the pointer stops at the edge of the plane" {
+  camera = Camera(View { center: Point { x: plane.reach, y: 0 }, depth: 16 })
+  expect camera.pointer().x == plane.reach
+}

@@ -1,0 +1,49 @@
+// One dive, a tick at a time. All that goes in is the site, and whether each tick had a press.
+import ./camera { Camera }
+import ./plane { View }
+import ./sites { Site }
+import ./survey { Percent, Survey }
+import ./tally { Tally }
+
+pub const ticks_per_survey = 5
+
+pub type Ending = sea_floor | lost_at_sea | swallowed
+
+// A view that was surveyed on the way down.
+pub data Sight { view: View, shore: Percent }
+
+pub data Dive { camera: Camera, survey: Survey, tally: Tally, sights: List<Sight> }
+
+pub fn Dive.new(site: Site) -> Dive {
+  view = site.first_view()
+  survey = Survey.of(view)
+  Dive {
+    camera: Camera(view),
+    survey,
+    tally: Tally {},
+    sights: [Sight { view, shore: survey.share(:shore) }],
+  }
+}
+
+pub fn Dive.depth(self) -> plane.Depth { @camera.view.depth }
+
+pub fn Dive.level(self) -> plane.Level { plane.level_at(@depth()) }
+
+// Returns none while the dive can go on.
+pub fn Dive.ending(self) -> Ending? {
+  if @depth() == plane.sea_floor { return :sea_floor }
+  if @tally.air > 0 { return none }
+  if @survey.is_mostly_black() { :swallowed } else { :lost_at_sea }
+}
+
+pub fn Dive.tick(edit self, is_pressed: Bool) {
+  require @ending() is none
+
+  @camera = @camera.after_tick(is_pressed)
+  if @depth() % ticks_per_survey != 0 { return }
+
+  @survey = Survey.of(@camera.view)
+  shore = @survey.share(:shore)
+  @tally = @tally.after(shore, @level())
+  @sights.push(Sight { view: @camera.view, shore })
+}
