@@ -1,0 +1,105 @@
+// Writes a recording as a code of letters and digits, and reads it back.
+//
+// A code is a row of words, each of which is two digits in base 62. The first is a check on the
+// rest. Then come the edition and site, the depth at the end, the number of presses, and the depth
+// of each press.
+import ./plane { Depth }
+import ./recording { Recording }
+import ./sites { Site }
+
+// Raise this with any change to the rules that would make an old code play out differently.
+const edition = 1
+
+const base = 62
+
+// This is the largest prime that fits in a word.
+const check_modulus = 3833
+
+type Digit = Int where 0 <= it < base
+type Word = Int where 0 <= it < base * base
+
+pub type Flaw = not_a_code | damaged | other_edition
+
+pub fn write(recording: Recording) -> Text {
+  claim read(result) == recording
+
+  body = body_of(recording)
+  spell([check_of(body)] + body)
+}
+
+pub fn read(code: Str) -> Recording {
+  words = words_in(code) else fail Flaw.not_a_code
+  if words.size < 4 { fail Flaw.not_a_code }
+  if words[0] != check_of(words[1..]) { fail Flaw.damaged }
+  if words[1] / base != edition { fail Flaw.other_edition }
+  recording_in(words[1..]) else fail Flaw.damaged
+}
+
+fn body_of(recording: Recording) -> List<Word> {
+  var body: List<Word> = [
+    edition * base + Int(recording.site),
+    recording.end,
+    recording.presses.size,
+  ]
+  for press in recording.presses { body.push(press) }
+  body
+}
+
+fn recording_in(body: [Word]) -> Recording? {
+  require body.size >= 3
+
+  site = try Site.all.get(body[0] % base)
+  end = try Depth.of(body[1])
+  if body[2] != body.size - 3 { return none }
+
+  var presses = List<Depth>()
+  for word in body[3..] { presses.push(try Depth.of(word)) }
+  if not recording.is_in_order(site, presses, end) { return none }
+  Recording { site, presses, end }
+}
+
+// Each word has its own weight, so a changed digit or two swapped words change the check.
+fn check_of(body: [Word]) -> Word {
+  var check = 0
+  for word in body { check = (check * 101 + word) % check_modulus }
+  check
+}
+
+fn spell(words: [Word]) -> Text {
+  var code = ""
+  for word in words {
+    code.push(letter_for(word / base))
+    code.push(letter_for(word % base))
+  }
+
+  code
+}
+
+fn words_in(code: Str) -> List<Word>? {
+  if code.size % 2 != 0 { return none }
+  var words = List<Word>()
+  for i in 0..code.size / 2 {
+    high = try digit_for(code[2 * i])
+    low = try digit_for(code[2 * i + 1])
+    words.push(high * base + low)
+  }
+
+  words
+}
+
+fn letter_for(digit: Digit) -> u8 {
+  match digit {
+    0..=9 => '0' + u8(digit)
+    10..=35 => 'A' + u8(digit - 10)
+    else => 'a' + u8(digit - 36)
+  }
+}
+
+fn digit_for(letter: u8) -> Digit? {
+  match letter {
+    '0'..='9' => Int(letter - '0')
+    'A'..='Z' => Int(letter - 'A') + 10
+    'a'..='z' => Int(letter - 'a') + 36
+    else => none
+  }
+}

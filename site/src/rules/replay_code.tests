@@ -1,0 +1,60 @@
+const sample = Recording { site: :seahorses, presses: [600, 601, 1234, 2999], end: 3000 }
+
+fn is_refused(code: Str) -> Bool {
+  _ = read(code) catch _ { return true }
+  false
+}
+
+fn signed(body: List<Word>) -> Text { spell([check_of(body)] + body) }
+
+// The body is 62, 124, 1 and 61, and ((62 × 101 + 124) × 101 + 1) × 101 + 61 leaves 1913.
+test "a code is spelled as it always has been" {
+  expect spell([63, 62, 1, 61, 3843]) == "1110010zzz"
+  expect write(Recording { site: :island, presses: [61], end: 124 }) == "Ur1020010z"
+}
+
+test "a code reads back as it was written" (site: Site, depths: List<Depth>) {
+  presses = Set.of(depths).keys().filter(depth => site.depth <= depth < 3000).sorted()
+  recording = Recording { site, presses, end: 3000 }
+  expect read(write(recording)) == recording
+}
+
+test "a dive with a press on every tick has a code" {
+  presses: List<Depth> = List.filled_by(2950, i => 50 + i)
+  recording = Recording { site: :island, presses, end: 3000 }
+  expect read(write(recording)) == recording
+}
+
+test "a code with any one character wrong is refused" {
+  code = write(sample)
+  for at in 0..code.size {
+    for digit in 0..base {
+      letter = letter_for(digit)
+      if letter != code[at] {
+        expect is_refused("{code[..at]}{Char(letter)}{code[at + 1..]}")
+      }
+    }
+  }
+}
+
+test "a code that's been cut short is refused" {
+  code = write(sample)
+  for size in 0..code.size { expect is_refused(code[..size]) }
+}
+
+test "a code with a good check is still refused if no dive could have made it" {
+  expect not is_refused(signed([62, 100, 2, 60, 70]))
+  expect read(signed([62, 100, 2, 70, 60])) fails Flaw.damaged
+  expect read(signed([62, 100, 2, 60, 60])) fails Flaw.damaged
+  expect read(signed([62, 100, 2, 60, 100])) fails Flaw.damaged
+  expect read(signed([62, 100, 2, 49, 70])) fails Flaw.damaged
+  expect read(signed([62, 100, 3, 60, 70])) fails Flaw.damaged
+  expect read(signed([62, 3001, 0])) fails Flaw.damaged
+  expect read(signed([62, 49, 0])) fails Flaw.damaged
+  expect read(signed([66, 3000, 0])) fails Flaw.damaged
+}
+
+expect read(signed([124, 100, 0])) fails Flaw.other_edition
+expect read("hello there!") fails Flaw.not_a_code
+
+test "no text makes the reader panic" (text: Text) { _ = is_refused(text) }
