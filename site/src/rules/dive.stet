@@ -36,14 +36,20 @@ pub fn Dive.ending(self) -> Ending? {
   if @survey.is_mostly_black() { :swallowed } else { :lost_at_sea }
 }
 
-pub fn Dive.tick(edit self, is_pressed: Bool) {
-  require @ending() is none
+// A dive that has ended stays as it is.
+pub fn Dive.after_tick(self, is_pressed: Bool) -> Dive {
+  claim if @ending() is none { result.depth() == @depth() + 1 } else { result == self }
 
-  @camera = @camera.after_tick(is_pressed)
-  if @depth() % ticks_per_survey != 0 { return }
+  if @ending() is not none { return self }
+  camera = @camera.after_tick(is_pressed)
+  if camera.view.depth % ticks_per_survey != 0 { return Dive { ..self, camera } }
 
-  @survey = Survey.of(@camera.view)
-  shore = @survey.share(:shore)
-  @tally = @tally.after(shore, @level())
-  @sights.push(Sight { view: @camera.view, shore })
+  survey = Survey.of(camera.view)
+  shore = survey.share(:shore)
+  Dive {
+    camera,
+    survey,
+    tally: @tally.after(shore, plane.level_at(camera.view.depth)),
+    sights: @sights + [Sight { view: camera.view, shore }],
+  }
 }

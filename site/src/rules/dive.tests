@@ -7,7 +7,7 @@ fn dive_at(x: Int, y: Int, depth: Int) -> Dive {
 
 fn drift(take start: Dive) -> Dive {
   var dive = start
-  while dive.ending() is none { dive.tick(false) }
+  while dive.ending() is none { dive = dive.after_tick(false) }
   dive
 }
 
@@ -37,9 +37,9 @@ test "a dive with air left ends at the sea floor" {
 
 test "the score changes on every fifth tick, by what that tick's view holds" {
   var dive = Dive(:seahorses)
-  for _ in 0..4 { dive.tick(false) }
+  for _ in 0..4 { dive = dive.after_tick(false) }
   expect dive.tally.score == 0
-  dive.tick(false)
+  dive = dive.after_tick(false)
   expect dive.tally.score == 2 * Survey.of(dive.camera.view).share(:shore)
   expect dive.sights.map(sight => sight.view.depth) == [600, 605]
 }

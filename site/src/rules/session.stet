@@ -1,0 +1,79 @@
+// Plays a dive or a replay against the clock. Time decides only how many ticks have been run, and
+// never what happens in one.
+import ./dive { Dive }
+import ./plane
+import ./playthrough { Playthrough }
+import ./recording { Recording }
+import ./sites { Site }
+
+const tick_ms = 1000.0 / F64(plane.ticks_per_second)
+
+// After a longer gap between frames, the dive slows down so that the player isn't left behind.
+const longest_frame_ms = 250.0
+
+type Pilot = player(is_pressing: Bool) | replay(script: Recording) | surfaced
+
+pub type Session { pub readonly playthrough: Playthrough, pilot: Pilot, spare_ms: F64 = 0.0 }
+
+pub fn Session.play(site: Site) -> Session {
+  Session { playthrough: Playthrough(site), pilot: :player(false) }
+}
+
+pub fn Session.replay(script: Recording) -> Session {
+  Session { playthrough: Playthrough(script.site), pilot: :replay(script) }
+}
+
+pub fn Session.dive(self) -> read Dive { @playthrough.dive }
+
+pub fn Session.is_replay(self) -> Bool { @pilot is :replay(_) }
+
+pub fn Session.is_over(self) -> Bool {
+  if @dive().ending() is not none { return true }
+  match @pilot {
+    :player(_) => false
+    :replay(script) => @dive().depth() >= script.end
+    :surfaced => true
+  }
+}
+
+// The press lands on the next tick to run. A replay takes no notice.
+pub fn Session.press(edit self) {
+  if @pilot is :player(_) { @pilot = :player(true) }
+}
+
+// Ends the player's dive where it is.
+pub fn Session.surface(edit self) {
+  if @pilot is :player(_) { @pilot = :surfaced }
+}
+
+pub fn Session.advance(edit self, elapsed_ms: F64) {
+  @spare_ms += elapsed_ms.clamp(0.0, longest_frame_ms)
+  while @spare_ms >= tick_ms and not @is_over() {
+    @spare_ms -= tick_ms
+    @tick()
+  }
+}
+
+pub fn Session.skip_to_end(edit self) {
+  claim @is_over()
+
+  while not @is_over() { @tick() }
+}
+
+fn Session.tick(edit self) {
+  require not @is_over()
+
+  is_pressed = match @pilot {
+    :player(is_pressing) => is_pressing
+    :replay(script) => script.presses.has(@dive().depth())
+    :surfaced => false
+  }
+
+  @playthrough.tick(is_pressed)
+  if @pilot is :player(_) { @pilot = :player(false) }
+}
+
+// Returns how far the clock has got toward the next tick, from 0 to 1.
+pub fn Session.progress(self) -> F64 {
+  if @is_over() { 0.0 } else { @spare_ms / tick_ms }
+}

@@ -1,0 +1,69 @@
+import ./replay_code
+
+type Event = frame(ms: u8) | press
+
+fn finished(script: Recording) -> Session {
+  var session = Session.replay(script)
+  session.skip_to_end()
+  session
+}
+
+test "a second is thirty ticks at any frame rate" {
+  frames = each(5, 24, 60, 144)
+  var session = Session.play(:island)
+  for _ in 0..frames { session.advance(1001.0 / F64(frames)) }
+  expect session.dive().depth() == 80
+}
+
+test "a stalled frame moves the dive on by a quarter of a second" {
+  var session = Session.play(:island)
+  session.advance(60_000.0)
+  expect session.dive().depth() == 57
+}
+
+test "two presses in one tick count once, and none is lost between ticks" {
+  var session = Session.play(:island)
+  session.advance(110.0)
+  session.press()
+  session.press()
+  session.advance(5.0)
+  session.advance(200.0)
+  expect session.playthrough.presses == [53]
+}
+
+test "surfacing ends the dive, and leaves out a press that hasn't landed" {
+  var session = Session.play(:island)
+  session.advance(110.0)
+  session.press()
+  session.surface()
+  session.advance(200.0)
+  expect session.is_over()
+  expect session.playthrough.recording() == Recording { site: :island, presses: [], end: 53 }
+}
+
+test "a replay can't be steered or surfaced" {
+  script = Recording { site: :island, presses: [52], end: 57 }
+  var session = Session.replay(script)
+  session.press()
+  session.surface()
+  for _ in 0..10 { session.advance(100.0) }
+  expect session.playthrough.recording() == script
+}
+
+test "a replay that claims to go on after the air ran out stops there" {
+  expect finished(Recording { site: :island, presses: [], end: 3000 }).dive().tally.air == 0
+}
+
+test "a code replays the same dive, at another frame rate" (events: List<Event>, frame_ms: u8) {
+  var original = Session.play(:island)
+  for event in events {
+    match event {
+      :frame(ms) => original.advance(F64(ms))
+      :press => original.press()
+    }
+  }
+
+  var again = Session.replay(replay_code.read(replay_code.write(original.playthrough.recording())))
+  while not again.is_over() { again.advance(F64(frame_ms) + 1.0) }
+  expect again.playthrough == original.playthrough
+}
