@@ -37,19 +37,19 @@ pub fn Dive.ending(self) -> Ending? {
 }
 
 // A dive that has ended stays as it is.
-pub fn Dive.after_tick(self, is_pressed: Bool) -> Dive {
+pub fn Dive.after_tick(take self, is_pressed: Bool) -> Dive {
   claim if @ending() is none { result.depth() == @depth() + 1 } else { result == self }
 
   if @ending() is not none { return self }
-  camera = @camera.after_tick(is_pressed)
-  if camera.view.depth % ticks_per_survey != 0 { return Dive { ..self, camera } }
+  var next = self
+  next.camera = next.camera.after_tick(is_pressed)
+  if next.depth() % ticks_per_survey == 0 { next.take_survey() }
+  next
+}
 
-  survey = Survey.of(camera.view)
-  shore = survey.share(:shore)
-  Dive {
-    camera,
-    survey,
-    tally: @tally.after(shore, plane.level_at(camera.view.depth)),
-    sights: @sights + [Sight { view: camera.view, shore }],
-  }
+fn Dive.take_survey(edit self) {
+  @survey = Survey.of(@camera.view)
+  shore = @survey.share(:shore)
+  @tally = @tally.after(shore, @level())
+  @sights.push(Sight { view: @camera.view, shore })
 }

@@ -7,21 +7,64 @@ pub const escape_radius_squared = 10_000.0
 // A point that's still in orbit after this many steps is black, both on screen and for the score.
 pub fn step_limit(level: Level) -> Int { 200 + 60 * level }
 
-// The state of an orbit as it escaped: z, and its derivative with respect to c.
-pub data Escape { steps: Int, x: F64, y: F64, dx: F64, dy: F64 }
+// An orbit after some steps: z, and its derivative with respect to c.
+pub data Orbit { steps: Int = 0, x: F64 = 0.0, y: F64 = 0.0, dx: F64 = 0.0, dy: F64 = 0.0 }
 
-// Returns none for a point that's black.
-pub fn escape(cx: F64, cy: F64, limit: Int) -> Escape? {
+// Returns the orbit as it escaped, or none for a point that's black.
+pub fn escape(cx: F64, cy: F64, limit: Int) -> Orbit? { follow(Orbit {}, cx, cy, limit) }
+
+fn follow(from: Orbit, cx: F64, cy: F64, limit: Int) -> Orbit? {
   if is_in_main_body(cx, cy) { return none }
 
-  var x = 0.0, y = 0.0, dx = 0.0, dy = 0.0
-  for steps in 1..=limit {
+  var steps = from.steps, x = from.x, y = from.y, dx = from.dx, dy = from.dy
+  while x * x + y * y <= escape_radius_squared {
+    if steps >= limit { return none }
     (dx, dy) = (2.0 * (x * dx - y * dy) + 1.0, 2.0 * (x * dy + y * dx))
     (x, y) = (x * x - y * y + cx, 2.0 * x * y + cy)
-    if x * x + y * y > escape_radius_squared { return Escape { steps, x, y, dx, dy } }
+    steps += 1
   }
 
-  none
+  Orbit { steps, x, y, dx, dy }
+}
+
+const lanes = 4
+
+// Gives the same answers as `escape` for a row of points, but faster. Neighbors last about equally
+// long, so they run side by side until one escapes, and then each is finished by itself.
+pub fn escapes(xs: [F64], cy: F64, limit: Int) -> List<Orbit?> {
+  var found = List<Orbit?>()
+  for group in xs.chunks(lanes) {
+    is_shared = group.size == lanes and not is_in_main_body(group[0], cy)
+    starts = if is_shared { follow_together(group, cy, limit) } else { [Orbit {}; lanes] }
+    for i, cx in group { found.push(follow(starts[i], cx, cy, limit)) }
+  }
+
+  found
+}
+
+simd fn follow_together(group: [F64], cy: F64, limit: Int) -> [Orbit; lanes] {
+  require group.size == lanes
+
+  var cx = [0.0; lanes], x = [0.0; lanes], y = [0.0; lanes], dx = [0.0; lanes], dy = [0.0; lanes]
+  var size = [0.0; lanes], steps = 0
+  for k in 0..lanes { cx[k] = group[k] }
+  while steps < limit and size[0] + size[1] + size[2] + size[3] <= escape_radius_squared {
+    for k in 0..lanes {
+      (dx[k], dy[k]) =
+        (2.0 * (x[k] * dx[k] - y[k] * dy[k]) + 1.0, 2.0 * (x[k] * dy[k] + y[k] * dx[k]))
+      (x[k], y[k]) = (x[k] * x[k] - y[k] * y[k] + cx[k], 2.0 * x[k] * y[k] + cy)
+      size[k] = x[k] * x[k] + y[k] * y[k]
+    }
+
+    steps += 1
+  }
+
+  var orbits = [Orbit {}; lanes]
+  for k in 0..lanes {
+    orbits[k] = Orbit { steps, x: x[k], y: y[k], dx: dx[k], dy: dy[k] }
+  }
+
+  orbits
 }
 
 // The cardioid and the largest bulb have formulas, so their orbits needn't be followed.
@@ -30,8 +73,9 @@ pub fn is_in_main_body(x: F64, y: F64) -> Bool {
   q * (q + x - 0.25) <= 0.25 * y * y or (x + 1.0) * (x + 1.0) + y * y <= 0.0625
 }
 
-// Estimates how far the point is from the set. It sees filaments too thin for any sample to hit.
-pub fn Escape.distance(self) -> F64 {
+// Estimates how far an escaped point is from the set. It sees filaments too thin for any sample to
+// hit.
+pub fn Orbit.distance(self) -> F64 {
   size_squared = @x * @x + @y * @y
   0.5 * size_squared.ln() * (size_squared / (@dx * @dx + @dy * @dy)).sqrt()
 }

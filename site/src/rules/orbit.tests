@@ -5,7 +5,7 @@ test "well-known points of the set are black" {
 }
 
 test "the orbit of 1 goes 1, 2, 5, 26, 677" {
-  expect escape(1.0, 0.0, 5) == Escape { steps: 5, x: 677.0, y: 0.0, dx: 6813.0, dy: 0.0 }
+  expect escape(1.0, 0.0, 5) == Orbit { steps: 5, x: 677.0, y: 0.0, dx: 6813.0, dy: 0.0 }
   expect escape(1.0, 0.0, 4) is none
 }
 
@@ -25,4 +25,15 @@ test "the shortcut takes in no point that would escape" {
       expect x * x + y * y <= 4.0
     }
   }
+}
+
+test "a row of points gets the same answers as each point alone" (left: i8, row: i8, count: u8) {
+  xs = List.filled_by(count % 16, i => F64(left) / 64.0 + F64(i) / 50.0)
+  y = F64(row) / 100.0
+  expect escapes(xs, y, 300) == xs.map(x => escape(x, y, 300))
+}
+
+test "so does a row deep in Seahorse Valley" {
+  xs = List.filled_by(101, i => -0.74364388703 + F64(i) * 1e-10)
+  expect escapes(xs, 0.1318259042, 1500) == xs.map(x => escape(x, 0.1318259042, 1500))
 }
