@@ -1,0 +1,111 @@
+// The picture is a pyramid of square tiles, like a map's, with one layer for each level. A tile is
+// painted roughly at first and then more finely, so a slow device loses sharpness but never time.
+import ../rules/camera { Camera }
+import ../rules/plane { Level }
+import ./lens { Lens, Screen }
+import ./patch { Axis, Patch }
+
+pub data Tile { level: Level, column: Int, row: Int }
+
+// A tile is half as wide as the view's radius at the top of its level.
+pub fn side_at(level: Level) -> Int { plane.units_per_one >> level }
+
+// Tiles reach this far from the origin, which covers a very wide screen.
+const extent = 7 * plane.units_per_one
+
+pub table Grade | pixels: Int {
+  draft         | 32
+  rough         | 64
+  fine          | 128
+  finest        | 256
+}
+
+// Each tile has a border of one extra pixel, so that it blends into its neighbors with no seam.
+pub fn Tile.patch(self, grade: Grade) -> Patch {
+  Patch { across: axis(@level, @column, grade), down: axis(@level, @row, grade), level: @level }
+}
+
+fn axis(level: Level, index: Int, grade: Grade) -> Axis {
+  pitch = side_at(level) / grade.pixels
+  Axis { first: index * side_at(level) - pitch / 2, pitch, pixels: grade.pixels + 2 }
+}
+
+// Returns the tiles of a level that can be seen through the lens.
+pub fn visible(lens: Lens, level: Level) -> List<Tile> {
+  (left, right) = span(lens.x, F64(lens.screen.width) / lens.pixels_per_unit, level)
+  (top, bottom) = span(lens.y, F64(lens.screen.height) / lens.pixels_per_unit, level)
+  var found = List<Tile>()
+  for row in top..=bottom {
+    for column in left..=right { found.push(Tile { level, column, row }) }
+  }
+
+  found
+}
+
+fn span(middle: F64, size: F64, level: Level) -> (Int, Int) {
+  side = F64(side_at(level))
+  limit = extent / side_at(level)
+  first = ((middle - size / 2.0) / side).floor().to_int_clamped(-limit, limit - 1)
+  last = ((middle + size / 2.0) / side).floor().to_int_clamped(-limit, limit - 1)
+  (first, last)
+}
+
+// The next level's layer starts to fade in this far through a level.
+const fade_start = 0.4
+
+// Returns how strongly the next level's layer is drawn over the lens's own, from 0 to 1.
+pub fn next_layer_opacity(lens: Lens) -> F64 {
+  ((lens.through_level() - fade_start) / (1.0 - fade_start)).clamp(0.0, 1.0)
+}
+
+pub data Job { tile: Tile, grade: Grade }
+
+// Lists all that's worth painting for this camera, with the most urgent first.
+pub fn wish_list(screen: Screen, camera: Camera, is_moving: Bool) -> List<Job> {
+  now = Lens(screen, camera)
+  level = now.level()
+  next = min(level + 1, plane.last_level)
+  var jobs = List<Job>()
+  for grade in grades_for(screen) {
+    if not is_moving {
+      add_jobs(edit jobs, now, level, grade)
+      if grade == :draft or next_layer_opacity(now) > 0.0 { add_jobs(edit jobs, now, next, grade) }
+      continue
+    }
+
+    // A layer that's fading out isn't worth sharpening, and nor is the rim of one that's fading in.
+    is_coarse = grade is :draft | :rough
+    if grade == :draft or next_layer_opacity(now) == 0.0 { add_jobs(edit jobs, now, level, grade) }
+    ahead = Lens(screen, forecast(camera, F64(level) + (if is_coarse { fade_start } else { 1.0 })))
+    add_jobs(edit jobs, ahead, next, grade)
+    if grade == :draft and level + 2 <= plane.last_level {
+      add_jobs(edit jobs, Lens(screen, forecast(camera, F64(next) + fade_start)), level + 2, grade)
+    }
+  }
+
+  jobs
+}
+
+// Stops at the first grade that's as sharp as the screen.
+fn grades_for(screen: Screen) -> List<Grade> {
+  Grade.all.filter(grade => grade == :draft or F64(grade.pixels) < screen.radius())
+}
+
+// Returns where the camera will be after this many levels, if there are no more presses.
+fn forecast(camera: Camera, levels: F64) -> Camera {
+  depth = (levels * F64(plane.ticks_per_level)).to_int_clamped(0, plane.sea_floor)
+  var later = camera
+  while later.view.depth < depth { later = later.after_tick(false) }
+  later
+}
+
+// The middle of the screen comes first, since that's where the player is looking.
+fn add_jobs(edit jobs: List<Job>, lens: Lens, level: Level, grade: Grade) {
+  side = F64(side_at(level))
+  tiles = visible(lens, level).sorted_by(tile => {
+    (x, y) = (F64(tile.column) + 0.5 - lens.x / side, F64(tile.row) + 0.5 - lens.y / side)
+    (4.0 * (x * x + y * y)).to_int_clamped()
+  })
+
+  for tile in tiles { jobs.push(Job { tile, grade }) }
+}
