@@ -3,8 +3,8 @@ import ./plane { Point, View }
 
 pub table Site | title: Str        | blurb: Str                       | x: F64  | y: F64  | depth: Int {
   island       | "The Island"      | "The whole set. Pick any coast." | -0.7    | 0.0     | 50
-  seahorses    | "Seahorse Valley" | "Lush, but the black is near."   | -0.7475 | 0.1135  | 600
-  elephants    | "Elephant Bay"    | "Trunks that curl for ever."     | 0.2855  | -0.0125 | 560
+  seahorses    | "Seahorse Valley" | "Lush, but the black is near."   | -0.7455 | 0.1135  | 600
+  elephants    | "Elephant Bay"    | "Trunks that curl for ever."     | 0.2865  | -0.0125 | 675
   lightning    | "Lightning Point" | "Hairlines in open water."       | -0.1    | -0.93   | 330
 }
 

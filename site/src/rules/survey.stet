@@ -30,13 +30,14 @@ pub fn Survey.of(view: View) -> Survey {
   Survey { terrain: cells.map(cell => terrain_at(view, cell)) }
 }
 
-// A cell is shore if the edge of the set comes within about half a cell of its middle.
+// A cell is shore if the edge of the set comes within about an eighth of a cell of its middle. On
+// screen, that's the bright shallows and all inside them.
 fn terrain_at(view: View, cell: Cell) -> Terrain {
   half_cell = plane.to_float(view.radius()) / F64(cells_across)
   x = plane.to_float(view.center.x) + F64(cell.x) * half_cell
   y = plane.to_float(view.center.y) + F64(cell.y) * half_cell
   escape = orbit.escape(x, y, orbit.step_limit(plane.level_at(view.depth))) else return :black
-  if escape.distance() > half_cell { :water } else { :shore }
+  if escape.distance() > half_cell / 4.0 { :water } else { :shore }
 }
 
 pub type Percent = Int where 0 <= it <= 100

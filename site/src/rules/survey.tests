@@ -17,13 +17,13 @@ test "open water and the inside of the set have no shore" {
 }
 
 test "a hairline counts as a little shore, though no sample lands on it" {
-  needle = survey_at(-1.9999, 0.00001, 15)
-  expect needle.share(:black) == 0
-  expect 2 <= needle.share(:shore) <= 10
+  filament = survey_at(0.0, 1.0, 15)
+  expect filament.share(:black) == 0
+  expect 2 <= filament.share(:shore) <= 10
 }
 
 test "a spiral in Seahorse Valley is rich" {
-  expect survey_at(-0.74529, 0.11307, 13).share(:shore) >= 50
+  expect survey_at(-0.74529, 0.11307, 13).share(:shore) == 45
 }
 
 test "shares are rounded down" {
