@@ -1,0 +1,75 @@
+// Keeps the tiles that have been painted, and has workers paint the ones that are wanted next.
+import browser
+import worker
+import ../picture/patch { Painting }
+import ../picture/tiles { Grade, Job, Tile }
+
+pub data Plate { image: ImageBitmap, grade: Grade, has_coast: Bool }
+
+var plates = Map<Tile, Plate>()
+var wishes = List<Job>()
+var in_hand = Set<Tile>()
+
+// This goes up whenever a tile arrives, so that a still picture knows to draw itself again.
+pub var revision = 0
+
+// Tiles that are no longer wished for are kept until there are this many, in case of a turn.
+const roomy_size = 600
+
+pub fn plate_for(tile: Tile) -> Plate? { @plates.get(tile) }
+
+pub fn wish_for(take jobs: List<Job>) {
+  @wishes = jobs
+  if @plates.size > roomy_size { discard_unwanted() }
+  hand_out_jobs()
+}
+
+fn discard_unwanted() {
+  wanted = Set.of(@wishes.map(job => job.tile))
+  for tile, plate in @plates {
+    if not wanted.has(tile) { plate.image.close() }
+  }
+
+  @plates.retain((tile, _) => wanted.has(tile))
+}
+
+fn hand_out_jobs() {
+  // One core is left for the page itself.
+  painters = (navigator.hardware_concurrency - 1.0).to_int_clamped(1, 8)
+  while @in_hand.size < painters {
+    job = @wishes.first_where(is_needed) else return
+    @in_hand.add(job.tile)
+    paint(job)
+  }
+}
+
+fn is_needed(job: Job) -> Bool {
+  if @in_hand.has(job.tile) { return false }
+  plate = @plates.get(job.tile) else return true
+
+  // Open water and solid black look the same however finely they're painted.
+  Int(job.grade) > Int(plate.grade) and (plate.has_coast or plate.grade == :draft)
+}
+
+action paint(job: Job) {
+  overlap if running
+
+  area = job.tile.patch(job.grade)
+  if await worker.run(() => patch.paint(area)) is some(painting) {
+    image = await to_image(painting)
+    if @plates.get(job.tile) is some(old_plate) { old_plate.image.close() }
+    @plates[job.tile] = Plate { image, grade: job.grade, has_coast: painting.has_coast }
+    @revision += 1
+  } else {
+    // The worker's script couldn't be loaded, so give the network a moment.
+    await sleep(1s)
+  }
+
+  @in_hand.swap_remove(job.tile)
+  hand_out_jobs()
+}
+
+pub fn to_image(painting: Painting) -> ImageBitmap {
+  pixels = ImageData(Uint8ClampedArray(painting.rgba), painting.width, painting.height)
+  await window.create_image_bitmap(pixels)
+}

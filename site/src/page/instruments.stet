@@ -1,0 +1,86 @@
+// Draws what the player steers by: the scored circle, the pointer and the chosen spot.
+import browser
+import math { tau }
+import ../picture/lens { Lens }
+import ../rules/camera
+import ../rules/dive { Dive }
+
+const ink = "rgb(3 12 26 / 0.8)"
+const chalk = "#ffffff"
+
+pub fn draw(pen: CanvasRenderingContext2D, lens: Lens, dive: Dive) {
+  pen.save()
+  pen.translate(F64(lens.screen.width) / 2.0, F64(lens.screen.height) / 2.0)
+
+  // From here on, the scored circle has a radius of 100.
+  scale = lens.screen.radius() / 100.0
+  pen.scale(scale, scale)
+  pen.line_cap = :round
+  draw_porthole(pen)
+  target_x = (lens.screen_x(dive.camera.target.x) - F64(lens.screen.width) / 2.0) / scale
+  target_y = (lens.screen_y(dive.camera.target.y) - F64(lens.screen.height) / 2.0) / scale
+  draw_target(pen, target_x, target_y)
+  draw_pointer(pen, camera.heading(lens.depth))
+  pen.restore()
+}
+
+// What's outside the circle isn't scored, so it's dimmed.
+fn draw_porthole(pen: CanvasRenderingContext2D) {
+  pen.begin_path()
+  pen.rect(-2000, -2000, 4000, 4000)
+  pen.arc(0, 0, 100, 0, tau)
+  pen.fill_style = "rgb(3 12 26 / 0.42)"
+  pen.fill(:evenodd)
+  circle(pen, 0.0, 0.0, 100.0)
+  pen.stroke_style = "rgb(255 255 255 / 0.4)"
+  pen.line_width = 0.4
+  pen.stroke()
+}
+
+fn draw_target(pen: CanvasRenderingContext2D, x: F64, y: F64) {
+  pen.begin_path()
+  for (dx, dy) in [(1.0, 0.0), (0.0, 1.0), (-1.0, 0.0), (0.0, -1.0)] {
+    pen.move_to(x + 1.6 * dx, y + 1.6 * dy)
+    pen.line_to(x + 4.0 * dx, y + 4.0 * dy)
+  }
+
+  stroke_outlined(pen, 0.7)
+}
+
+fn draw_pointer(pen: CanvasRenderingContext2D, heading: F64) {
+  orbit = 100.0 * camera.pointer_orbit
+  circle(pen, 0.0, 0.0, orbit)
+  pen.stroke_style = "rgb(255 255 255 / 0.28)"
+  pen.line_width = 0.4
+  pen.stroke()
+
+  // The pointer is drawn straight up, and the canvas is turned under it.
+  pen.rotate(heading)
+  for dot in 1..=5 {
+    behind = 0.1 + 0.09 * F64(dot)
+    circle(pen, -orbit * behind.sin(), -orbit * behind.cos(), 0.01)
+    stroke_outlined(pen, 2.2 - 0.34 * F64(dot))
+  }
+
+  pen.begin_path()
+  pen.move_to(0, -8)
+  pen.line_to(0, 6.0 - orbit)
+  stroke_outlined(pen, 0.5)
+  circle(pen, 0.0, -orbit, 6.0)
+  stroke_outlined(pen, 1.5)
+}
+
+fn circle(pen: CanvasRenderingContext2D, x: F64, y: F64, radius: F64) {
+  pen.begin_path()
+  pen.arc(x, y, radius, 0, tau)
+}
+
+// A dark edge keeps a white line visible against the brightest surf.
+fn stroke_outlined(pen: CanvasRenderingContext2D, width: F64) {
+  pen.stroke_style = ink
+  pen.line_width = width + 1.3
+  pen.stroke()
+  pen.stroke_style = chalk
+  pen.line_width = width
+  pen.stroke()
+}

@@ -1,0 +1,67 @@
+// The canvas that the dive is drawn on.
+import browser
+import ../picture/lens { Lens, Screen }
+import ../picture/tiles
+import ../rules/camera { Camera }
+import ./atlas
+import ./game { Phase }
+import ./instruments
+import ./sea
+
+// A larger canvas would cost time on every frame, and the tiles are no sharper than this.
+const longest_short_side = 1300.0
+
+pub view Stage() {
+  <canvas
+    id="stage"
+    role="img"
+    aria-label="The Mandelbrot set"
+    on.mount={await animate(element)}
+  ></canvas>
+}
+
+// All that a frame depends on. While it stays the same, nothing is drawn.
+data Scene { lens: Lens, phase: Phase, revision: Int }
+
+// All that the choice of tiles depends on.
+data Outlook { screen: Screen, camera: Camera, is_moving: Bool }
+
+fn animate(canvas: HTMLCanvasElement) {
+  pen = canvas.get_context("2d", alpha: false) else return
+  var drawn: Scene? = none, planned: Outlook? = none
+  loop {
+    _ = await Window.next_frame()
+    screen = fit(canvas)
+    camera = game.session.dive().camera
+    outlook = Outlook { screen, camera, is_moving: game.phase == :diving }
+    if planned != outlook {
+      atlas.wish_for(tiles.wish_list(screen, camera, outlook.is_moving))
+    }
+
+    planned = outlook
+
+    lens = Lens(screen, camera, progress: game.session.progress())
+    scene = Scene { lens, phase: game.phase, revision: atlas.revision }
+    if drawn != scene { draw(pen, scene) }
+    drawn = scene
+  }
+}
+
+fn draw(pen: CanvasRenderingContext2D, scene: Scene) {
+  sea.draw(pen, scene.lens)
+  if scene.phase == :diving { instruments.draw(pen, scene.lens, game.session.dive()) }
+}
+
+// Gives the canvas as many pixels as the box that it's shown in.
+fn fit(canvas: HTMLCanvasElement) -> Screen {
+  (width, height) = (F64(max(canvas.client_width, 1)), F64(max(canvas.client_height, 1)))
+  ratio = min(min(window.device_pixel_ratio, 2.0), longest_short_side / min(width, height))
+  screen = Screen {
+    width: (width * ratio).round().to_int_clamped(1, 16_000),
+    height: (height * ratio).round().to_int_clamped(1, 16_000),
+  }
+
+  if canvas.width != screen.width { canvas.width = screen.width }
+  if canvas.height != screen.height { canvas.height = screen.height }
+  screen
+}
