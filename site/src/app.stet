@@ -1,6 +1,7 @@
 // Stay on the Shore: a one-button dive into the Mandelbrot set.
 import site
 import ./page/game
+import ./page/hud { Hud }
 import ./page/stage { Stage }
 
 const config = site.Config { base: "./", wasm: ["site/src/picture/patch"] }
@@ -10,6 +11,7 @@ view Page() {
     <Stage/>
     if game.phase == :diving {
       <Helm/>
+      <Hud/>
     } else {
       <button class="primary" style.position="fixed" autofocus on.click={game.start(:island)}>
         "Dive"

@@ -4,6 +4,7 @@ import math { tau }
 import ../picture/lens { Lens }
 import ../rules/camera
 import ../rules/dive { Dive }
+import ../rules/tally
 
 const ink = "rgb(3 12 26 / 0.8)"
 const chalk = "#ffffff"
@@ -16,12 +17,26 @@ pub fn draw(pen: CanvasRenderingContext2D, lens: Lens, dive: Dive) {
   scale = lens.screen.radius() / 100.0
   pen.scale(scale, scale)
   pen.line_cap = :round
+  draw_murk(pen, dive)
   draw_porthole(pen)
   target_x = (lens.screen_x(dive.camera.target.x) - F64(lens.screen.width) / 2.0) / scale
   target_y = (lens.screen_y(dive.camera.target.y) - F64(lens.screen.height) / 2.0) / scale
   draw_target(pen, target_x, target_y)
   draw_pointer(pen, camera.heading(lens.depth))
   pen.restore()
+}
+
+// As the air runs out, the black or the water closes in, though never over the pointer.
+fn draw_murk(pen: CanvasRenderingContext2D, dive: Dive) {
+  if dive.tally.air == tally.full_air { return }
+  danger = 1.0 - F64(dive.tally.air) / F64(tally.full_air)
+  color = if dive.survey.is_mostly_black() { "0 0 0" } else { "8 34 74" }
+  clear = 130.0 - 72.0 * danger
+  murk = pen.create_radial_gradient(0, 0, clear, 0, 0, clear + 55.0)
+  murk.add_color_stop(0, "rgb({color} / 0)")
+  murk.add_color_stop(1, "rgb({color} / {min(2.0 * danger, 0.94)})")
+  pen.fill_style = murk
+  pen.fill_rect(-2000, -2000, 4000, 4000)
 }
 
 // What's outside the circle isn't scored, so it's dimmed.

@@ -1,0 +1,62 @@
+/* Presses go through the gauges to the stage. */
+.hud { position: absolute; inset: 0; pointer-events: none; user-select: none }
+
+.gauge {
+  position: absolute;
+  display: grid;
+  gap: 0.15rem;
+  padding: 0.8rem 1rem;
+  border-radius: 0.9rem;
+  background: var(--glass);
+  color: var(--mist);
+  font-size: 0.85rem;
+  font-variant-numeric: tabular-nums;
+}
+
+.gauge strong { color: var(--foam); font-size: 1.7rem; line-height: 1.1; white-space: nowrap }
+
+.score { top: 1rem; left: 1rem; width: 14rem; --fill: var(--lagoon) }
+.depth { top: 1rem; right: 1rem; width: 15rem; --fill: var(--mist) }
+
+.sonar { bottom: 1rem; left: 1rem; display: flex; align-items: center; gap: 0.9rem }
+.sonar canvas { width: 6rem; height: 6rem; border-radius: 50%; background: #16263d }
+.sonar div { display: grid; gap: 0.15rem; width: 5.1rem }
+
+#shore { color: var(--sand) }
+.draining :is(#shore, #score) { color: var(--alarm) }
+.draining .score { --fill: var(--alarm) }
+
+.bar { display: flex; align-items: center; gap: 0.6rem; margin-top: 0.4rem }
+.bar > div { flex: 1; overflow: hidden; border-radius: 1rem; background: rgb(255 255 255 / 0.16) }
+.bar > div > div { height: 0.5rem; background: var(--fill); transition: width 160ms linear }
+
+#advice {
+  position: absolute;
+  bottom: 13%;
+  left: 50%;
+  width: max-content;
+  max-width: 92%;
+  margin: 0;
+  padding: 0.5rem 1.1rem;
+  translate: -50%;
+  border-radius: 2rem;
+  background: var(--glass);
+  font-weight: 600;
+  text-align: center;
+}
+
+#advice:empty { opacity: 0 }
+
+@media (max-width: 700px), (max-height: 520px) {
+  .gauge { padding: 0.55rem 0.7rem; font-size: 0.72rem }
+  .gauge strong { font-size: 1.25rem }
+  .score, .depth { top: 0.5rem; width: min(11rem, 50% - 0.75rem) }
+  .score, .sonar { left: 0.5rem }
+  .depth { right: 0.5rem }
+  .sonar { bottom: 0.5rem; gap: 0.6rem }
+  .sonar canvas { width: 4rem; height: 4rem }
+  .sonar div { width: 4.2rem }
+  #advice { font-size: 0.85rem }
+}
+
+@media (orientation: portrait) { #advice { bottom: 7.5rem } }
