@@ -23,9 +23,42 @@
 
 html, body { height: 100%; margin: 0; background: var(--night); color: var(--foam) }
 
-main { position: fixed; inset: 0; overflow: hidden }
+/* A dive has the whole window. Before and after, a panel goes beside the stage or below it. */
+main {
+  position: fixed;
+  inset: 0;
+  background: var(--night);
+  display: grid;
+  grid-template: "panel stage" 1fr "panel strip" auto / auto minmax(0, 1fr);
+}
 
-#stage { display: block; position: absolute; inset: 0; width: 100%; height: 100% }
+.stage { grid-area: stage; position: relative; overflow: hidden }
+
+#stage { position: absolute; inset: 0; width: 100%; height: 100% }
+
+.panel {
+  grid-area: panel;
+  display: flex;
+  flex-direction: column;
+  justify-content: safe center;
+  gap: 1.25rem;
+  box-sizing: border-box;
+  width: min(28rem, 50vw);
+  padding: 1.5rem 2rem;
+  overflow-y: auto;
+}
+
+.panel > * { flex: none }
+.panel h1 { margin: 0; font-weight: 500; line-height: 1.05; letter-spacing: -0.02em; outline: none }
+.panel header p { margin: 0.6rem 0 0; color: var(--mist); font-size: 1.05rem }
+
+button.large { min-height: 3rem; font-size: 1.1rem; font-weight: 650 }
+
+@media (orientation: portrait) {
+  main { grid-template: "stage" 1fr / minmax(0, 1fr); overflow-y: auto }
+  main:has(.panel) { grid-template: "stage" minmax(30dvh, 1fr) "strip" max-content "panel" max-content / minmax(0, 1fr) }
+  .panel { justify-self: center; width: min(34rem, 100%); padding: 1.25rem; overflow: visible }
+}
 
 #helm {
   position: absolute;
@@ -38,3 +71,18 @@ main { position: fixed; inset: 0; overflow: hidden }
   touch-action: none;
   -webkit-tap-highlight-color: transparent;
 }
+
+#pause {
+  position: absolute;
+  right: 1rem;
+  bottom: 1rem;
+  width: 3rem;
+  height: 3rem;
+  border: 0;
+  border-radius: 50%;
+  background: var(--glass);
+}
+
+.pause-menu[open] { display: grid; gap: 0.6rem; width: min(18rem, 90vw); background: var(--night); text-align: center }
+.pause-menu > * { margin: 0 }
+.pause-menu h2 { font-size: 1.8rem; font-weight: 500 }

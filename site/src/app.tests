@@ -1,13 +1,47 @@
-import test_tabs { BrowserTab, css, open_tab, wait }
+import test_tabs { BrowserTab, TestColor, css, wait }
+import ./helpers { open_game, text_of }
 
 with test_tabs
 
-test "the whole set is drawn, black in a blue sea" {
-  tab = open_tab("/")
-  tab.resize(400, 300)
+// Reads the stage at a place that's given in radii of the scored circle, from its center.
+fn color_at(tab: BrowserTab, x: F64, y: F64) -> TestColor {
+  box = tab.bounding_box(css("#stage"))
+  radius = 0.46 * min(box.width, box.height)
+  tab.color_at(css("#stage"), box.width / 2.0 + x * radius, box.height / 2.0 + y * radius)
+}
+
+fn is_black(color: TestColor) -> Bool { color.r + color.g + color.b == 0 }
+
+fn is_water(color: TestColor) -> Bool { color.b > color.g > color.r }
+
+test "the first screen has the whole set, with its heart to the right and its head to the left" {
+  tab = open_game()
   wait(2s)
-  heart = tab.color_at(css("#stage"), 250.0, 150.0)
-  expect (heart.r, heart.g, heart.b) == (0, 0, 0)
-  sea = tab.color_at(css("#stage"), 20.0, 20.0)
-  expect sea.b > sea.g > sea.r
+
+  // The view is centered on -0.7, with a radius of 1.26.
+  expect is_black(color_at(tab, 0.5, 0.0)) and is_black(color_at(tab, -0.24, 0.0))
+  expect is_black(color_at(tab, 0.4, 0.4)) and is_water(color_at(tab, -0.4, 0.5))
+  expect is_water(color_at(tab, 0.95, 0.0))
+}
+
+test "choosing a site shows it, and the dive starts there" {
+  tab = open_game()
+  tab.click("Lightning Point")
+  wait(2s)
+  expect is_water(color_at(tab, -0.95, 0.0)) and not is_black(color_at(tab, 0.4, -0.4))
+  tab.click("Dive")
+  expect text_of(tab, "#zoom") == "×21"
+}
+
+test "the pointer is drawn where a press would go" {
+  tab = open_game()
+  tab.resize(501, 501)
+  tab.click("Dive")
+
+  // Thirty ticks after the start, at depth 80, it's a quarter of the way round.
+  wait(1s)
+  tab.press("p")
+  wait(200ms)
+  expect color_at(tab, 0.3, 0.0).r > 150 and color_at(tab, 0.56, 0.0).r > 200
+  expect is_black(color_at(tab, 0.52, 0.0)) and is_black(color_at(tab, -0.3, 0.0))
 }

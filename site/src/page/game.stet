@@ -2,18 +2,40 @@
 import ../rules/session { Session }
 import ../rules/sites { Site }
 
-pub type Phase = choosing | diving | over
+pub type Phase = choosing | diving | paused | over
 
 pub var phase = Phase.choosing
+
+// While a site is being chosen, this is the dive that's about to begin there.
 pub var session = Session.play(:island)
 
-pub fn start(site: Site) {
+pub live site = @session.playthrough.site
+
+pub fn choose(site: Site) {
   @session = Session.play(site)
+  @phase = :choosing
+}
+
+pub fn start() {
+  @session = Session.play(@site)
   @phase = :diving
 }
 
 pub fn press() {
   if @phase == :diving { @session.press() }
+}
+
+pub fn pause() {
+  if @phase == :diving { @phase = :paused }
+}
+
+pub fn resume() {
+  if @phase == :paused { @phase = :diving }
+}
+
+pub fn surface() {
+  @session.surface()
+  @phase = :over
 }
 
 task keep_time {
@@ -27,4 +49,11 @@ task keep_time {
   }
 
   @phase = :over
+}
+
+task pause_when_away {
+  run while @phase == :diving
+
+  await Window.wait_for(["blur", "visibilitychange"])
+  pause()
 }

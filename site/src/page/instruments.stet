@@ -6,7 +6,7 @@ import ../rules/camera
 import ../rules/dive { Dive }
 import ../rules/tally
 
-const ink = "rgb(3 12 26 / 0.8)"
+const ink = "rgb(3 12 26 / 0.9)"
 const chalk = "#ffffff"
 
 pub fn draw(pen: CanvasRenderingContext2D, lens: Lens, dive: Dive) {
@@ -93,7 +93,7 @@ fn circle(pen: CanvasRenderingContext2D, x: F64, y: F64, radius: F64) {
 // A dark edge keeps a white line visible against the brightest surf.
 fn stroke_outlined(pen: CanvasRenderingContext2D, width: F64) {
   pen.stroke_style = ink
-  pen.line_width = width + 1.3
+  pen.line_width = width + 1.8
   pen.stroke()
   pen.stroke_style = chalk
   pen.line_width = width

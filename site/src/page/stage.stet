@@ -49,7 +49,7 @@ fn animate(canvas: HTMLCanvasElement) {
 
 fn draw(pen: CanvasRenderingContext2D, scene: Scene) {
   sea.draw(pen, scene.lens)
-  if scene.phase == :diving { instruments.draw(pen, scene.lens, game.session.dive()) }
+  if scene.phase is :diving | :paused { instruments.draw(pen, scene.lens, game.session.dive()) }
 }
 
 // Gives the canvas as many pixels as the box that it's shown in.

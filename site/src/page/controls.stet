@@ -1,0 +1,58 @@
+// The one button that steers, and the pause menu.
+import icons { Icon }
+import widgets/dialog
+import widgets/shortcuts { Command }
+import ./game
+
+type Key = steer | pause
+
+const keys: List<Command<Key>> = [
+  Command { id: Key.steer, label: "Steer", keys: "space" },
+  Command { id: Key.steer, label: "Steer", keys: "enter" },
+  Command { id: Key.pause, label: "Pause", keys: "escape" },
+  Command { id: Key.pause, label: "Pause", keys: "p" },
+]
+
+var listener = shortcuts.Listener()
+
+pub fn hear_key(event: KeyEvent) {
+  if game.phase != :diving { return }
+  key = @listener.press(event, keys) else return
+
+  // A key that's held down is one press.
+  if event.repeat { return }
+  match key {
+    :steer => game.press()
+    :pause => game.pause()
+  }
+}
+
+pub view Controls() {
+  // The button covers the whole stage. It acts as it goes down, since timing is the game.
+  <button
+    id="helm"
+    class="plain"
+    aria-label="Steer toward the pointer"
+    autofocus
+    on.pointerdown={if event.button == 0 { game.press() }}
+  ></button>
+
+  // Space and Enter are this button's own while it has the focus.
+  <button
+    id="pause"
+    class="icon"
+    aria-label="Pause"
+    on.click={game.pause()}
+    on.keydown={if event.key is " " | "Enter" { event.stop_propagation() }}
+  >
+    <Icon name={icons.pause}/>
+  </button>
+}
+
+pub view PauseMenu() {
+  <dialog.AlertDialog aria-label="Paused" class="pause-menu" on.close={game.resume()}>
+    <h2>"Paused"</h2>
+    <button class="primary" autofocus on.click={game.resume()}>"Carry on"</button>
+    <button on.click={game.surface()}>"Surface now"</button>
+  </dialog.AlertDialog>
+}

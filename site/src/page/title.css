@@ -1,0 +1,26 @@
+h1 { font-size: clamp(2.1rem, 9vw, 2.75rem) }
+h1 em { color: var(--sand) }
+
+.how { display: grid; gap: 0.7rem; margin: 0; padding: 0; list-style: none }
+.how li { display: grid; grid-template-columns: 1.25rem 1fr; gap: 0.7rem; margin: 0 }
+.how :global(svg) { width: 1.25rem; height: 1.25rem; margin-top: 0.1rem; color: var(--lagoon) }
+
+.sites { display: grid; grid-template-columns: 1fr 1fr; gap: 0.5rem; margin: 0; padding: 0; border: 0 }
+.sites legend { margin-bottom: 0.5rem; padding: 0 }
+
+.sites label {
+  position: relative;
+  display: flex;
+  flex-direction: column;
+  align-items: start;
+  gap: 0.1rem;
+  padding: 0.6rem 0.75rem;
+  border: 1px solid rgb(255 255 255 / 0.16);
+  border-radius: 0.7rem;
+}
+
+.sites label:hover { background: rgb(255 255 255 / 0.05) }
+.sites label:has(:checked) { border-color: var(--sand); background: rgb(255 217 138 / 0.1) }
+.sites label:has(:focus-visible) { outline: 2px solid var(--foam); outline-offset: 2px }
+.sites input { position: absolute; inset: 0; width: 100%; height: 100%; margin: 0; opacity: 0; cursor: pointer }
+.sites small { color: var(--mist); font-size: 0.8rem; font-weight: 400; line-height: 1.3 }

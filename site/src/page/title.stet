@@ -1,0 +1,49 @@
+// The first screen: how to play, and where to dive.
+import icons { Icon }
+import widgets/shortcuts { KeyCaps }
+import ../rules/sites { Site }
+import ./game
+
+pub view Title() {
+  <section class="panel">
+    <header>
+      <h1>"Stay on " <em>"the Shore"</em></h1>
+      <p>"Fall into the Mandelbrot set, a trillion times deep, with one button."</p>
+    </header>
+    <ul class="how">
+      <li>
+        <Icon name={icons.crosshair}/>
+        <span>
+          "A pointer circles as you fall. Tap or press "
+          <KeyCaps keys="space"/>
+          " to dive toward it."
+        </span>
+      </li>
+      <li>
+        <Icon name={icons.sparkles}/>
+        <span>
+          "Bright, curling coast feeds your score. Blank water and solid black drain it, and your air too."
+        </span>
+      </li>
+    </ul>
+    <fieldset class="sites">
+      <legend class="caption">"Dive site"</legend>
+      for site in Site.all { <SiteChoice site={site}/> }
+    </fieldset>
+    <button class="primary large" autofocus on.click={game.start()}>"Dive"</button>
+  </section>
+}
+
+view SiteChoice(site: Site) {
+  <label>
+    <input
+      type="radio"
+      name="site"
+      aria-label={site.title}
+      checked={game.site == site}
+      on.change={game.choose(site)}
+    />
+    <strong>{site.title}</strong>
+    <small>{site.blurb}</small>
+  </label>
+}
