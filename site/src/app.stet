@@ -4,6 +4,8 @@ import ./page/controls { Controls, PauseMenu }
 import ./page/game
 import ./page/hud { Hud }
 import ./page/stage { Stage }
+import ./page/results { Results }
+import ./page/strip { Strip }
 import ./page/title { Title }
 
 const config = site.Config { base: "./", wasm: ["site/src/picture/patch"] }
@@ -13,12 +15,16 @@ view Page() {
     <div class="stage">
       <Stage/>
       if game.phase == :diving { <Controls/> }
-      if game.phase is :diving | :paused { <Hud/> }
+      if game.phase is :diving | :paused | :ending { <Hud/> }
     </div>
     match game.phase {
-      :choosing | :over => <Title/>
+      :choosing => <Title/>
+      :over => {
+        <Results/>
+        <Strip/>
+      }
       :paused => <PauseMenu/>
-      :diving => {}
+      :diving | :ending => {}
     }
   </main>
 }

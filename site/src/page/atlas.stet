@@ -1,7 +1,7 @@
 // Keeps the tiles that have been painted, and has workers paint the ones that are wanted next.
 import browser
 import worker
-import ../picture/patch { Painting }
+import ../picture/patch { Painting, Patch }
 import ../picture/tiles { Grade, Job, Tile }
 
 pub data Plate { image: ImageBitmap, grade: Grade, has_coast: Bool }
@@ -39,7 +39,7 @@ fn hand_out_jobs() {
   while @in_hand.size < painters {
     job = @wishes.first_where(is_needed) else return
     @in_hand.add(job.tile)
-    paint(job)
+    carry_out(job)
   }
 }
 
@@ -51,22 +51,25 @@ fn is_needed(job: Job) -> Bool {
   Int(job.grade) > Int(plate.grade) and (plate.has_coast or plate.grade == :draft)
 }
 
-action paint(job: Job) {
+action carry_out(job: Job) {
   overlap if running
 
-  area = job.tile.patch(job.grade)
-  if await worker.run(() => patch.paint(area)) is some(painting) {
-    image = await to_image(painting)
-    if @plates.get(job.tile) is some(old_plate) { old_plate.image.close() }
-    @plates[job.tile] = Plate { image, grade: job.grade, has_coast: painting.has_coast }
-    @revision += 1
-  } else {
+  painting = await paint(job.tile.patch(job.grade))
+  image = await to_image(painting)
+  if @plates.get(job.tile) is some(old_plate) { old_plate.image.close() }
+  @plates[job.tile] = Plate { image, grade: job.grade, has_coast: painting.has_coast }
+  @revision += 1
+  @in_hand.swap_remove(job.tile)
+  hand_out_jobs()
+}
+
+pub fn paint(area: Patch) -> Painting {
+  loop {
+    if await worker.run(() => patch.paint(area)) is some(painting) { return painting }
+
     // The worker's script couldn't be loaded, so give the network a moment.
     await sleep(1s)
   }
-
-  @in_hand.swap_remove(job.tile)
-  hand_out_jobs()
 }
 
 pub fn to_image(painting: Painting) -> ImageBitmap {

@@ -1,8 +1,13 @@
 // The state of the game, and all that the player can do to it.
+import ../rules/camera { Camera }
+import ../rules/dive { Sight }
+import ../rules/postcards
 import ../rules/session { Session }
 import ../rules/sites { Site }
 
-pub type Phase = choosing | diving | paused | over
+// While a dive is ending, its last view is held for a moment. That soaks up the frantic last taps,
+// which would otherwise land on the buttons of the results.
+pub type Phase = choosing | diving | paused | ending | over
 
 pub var phase = Phase.choosing
 
@@ -10,6 +15,16 @@ pub var phase = Phase.choosing
 pub var session = Session.play(:island)
 
 pub live site = @session.playthrough.site
+
+pub var cards = List<Sight>()
+pub var shown_card = 0
+
+// Once a dive is over, the stage shows one of its postcards.
+pub fn camera() -> Camera {
+  if @phase == :over { Camera(@cards[@shown_card].view) } else { @session.dive().camera }
+}
+
+pub fn show_card(index: Int) { @shown_card = index }
 
 pub fn choose(site: Site) {
   @session = Session.play(site)
@@ -35,6 +50,12 @@ pub fn resume() {
 
 pub fn surface() {
   @session.surface()
+  show_results()
+}
+
+fn show_results() {
+  @cards = postcards.choose(@session.dive().sights)
+  @shown_card = @cards.size - 1
   @phase = :over
 }
 
@@ -48,7 +69,14 @@ task keep_time {
     last_frame = now
   }
 
-  @phase = :over
+  @phase = :ending
+}
+
+task linger {
+  run while @phase == :ending
+
+  await sleep(1200ms)
+  show_results()
 }
 
 task pause_when_away {

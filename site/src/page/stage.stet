@@ -32,7 +32,7 @@ fn animate(canvas: HTMLCanvasElement) {
   loop {
     _ = await Window.next_frame()
     screen = fit(canvas)
-    camera = game.session.dive().camera
+    camera = game.camera()
     outlook = Outlook { screen, camera, is_moving: game.phase == :diving }
     if planned != outlook {
       atlas.wish_for(tiles.wish_list(screen, camera, outlook.is_moving))
@@ -49,7 +49,9 @@ fn animate(canvas: HTMLCanvasElement) {
 
 fn draw(pen: CanvasRenderingContext2D, scene: Scene) {
   sea.draw(pen, scene.lens)
-  if scene.phase is :diving | :paused { instruments.draw(pen, scene.lens, game.session.dive()) }
+  if scene.phase is :diving | :paused | :ending {
+    instruments.draw(pen, scene.lens, game.session.dive())
+  }
 }
 
 // Gives the canvas as many pixels as the box that it's shown in.

@@ -1,6 +1,6 @@
 // Paints a rectangle of the plane. Every picture of the set on the page is made of these.
 import ../rules/orbit
-import ../rules/plane { Level }
+import ../rules/plane { Level, View }
 import ./colors { Color, Palette }
 
 // A float holds every whole number up to this, which is 8 on the plane.
@@ -36,6 +36,21 @@ proof fn stays_apart(low: Int, high: Int) {
 }
 
 pub data Patch { across: Axis, down: Axis, level: Level }
+
+pub const card_width = 600
+pub const card_height = 450
+
+// A postcard is as tall as the view's circle.
+pub fn Patch.postcard(view: View) -> Patch {
+  claim never panics
+
+  pitch = 2 * view.radius() / card_height
+  Patch {
+    across: Axis { first: view.center.x - pitch * card_width / 2, pitch, pixels: card_width },
+    down: Axis { first: view.center.y - pitch * card_height / 2, pitch, pixels: card_height },
+    level: plane.level_at(view.depth),
+  }
+}
 
 pub data Painting {
   width: Pixels,

@@ -1,0 +1,57 @@
+// The last screen: how the dive ended, and what it came to.
+import icons { Icon }
+import ../rules/dive { Ending }
+import ../rules/plane
+import ../rules/scale
+import ./game
+import ./strip
+
+// A dive that has no ending of its own was cut short by its player.
+table headline(ending: Ending?) -> Str {
+  some(:sea_floor)   => "The sea floor"
+  some(:lost_at_sea) => "Lost at sea"
+  some(:swallowed)   => "Swallowed by the black"
+  none               => "Back at the surface"
+}
+
+table story(ending: Ending?) -> Str {
+  some(:sea_floor)   => "The coast goes on forever, but the numbers that draw it end here."
+  some(:lost_at_sea) => "The coast slipped away, and the air ran out. Aim for knots and spirals."
+  some(:swallowed)   => "The air ran out in the dark. Aim a little to the wet side of the coast."
+  none               => "The dive was ended with air to spare."
+}
+
+pub view Results() {
+  dive = game.session.dive()
+  seconds = (dive.depth() - game.site.depth) / plane.ticks_per_second
+
+  <section class="panel">
+    // The focus isn't on a button, where a late press of Space would throw the results away.
+    <header>
+      <span class="caption">{game.site.title}</span>
+      <h1 tabindex="-1" autofocus>{headline(dive.ending())}</h1>
+      <p>{story(dive.ending())}</p>
+    </header>
+    <dl class="figures">
+      <div class="score">
+        <dt class="caption">"Score"</dt><dd>{dive.tally.score.with_commas()}</dd>
+      </div>
+      <div><dt class="caption">"Zoom"</dt><dd>{scale.magnification(dive.depth())}</dd></div>
+      <div><dt class="caption">"Time"</dt><dd>"{seconds} s"</dd></div>
+      <div><dt class="caption">"Presses"</dt><dd>{game.session.playthrough.presses.size}</dd></div>
+    </dl>
+    if dive.level() >= 2 {
+      <p class="likeness">
+        "If the whole set were the Earth, the last view would hold {scale.likeness(dive.level())}."
+      </p>
+    }
+    <div class="buttons">
+      <button class="primary large" on.click={game.start()}>"Dive again"</button>
+      <button disabled={not strip.is_developed} on.click={await strip.save()}>
+        <Icon name={icons.download}/>
+        "Save postcards"
+      </button>
+      <button on.click={game.choose(game.site)}><Icon name={icons.map}/>"Dive sites"</button>
+    </div>
+  </section>
+}

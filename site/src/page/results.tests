@@ -1,0 +1,90 @@
+import test_tabs { BrowserTab, css, wait }
+import ../helpers { open_game, text_of }
+import ../picture/patch { Patch }
+import ../rules/postcards
+import ../rules/session { Session }
+
+with test_tabs
+
+fn drifted_from_the_valley() -> Session {
+  var session = Session.play(:seahorses)
+  session.skip_to_end()
+  session
+}
+
+fn lost_in_the_valley() -> BrowserTab {
+  tab = open_game()
+  tab.set_frame_rate(5)
+  tab.click("Seahorse Valley")
+  tab.click("Dive")
+  wait(18s)
+  tab
+}
+
+test "a dive that drifts off the coast ends with its figures and five postcards" {
+  set_time_limit(120s)
+  tab = lost_in_the_valley()
+  dive = drifted_from_the_valley().dive()
+  expect dive.depth() == 1075
+  expect text_of(tab, "h1") == "Lost at sea"
+  expect text_of(tab, "dd") == "{dive.tally.score.with_commas()} | ×21,000 | 15 s | 0"
+  expect tab.has_text(css(".likeness"), "would hold a harbor.")
+  cards = postcards.choose(dive.sights)
+  expect cards.size == 5
+  expect tab.texts(css(".strip strong")) == cards.map(card => scale.magnification(card.view.depth))
+}
+
+test "a postcard shows its own view, and a click puts that on the stage" {
+  set_time_limit(120s)
+  tab = lost_in_the_valley()
+  first = css(".strip li:first-child canvas")
+  painting =
+    patch.paint(Patch.postcard(postcards.choose(drifted_from_the_valley().dive().sights)[0].view))
+  box = tab.bounding_box(css("#stage"))
+  before = tab.color_at(css("#stage"), box.width / 2.0, box.height / 2.0)
+  tab.click(css(".strip li:first-child button"))
+  wait(2s)
+  expect tab.attribute(css(".strip li:first-child button"), "aria-pressed") == "true"
+  expect tab.color_at(css("#stage"), box.width / 2.0, box.height / 2.0) != before
+
+  // The middle of this card is in smooth water, so it needn't be read to the pixel.
+  card = tab.bounding_box(first)
+  seen = tab.color_at(first, card.width / 2.0, card.height / 2.0)
+  at = 4 * (225 * 600 + 300)
+  expect (seen.g - Int(painting.rgba[at + 1])).abs() < 30
+}
+
+test "late presses don't throw the results away" {
+  set_time_limit(120s)
+  tab = open_game()
+  tab.click("Dive")
+  wait(10s)
+  for _ in 0..20 {
+    tab.press("space")
+    wait(200ms)
+  }
+
+  expect text_of(tab, "h1") == "Swallowed by the black"
+}
+
+test "surfacing at once still gives a postcard, which can be saved" {
+  tab = open_game()
+  tab.click("Dive")
+  tab.press("escape")
+  tab.click("Surface now")
+  wait(1s)
+  expect text_of(tab, "h1") == "Back at the surface"
+  expect text_of(tab, ".strip strong, .strip small") == "×1.6 | Size of the Earth"
+  tab.click("Save postcards")
+  wait(1s)
+  [file] = tab.downloads() else panic("there should be one download")
+  expect file.name == "stay-on-the-shore.png"
+  expect (file.body.be32(16), file.body.be32(20)) == (some(660), some(640))
+}
+
+test "diving again starts afresh at the same site" {
+  set_time_limit(120s)
+  tab = lost_in_the_valley()
+  tab.click("Dive again")
+  expect text_of(tab, "#score, #zoom") == "0 | ×256"
+}
