@@ -72,10 +72,10 @@ button.large { min-height: 3rem; font-size: 1.1rem; font-weight: 650 }
   -webkit-tap-highlight-color: transparent;
 }
 
-#pause {
-  position: absolute;
-  right: 1rem;
-  bottom: 1rem;
+.corner { position: absolute; right: 1rem; bottom: 1rem; display: flex; gap: 0.5rem }
+
+.corner button {
+  padding: 0;
   width: 3rem;
   height: 3rem;
   border: 0;

@@ -1,5 +1,6 @@
 // Stay on the Shore: a one-button dive into the Mandelbrot set.
 import site
+import widgets/toasts { ToastList }
 import ./page/controls { Controls, PauseMenu }
 import ./page/game
 import ./page/hud { Hud }
@@ -15,7 +16,7 @@ view Page() {
     <div class="stage">
       <Stage/>
       if game.phase == :diving { <Controls/> }
-      if game.phase is :diving | :paused | :ending { <Hud/> }
+      if game.phase is :diving | :paused | :skipping | :ending { <Hud/> }
     </div>
     match game.phase {
       :choosing => <Title/>
@@ -24,7 +25,8 @@ view Page() {
         <Strip/>
       }
       :paused => <PauseMenu/>
-      :diving | :ending => {}
+      :diving | :skipping | :ending => {}
     }
+    <ToastList/>
   </main>
 }

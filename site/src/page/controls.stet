@@ -29,30 +29,35 @@ pub fn hear_key(event: KeyEvent) {
 
 pub view Controls() {
   // The button covers the whole stage. It acts as it goes down, since timing is the game.
-  <button
-    id="helm"
-    class="plain"
-    aria-label="Steer toward the pointer"
-    autofocus
-    on.pointerdown={if event.button == 0 { game.press() }}
-  ></button>
+  if not game.session.is_replay() {
+    <button
+      id="helm"
+      class="plain"
+      aria-label="Steer toward the pointer"
+      autofocus
+      on.pointerdown={if event.button == 0 { game.press() }}
+    ></button>
+  }
 
-  // Space and Enter are this button's own while it has the focus.
-  <button
-    id="pause"
-    class="icon"
-    aria-label="Pause"
-    on.click={game.pause()}
-    on.keydown={if event.key is " " | "Enter" { event.stop_propagation() }}
-  >
-    <Icon name={icons.pause}/>
-  </button>
+  // Space and Enter belong to these buttons while they have the focus.
+  <div class="corner" on.keydown={if event.key is " " | "Enter" { event.stop_propagation() }}>
+    if game.session.is_replay() {
+      <button aria-label="Skip to the end" on.click={game.skip()}>
+        <Icon name={icons.skip_forward}/>
+      </button>
+    }
+    <button aria-label="Pause" on.click={game.pause()}><Icon name={icons.pause}/></button>
+  </div>
 }
 
 pub view PauseMenu() {
   <dialog.AlertDialog aria-label="Paused" class="pause-menu" on.close={game.resume()}>
     <h2>"Paused"</h2>
     <button class="primary" autofocus on.click={game.resume()}>"Carry on"</button>
-    <button on.click={game.surface()}>"Surface now"</button>
+    if game.session.is_replay() {
+      <button on.click={game.skip()}>"Skip to the end"</button>
+    } else {
+      <button on.click={game.surface()}>"Surface now"</button>
+    }
   </dialog.AlertDialog>
 }

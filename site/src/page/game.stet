@@ -1,13 +1,15 @@
 // The state of the game, and all that the player can do to it.
+import worker
 import ../rules/camera { Camera }
 import ../rules/dive { Sight }
 import ../rules/postcards
+import ../rules/recording { Recording }
 import ../rules/session { Session }
 import ../rules/sites { Site }
 
 // While a dive is ending, its last view is held for a moment. That soaks up the frantic last taps,
 // which would otherwise land on the buttons of the results.
-pub type Phase = choosing | diving | paused | ending | over
+pub type Phase = choosing | diving | paused | skipping | ending | over
 
 pub var phase = Phase.choosing
 
@@ -36,6 +38,11 @@ pub fn start() {
   @phase = :diving
 }
 
+pub fn watch(recording: Recording) {
+  @session = Session.replay(recording)
+  @phase = :diving
+}
+
 pub fn press() {
   if @phase == :diving { @session.press() }
 }
@@ -51,6 +58,23 @@ pub fn resume() {
 pub fn surface() {
   @session.surface()
   show_results()
+}
+
+pub fn skip() { @phase = :skipping }
+
+// The rest of a long replay takes a second or two to work out, so a worker does it if there is one.
+task skip_to_end {
+  run while @phase == :skipping
+
+  replay = @session
+  @session = (await worker.run(() => finished(replay))) else finished(replay)
+  show_results()
+}
+
+fn finished(take replay: Session) -> Session {
+  var rest = replay
+  rest.skip_to_end()
+  rest
 }
 
 fn show_results() {

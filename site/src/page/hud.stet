@@ -51,9 +51,13 @@ pub view Hud() {
   </div>
 }
 
-live advice = if @air < tally.full_air * 3 / 4 and not @is_rich {
+live advice = if game.phase == :skipping {
+  "Skipping to the end…"
+} else if game.session.is_replay() {
+  "Replay"
+} else if @air < tally.full_air * 3 / 4 and not @is_rich {
   if @is_in_black { "The black is closing in" } else { "Blank water is closing in" }
-} else if not @has_pressed and not game.session.is_replay() {
+} else if not @has_pressed {
   "Press when the pointer is over bright coast"
 } else {
   ""

@@ -4,6 +4,7 @@ import ../rules/dive { Ending }
 import ../rules/plane
 import ../rules/scale
 import ./game
+import ./sharing { ShareCode }
 import ./strip
 
 // A dive that has no ending of its own was cut short by its player.
@@ -28,7 +29,9 @@ pub view Results() {
   <section class="panel">
     // The focus isn't on a button, where a late press of Space would throw the results away.
     <header>
-      <span class="caption">{game.site.title}</span>
+      <span class="caption">
+        {game.site.title} if game.session.is_replay() { " · Replay" }
+      </span>
       <h1 tabindex="-1" autofocus>{headline(dive.ending())}</h1>
       <p>{story(dive.ending())}</p>
     </header>
@@ -45,8 +48,11 @@ pub view Results() {
         "If the whole set were the Earth, the last view would hold {scale.likeness(dive.level())}."
       </p>
     }
+    <ShareCode/>
     <div class="buttons">
-      <button class="primary large" on.click={game.start()}>"Dive again"</button>
+      <button class="primary large" on.click={game.start()}>
+        if game.session.is_replay() { "Try to beat it" } else { "Dive again" }
+      </button>
       <button disabled={not strip.is_developed} on.click={await strip.save()}>
         <Icon name={icons.download}/>
         "Save postcards"

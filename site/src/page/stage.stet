@@ -49,7 +49,7 @@ fn animate(canvas: HTMLCanvasElement) {
 
 fn draw(pen: CanvasRenderingContext2D, scene: Scene) {
   sea.draw(pen, scene.lens)
-  if scene.phase is :diving | :paused | :ending {
+  if scene.phase is :diving | :paused | :skipping | :ending {
     instruments.draw(pen, scene.lens, game.session.dive())
   }
 }

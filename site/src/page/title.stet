@@ -3,6 +3,7 @@ import icons { Icon }
 import widgets/shortcuts { KeyCaps }
 import ../rules/sites { Site }
 import ./game
+import ./sharing { ReplayForm }
 
 pub view Title() {
   <section class="panel">
@@ -31,6 +32,7 @@ pub view Title() {
       for site in Site.all { <SiteChoice site={site}/> }
     </fieldset>
     <button class="primary large" autofocus on.click={game.start()}>"Dive"</button>
+    <ReplayForm/>
   </section>
 }
 

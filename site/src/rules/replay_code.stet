@@ -20,6 +20,17 @@ type Word = Int where 0 <= it < base * base
 
 pub type Flaw = not_a_code | damaged | other_edition
 
+// This dive goes from the whole set to the sea floor.
+pub const example =
+  "Jk10mO0b0z2G3e4i5k7F8D9TAbBWD8E4FgGiIIJSL0MJNpP1QSSBTXV3VpX2XyZVaScAdkf2gki0jckPlg"
+
+// Takes the code out of a link, and drops any spaces or line breaks that it picked up on the way.
+pub fn find_in(pasted: Str) -> Text {
+  (before, after) = pasted.cut_text("dive=")
+  (code, _) = (after else before).cut('&')
+  code.words().list().join("")
+}
+
 pub fn write(recording: Recording) -> Text {
   claim read(result) == recording
 

@@ -58,3 +58,6 @@ expect read(signed([124, 100, 0])) fails Flaw.other_edition
 expect read("hello there!") fails Flaw.not_a_code
 
 test "no text makes the reader panic" (text: Text) { _ = is_refused(text) }
+
+expect find_in("  ab12\ncd34 ") == "ab12cd34"
+expect find_in("Look: https://example.com/shore/?dive=ab12&from=mail") == "ab12"

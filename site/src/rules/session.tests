@@ -67,3 +67,10 @@ test "a code replays the same dive, at another frame rate" (events: List<Event>,
   while not again.is_over() { again.advance(F64(frame_ms) + 1.0) }
   expect again.playthrough == original.playthrough
 }
+
+// If this fails, codes that people have shared no longer give the same dive, so raise the edition.
+test "the example dive reaches the sea floor with the score it has always had" {
+  set_time_limit(120s)
+  dive = finished(replay_code.read(replay_code.example)).dive()
+  expect (dive.ending(), dive.tally.score) == (some(:sea_floor), 143_998)
+}

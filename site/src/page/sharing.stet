@@ -1,0 +1,94 @@
+// Replay codes on their way out to a friend, and on their way in.
+import browser
+import icons { Icon }
+import router
+import widgets/toasts
+import ../rules/replay_code { Flaw }
+import ./game
+
+var pasted = ""
+var flaw: Flaw? = none
+
+table explanation(flaw: Flaw) -> Str {
+  :not_a_code    => "That isn't a whole replay code. Paste the code or the link that you were sent."
+  :damaged       => "That code is cut short or has a mistake in it. Try copying it again."
+  :other_edition => "That code is from another edition of the game, so it would play out differently."
+}
+
+fn watch(text: Str) {
+  recording = replay_code.read(replay_code.find_in(text)) catch found {
+    @flaw = found
+    return
+  }
+
+  (@pasted, @flaw) = ("", none)
+  game.watch(recording)
+}
+
+// A link with a code in it plays at once. If the code is bad, it's left in the form with the
+// reason.
+task follow_link {
+  code = router.query("dive") else return
+  @pasted = code
+  watch(code)
+
+  // A friend's code shouldn't stay in the address during a dive of the player's own.
+  await until game.phase == :diving and not game.session.is_replay()
+  router.replace("/")
+}
+
+pub view ReplayForm() {
+  <form on.submit={watch(@pasted)}>
+    <label class="caption" for="pasted">"Replay a friend's dive"</label>
+    <div class="line">
+      <input
+        id="pasted"
+        placeholder="Paste a code or a link"
+        autocomplete="off"
+        autocapitalize="off"
+        spellcheck="false"
+        aria-invalid={@flaw is not none}
+        value={@pasted}
+        on.input={(@pasted, @flaw) = (value, none)}
+      />
+      <button disabled={@pasted.is_blank()}>"Watch"</button>
+    </div>
+    if @flaw is some(flaw) { <p role="alert">{explanation(flaw)}</p> }
+    <button type="button" class="link" on.click={watch(replay_code.example)}>
+      "Or watch an example, all the way down"
+    </button>
+  </form>
+}
+
+pub view ShareCode() {
+  live code = replay_code.write(game.session.playthrough.recording())
+
+  <div class="share">
+    <span class="caption">"Replay code"</span>
+    <code>{@code}</code>
+    <div class="line">
+      <button on.click={await copy_text(link_to(@code), "Link")}>
+        <Icon name={icons.link}/>"Copy link"
+      </button>
+      <button on.click={await copy_text(@code, "Code")}>
+        <Icon name={icons.clipboard}/>"Copy code"
+      </button>
+      <button on.click={game.watch(game.session.playthrough.recording())}>
+        <Icon name={icons.play}/>
+        "Replay"
+      </button>
+    </div>
+  </div>
+}
+
+fn link_to(code: Str) -> Text {
+  "{window.location.origin}{window.location.pathname}?dive={code}"
+}
+
+fn copy_text(text: Str, name: Str) {
+  if await Clipboard.write(text) {
+    toasts.show("{name} copied", kind: :success, duration: 3s)
+  } else {
+    toasts.show("This browser wouldn't copy it. Select the code and copy it by hand.", kind: :error)
+  }
+}
