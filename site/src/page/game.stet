@@ -6,6 +6,7 @@ import ../rules/postcards
 import ../rules/recording { Recording }
 import ../rules/session { Session }
 import ../rules/sites { Site }
+import ./bests
 
 // While a dive is ending, its last view is held for a moment. That soaks up the frantic last taps,
 // which would otherwise land on the buttons of the results.
@@ -20,6 +21,7 @@ pub live site = @session.playthrough.site
 
 pub var cards = List<Sight>()
 pub var shown_card = 0
+pub var is_new_best = false
 
 // Once a dive is over, the stage shows one of its postcards.
 pub fn camera() -> Camera {
@@ -78,6 +80,7 @@ fn finished(take replay: Session) -> Session {
 }
 
 fn show_results() {
+  @is_new_best = not @session.is_replay() and bests.record(@session.playthrough)
   @cards = postcards.choose(@session.dive().sights)
   @shown_card = @cards.size - 1
   @phase = :over

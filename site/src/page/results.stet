@@ -3,6 +3,7 @@ import icons { Icon }
 import ../rules/dive { Ending }
 import ../rules/plane
 import ../rules/scale
+import ./bests
 import ./game
 import ./sharing { ShareCode }
 import ./strip
@@ -38,6 +39,7 @@ pub view Results() {
     <dl class="figures">
       <div class="score">
         <dt class="caption">"Score"</dt><dd>{dive.tally.score.with_commas()}</dd>
+        <Standing/>
       </div>
       <div><dt class="caption">"Zoom"</dt><dd>{scale.magnification(dive.depth())}</dd></div>
       <div><dt class="caption">"Time"</dt><dd>"{seconds} s"</dd></div>
@@ -60,4 +62,12 @@ pub view Results() {
       <button on.click={game.choose(game.site)}><Icon name={icons.map}/>"Dive sites"</button>
     </div>
   </section>
+}
+
+view Standing() {
+  if game.is_new_best {
+    <dd class="standing new">"New best"</dd>
+  } else if bests.at(game.site) is some(best) {
+    <dd class="standing">"Your best is {best.score.with_commas()}"</dd>
+  }
 }

@@ -27,7 +27,7 @@ test "a dive that drifts off the coast ends with its figures and five postcards"
   dive = drifted_from_the_valley().dive()
   expect dive.depth() == 1075
   expect text_of(tab, "h1") == "Lost at sea"
-  expect text_of(tab, "dd") == "{dive.tally.score.with_commas()} | ×21,000 | 15 s | 0"
+  expect text_of(tab, "dd") == "{dive.tally.score.with_commas()} | New best | ×21,000 | 15 s | 0"
   expect tab.has_text(css(".likeness"), "would hold a harbor.")
   cards = postcards.choose(dive.sights)
   expect cards.size == 5

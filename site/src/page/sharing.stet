@@ -4,6 +4,7 @@ import icons { Icon }
 import router
 import widgets/toasts
 import ../rules/replay_code { Flaw }
+import ./bests
 import ./game
 
 var pasted = ""
@@ -54,9 +55,16 @@ pub view ReplayForm() {
       <button disabled={@pasted.is_blank()}>"Watch"</button>
     </div>
     if @flaw is some(flaw) { <p role="alert">{explanation(flaw)}</p> }
-    <button type="button" class="link" on.click={watch(replay_code.example)}>
-      "Or watch an example, all the way down"
-    </button>
+    <div class="others">
+      <button type="button" class="link" on.click={watch(replay_code.example)}>
+        "Watch an example"
+      </button>
+      if bests.at(game.site) is some(best) {
+        <button type="button" class="link" on.click={watch(best.code)}>
+          "Watch your best here"
+        </button>
+      }
+    </div>
   </form>
 }
 

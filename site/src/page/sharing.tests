@@ -6,7 +6,7 @@ with test_tabs
 
 const short_code = replay_code.write(Recording { site: :lightning, presses: [340, 361], end: 400 })
 
-fn outcome(tab: BrowserTab) -> Text { text_of(tab, "h1, dd, code, .strip strong") }
+fn outcome(tab: BrowserTab) -> Text { text_of(tab, "h1, dd:not(.standing), code, .strip strong") }
 
 test "a friend with another screen and frame rate sees the very same dive" {
   set_time_limit(120s)
@@ -40,7 +40,7 @@ test "a friend with another screen and frame rate sees the very same dive" {
 test "the example reaches the sea floor with the score that it has outside a browser" {
   set_time_limit(120s)
   tab = open_game()
-  tab.click("Or watch an example, all the way down")
+  tab.click("Watch an example")
   wait(1s)
   tab.click("Skip to the end")
   expect becomes_true(1s, () => tab.is_visible("The sea floor"))

@@ -24,3 +24,4 @@ h1 em { color: var(--sand) }
 .sites label:has(:focus-visible) { outline: 2px solid var(--foam); outline-offset: 2px }
 .sites input { position: absolute; inset: 0; width: 100%; height: 100%; margin: 0; opacity: 0; cursor: pointer }
 .sites small { color: var(--mist); font-size: 0.8rem; font-weight: 400; line-height: 1.3 }
+.sites .best { color: var(--sand); font-weight: 600 }

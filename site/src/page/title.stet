@@ -2,6 +2,7 @@
 import icons { Icon }
 import widgets/shortcuts { KeyCaps }
 import ../rules/sites { Site }
+import ./bests
 import ./game
 import ./sharing { ReplayForm }
 
@@ -47,5 +48,8 @@ view SiteChoice(site: Site) {
     />
     <strong>{site.title}</strong>
     <small>{site.blurb}</small>
+    if bests.at(site) is some(best) {
+      <small class="best">"Best {best.score.with_commas()}"</small>
+    }
   </label>
 }

@@ -1,0 +1,56 @@
+import test_tabs { BrowserTab, wait }
+import ../helpers { open_game, text_of }
+import ../rules/recording { Recording }
+
+with test_tabs
+
+// With no presses, the Island's score is 31 after three surveys, and 60 after six.
+fn surface_after(tab: BrowserTab, time: Duration) {
+  wait(time)
+  tab.press("escape")
+  tab.click("Surface now")
+}
+
+test "the best dive outlasts a worse one and a reload, and can be watched" {
+  tab = open_game()
+  tab.click("Dive")
+  surface_after(tab, 1050ms)
+  expect text_of(tab, ".score dd") == "60 | New best"
+  code = text_of(tab, "code")
+  tab.click("Dive again")
+  surface_after(tab, 550ms)
+  expect text_of(tab, ".score dd") == "31 | Your best is 60"
+
+  tab.reload()
+  expect text_of(tab, ".best") == "Best 60"
+  tab.click("Watch your best here")
+  wait(3s)
+  expect text_of(tab, ".score dd, code") == "60 | Your best is 60 | {code}"
+}
+
+test "a friend's dive doesn't become the player's best" {
+  tab = open_game("/?dive={replay_code.write(Recording { site: :island, presses: [], end: 80 })}")
+  wait(3s)
+  expect text_of(tab, ".score dd") == "60"
+  tab.click("Dive sites")
+  expect text_of(tab, ".best") == ""
+}
+
+test "two tabs that dive at once keep the better score" {
+  (first, second) = (open_game(), open_game())
+  first.click("Dive")
+  second.click("Dive")
+  wait(550ms)
+  second.press("escape")
+  surface_after(first, 500ms)
+  second.click("Surface now")
+  expect text_of(second, ".score dd") == "31 | Your best is 60"
+}
+
+test "a dive still ends properly when nothing can be saved" {
+  tab = open_game()
+  tab.set_storage_full(true)
+  tab.click("Dive")
+  surface_after(tab, 550ms)
+  expect text_of(tab, "h1") == "Back at the surface"
+}
