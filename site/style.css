@@ -60,6 +60,8 @@ button.large { min-height: 3rem; font-size: 1.1rem; font-weight: 650 }
   .panel { justify-self: center; width: min(34rem, 100%); padding: 1.25rem; overflow: visible }
 }
 
+@media (max-width: 700px), (max-height: 520px) { .stage .corner { right: 0.5rem; bottom: 0.5rem } }
+
 #helm {
   position: absolute;
   inset: 0;

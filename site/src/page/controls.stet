@@ -1,16 +1,18 @@
-// The one button that steers, and the pause menu.
+// The one button that steers, the few that don't, and the pause menu.
 import icons { Icon }
 import widgets/dialog
 import widgets/shortcuts { Command }
 import ./game
+import ./sound
 
-type Key = steer | pause
+type Key = steer | pause | mute
 
 const keys: List<Command<Key>> = [
   Command { id: Key.steer, label: "Steer", keys: "space" },
   Command { id: Key.steer, label: "Steer", keys: "enter" },
   Command { id: Key.pause, label: "Pause", keys: "escape" },
   Command { id: Key.pause, label: "Pause", keys: "p" },
+  Command { id: Key.mute, label: "Mute", keys: "m" },
 ]
 
 var listener = shortcuts.Listener()
@@ -24,6 +26,7 @@ pub fn hear_key(event: KeyEvent) {
   match key {
     :steer => game.press()
     :pause => game.pause()
+    :mute => sound.toggle()
   }
 }
 
@@ -46,8 +49,17 @@ pub view Controls() {
         <Icon name={icons.skip_forward}/>
       </button>
     }
+    <button aria-label="Mute" aria-pressed={sound.is_muted} on.click={toggle_sound()}>
+      <Icon name={if sound.is_muted { icons.volume_x } else { icons.volume_2 }}/>
+    </button>
     <button aria-label="Pause" on.click={game.pause()}><Icon name={icons.pause}/></button>
   </div>
+}
+
+// The focus goes back to the helm, or the next press of Space would be taken by the Mute button.
+fn toggle_sound() {
+  sound.toggle()
+  Window.focus("helm")
 }
 
 pub view PauseMenu() {

@@ -67,3 +67,16 @@ test "going to another tab pauses the dive" {
   tab.show()
   expect tab.is_visible("Paused")
 }
+
+test "muting neither steers nor takes over Space, and is remembered" {
+  tab = diving()
+  tab.click("Mute")
+  expect not has_steered(tab)
+  tab.press("space")
+  expect has_steered(tab)
+  tab.reload()
+  tab.click("Dive")
+  expect tab.attribute("Mute", "aria-pressed") == "true"
+  tab.press("m")
+  expect tab.attribute("Mute", "aria-pressed") == "false"
+}
