@@ -4,7 +4,6 @@ import widgets/toasts { ToastList }
 import ./page/controls { Controls, PauseMenu }
 import ./page/game
 import ./page/hud { Hud }
-import ./page/sound
 import ./page/stage { Stage }
 import ./page/results { Results }
 import ./page/strip { Strip }
@@ -13,14 +12,7 @@ import ./page/title { Title }
 const config = site.Config { base: "./", wasm: ["site/src/picture/patch"] }
 
 view Page() {
-  <main
-    class="dark"
-    on.click={sound.wake()}
-    on.keydown={
-      sound.wake()
-      controls.hear_key(event)
-    }
-  >
+  <main class="dark" on.keydown={controls.hear_key(event)}>
     <div class="stage">
       <Stage/>
       if game.phase == :diving { <Controls/> }

@@ -13,9 +13,16 @@ pub fn toggle() { @muting.set(not @is_muted) }
 
 var audio: AudioContext? = none
 
-// A browser allows sound only once a click or a key press has asked for it.
-pub action wake() {
-  skip if running
+// A browser allows sound only once a click or a key press has asked for it. Escape doesn't count.
+task wake_on_input {
+  document.on_click(_ => wake())
+  document.on_keydown(event => if event.key != "Escape" { wake() })
+  await until false
+}
+
+// A browser that refuses never answers, so each try replaces the last.
+action wake() {
+  restart if running
 
   if @audio is none and window.supports("AudioContext") { @audio = AudioContext() }
   context = @audio else return
