@@ -6,6 +6,9 @@ import ./lens { Lens, Screen }
 import ./patch { Axis, Patch }
 
 pub data Tile { level: Level, column: Int, row: Int }
+  where is_in_reach(level, column) and is_in_reach(level, row)
+
+fn is_in_reach(level: Level, index: Int) -> Bool { -(7 << level) <= index < (7 << level) }
 
 // A tile is half as wide as the view's radius at the top of its level.
 pub fn side_at(level: Level) -> Int { plane.units_per_one >> level }
@@ -22,6 +25,9 @@ pub table Grade | pixels: Int {
 
 // Each tile has a border of one extra pixel, so that it blends into its neighbors with no seam.
 pub fn Tile.patch(self, grade: Grade) -> Patch {
+  // Even at the sea floor, the pixels are far enough apart for an Axis to accept them.
+  claim never panics
+
   Patch { across: axis(@level, @column, grade), down: axis(@level, @row, grade), level: @level }
 }
 

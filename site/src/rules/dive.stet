@@ -40,6 +40,13 @@ pub fn Dive.ending(self) -> Ending? {
 pub fn Dive.after_tick(take self, is_pressed: Bool) -> Dive {
   claim if @ending() is none { result.depth() == @depth() + 1 } else { result == self }
 
+  // The score and the air change only by a survey of the new view, on every fifth tick.
+  claim if @ending() is none and result.depth() % 5 == 0 {
+    result.tally == @tally.after(Survey.of(result.camera.view).share(:shore), result.level())
+  } else {
+    result.tally == @tally
+  }
+
   if @ending() is not none { return self }
   var next = self
   next.camera = next.camera.after_tick(is_pressed)

@@ -37,3 +37,39 @@ pub fn Playthrough.tick(edit self, is_pressed: Bool) {
 pub fn Playthrough.recording(self) -> Recording {
   Recording { site: @site, presses: @presses, end: @dive.depth() }
 }
+
+// Whether this is the start of the recorded dive, or the whole of it, with no press missed.
+pub spec fn Playthrough.follows(self, script: Recording) -> Bool {
+  @site == script.site
+    and @dive.depth() <= script.end
+    and @presses.is_prefix_of(script.presses)
+    and every i in @presses.size..script.presses.size { script.presses[i] >= @dive.depth() }
+}
+
+// A replay that has run to its end has the same presses, view, score and air as the original.
+pub proof fn replays_exactly(original: Playthrough, replay: Playthrough) {
+  require replay.follows(original.recording())
+  require replay.dive.depth() == original.dive.depth() or replay.dive.ending() is not none
+  claim replay == original
+
+  later_presses_change_nothing(replay.site, replay.presses, original.presses, replay.dive.depth())
+  if replay.dive.ending() is not none {
+    stays_ended(original.site, original.presses, replay.dive.depth(), original.dive.depth())
+  }
+}
+
+proof fn later_presses_change_nothing(site: Site, early: [Depth], all: [Depth], depth: Int) {
+  require early.is_prefix_of(all), every i in early.size..all.size { all[i] >= depth }
+  claim played(site, early, depth) == played(site, all, depth)
+  decreases max(depth, 0)
+
+  if depth > site.depth { later_presses_change_nothing(site, early, all, depth - 1) }
+}
+
+proof fn stays_ended(site: Site, presses: [Depth], from: Int, to: Int) {
+  require site.depth <= from <= to, played(site, presses, from).ending() is not none
+  claim played(site, presses, to) == played(site, presses, from)
+  decreases to - from
+
+  if from < to { stays_ended(site, presses, from, to - 1) }
+}

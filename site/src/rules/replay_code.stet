@@ -47,6 +47,11 @@ pub fn read(code: Str) -> Recording {
 }
 
 fn body_of(recording: Recording) -> List<Word> {
+  claim result.size == recording.presses.size + 3
+  claim result[0] == edition * base + Int(recording.site)
+  claim result[1] == recording.end and result[2] == recording.presses.size
+  claim every i, press in recording.presses { result[i + 3] == press }
+
   var body: List<Word> = [
     edition * base + Int(recording.site),
     recording.end,
@@ -76,7 +81,15 @@ fn check_of(body: [Word]) -> Word {
   check
 }
 
+spec fn spells(code: [u8], words: [Word]) -> Bool {
+  code.size == 2 * words.size and every i, word in words {
+    code[2 * i] == letter_for(word / base) and code[2 * i + 1] == letter_for(word % base)
+  }
+}
+
 fn spell(words: [Word]) -> Text {
+  claim spells(result, words)
+
   var code = ""
   for word in words {
     code.push(letter_for(word / base))
@@ -87,6 +100,10 @@ fn spell(words: [Word]) -> Text {
 }
 
 fn words_in(code: Str) -> List<Word>? {
+  claim every words: List<Word> {
+    if spells(code, words) { result == words }
+  }
+
   if code.size % 2 != 0 { return none }
   var words = List<Word>()
   for i in 0..code.size / 2 {

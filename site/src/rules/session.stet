@@ -14,6 +14,8 @@ const longest_frame_ms = 250.0
 type Pilot = player(is_pressing: Bool) | replay(script: Recording) | surfaced
 
 pub type Session { pub readonly playthrough: Playthrough, pilot: Pilot, spare_ms: F64 = 0.0 }
+  // A replay has made just the presses that its script has, so far.
+  claim if @pilot is :replay(script) { @playthrough.follows(script) }
 
 pub fn Session.play(site: Site) -> Session {
   Session { playthrough: Playthrough(site), pilot: :player(false) }
@@ -76,4 +78,12 @@ fn Session.tick(edit self) {
 // Returns how far the clock has got toward the next tick, from 0 to 1.
 pub fn Session.progress(self) -> F64 {
   if @is_over() { 0.0 } else { @spare_ms / tick_ms }
+}
+
+// However a replay's frames fell, it finishes as the very dive that was recorded.
+pub proof fn ends_as_recorded(original: Playthrough, session: Session) {
+  require session.pilot == :replay(original.recording()) and session.is_over()
+  claim session.playthrough == original
+
+  playthrough.replays_exactly(original, session.playthrough)
 }
