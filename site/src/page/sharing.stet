@@ -35,7 +35,7 @@ task follow_link {
 
   // A friend's code shouldn't stay in the address during a dive of the player's own.
   await until game.phase == :diving and not game.session.is_replay()
-  router.replace("/")
+  window.history.replace_state(window.history.state, "", window.location.pathname)
 }
 
 pub view ReplayForm() {
