@@ -14,7 +14,7 @@ var in_hand = Set<Tile>()
 pub var revision = 0
 
 // Tiles that are no longer wished for are kept until there are this many, in case of a turn.
-const roomy_size = 600
+const roomy_size = 400
 
 pub fn plate_for(tile: Tile) -> Plate? { @plates.get(tile) }
 

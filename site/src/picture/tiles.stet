@@ -68,25 +68,39 @@ pub data Job { tile: Tile, grade: Grade }
 
 // Lists all that's worth painting for this camera, with the most urgent first.
 pub fn wish_list(screen: Screen, camera: Camera, is_moving: Bool) -> List<Job> {
+  if is_moving { wishes_in_motion(screen, camera) } else { wishes_at_rest(Lens(screen, camera)) }
+}
+
+fn wishes_at_rest(lens: Lens) -> List<Job> {
+  var jobs = List<Job>()
+  for grade in grades_for(lens.screen) {
+    jobs.append(jobs_for(lens, lens.level(), grade))
+    if grade == :draft or next_layer_opacity(lens) > 0.0 {
+      jobs.append(jobs_for(lens, lens.level() + 1, grade))
+    }
+  }
+
+  jobs
+}
+
+fn wishes_in_motion(screen: Screen, camera: Camera) -> List<Job> {
   now = Lens(screen, camera)
   level = now.level()
-  next = min(level + 1, plane.last_level)
-  var jobs = List<Job>()
-  for grade in grades_for(screen) {
-    if not is_moving {
-      add_jobs(edit jobs, now, level, grade)
-      if grade == :draft or next_layer_opacity(now) > 0.0 { add_jobs(edit jobs, now, next, grade) }
-      continue
-    }
+  next_appears = Lens(screen, forecast(camera, F64(level) + fade_start))
+  next_takes_over = Lens(screen, forecast(camera, F64(level) + 1.0))
+  third_appears = Lens(screen, forecast(camera, F64(level) + 1.0 + fade_start))
 
-    // A layer that's fading out isn't worth sharpening, and nor is the rim of one that's fading in.
-    is_coarse = grade is :draft | :rough
-    if grade == :draft or next_layer_opacity(now) == 0.0 { add_jobs(edit jobs, now, level, grade) }
-    ahead = Lens(screen, forecast(camera, F64(level) + (if is_coarse { fade_start } else { 1.0 })))
-    add_jobs(edit jobs, ahead, next, grade)
-    if grade == :draft and level + 2 <= plane.last_level {
-      add_jobs(edit jobs, Lens(screen, forecast(camera, F64(next) + fade_start)), level + 2, grade)
-    }
+  var jobs = jobs_for(now, level, :draft)
+  jobs.append(jobs_for(next_appears, level + 1, :draft))
+  jobs.append(jobs_for(third_appears, level + 2, :draft))
+
+  // A layer that's fading out isn't worth sharpening, and nor is the rim of one that's fading in.
+  for grade in grades_for(screen) {
+    if grade == :draft { continue }
+    if next_layer_opacity(now) == 0.0 { jobs.append(jobs_for(now, level, grade)) }
+    jobs.append(
+      jobs_for(if grade == :rough { next_appears } else { next_takes_over }, level + 1, grade)
+    )
   }
 
   jobs
@@ -106,12 +120,13 @@ fn forecast(camera: Camera, levels: F64) -> Camera {
 }
 
 // The middle of the screen comes first, since that's where the player is looking.
-fn add_jobs(edit jobs: List<Job>, lens: Lens, level: Level, grade: Grade) {
+fn jobs_for(lens: Lens, level: Int, grade: Grade) -> List<Job> {
+  if level > plane.last_level { return [] }
   side = F64(side_at(level))
   tiles = visible(lens, level).sorted_by(tile => {
     (x, y) = (F64(tile.column) + 0.5 - lens.x / side, F64(tile.row) + 0.5 - lens.y / side)
     (4.0 * (x * x + y * y)).to_int_clamped()
   })
 
-  for tile in tiles { jobs.push(Job { tile, grade }) }
+  tiles.map(tile => Job { tile, grade })
 }
