@@ -60,8 +60,6 @@ button.large { min-height: 3rem; font-size: 1.1rem; font-weight: 650 }
   .panel { justify-self: center; width: min(34rem, 100%); padding: 1.25rem; overflow: visible }
 }
 
-@media (max-width: 700px), (max-height: 520px) { .stage .corner { right: 0.5rem; bottom: 0.5rem } }
-
 #helm {
   position: absolute;
   inset: 0;
@@ -85,6 +83,14 @@ button.large { min-height: 3rem; font-size: 1.1rem; font-weight: 650 }
   background: var(--glass);
 }
 
+@media (max-width: 700px), (max-height: 520px) {
+  .corner { right: 0.5rem; bottom: 0.5rem; gap: 0.25rem }
+  .corner button { width: 2.75rem; height: 2.75rem }
+}
+
 .pause-menu[open] { display: grid; gap: 0.6rem; width: min(18rem, 90vw); background: var(--night); text-align: center }
 .pause-menu > * { margin: 0 }
 .pause-menu h2 { font-size: 1.8rem; font-weight: 500 }
+
+/* At the bottom, a toast would cover the buttons on a phone. */
+.toasts { --toasts-inset: 1rem 1rem auto auto }

@@ -45,3 +45,25 @@ test "the pointer is drawn where a press would go" {
   expect color_at(tab, 0.3, 0.0).r > 150 and color_at(tab, 0.56, 0.0).r > 200
   expect is_black(color_at(tab, 0.52, 0.0)) and is_black(color_at(tab, -0.3, 0.0))
 }
+
+test "every screen fits a small phone" {
+  tab = open_game()
+  tab.resize(320, 568)
+  expect not tab.overflows_horizontally(css("main"))
+  tab.click("Watch an example")
+  expect not tab.bounding_box(css(".sonar")).overlaps(tab.bounding_box(css(".corner")))
+  expect not tab.bounding_box(css(".score")).overlaps(tab.bounding_box(css(".depth")))
+  tab.reload()
+  tab.click("Dive")
+  tab.click("Pause")
+  tab.click("Surface now")
+  expect not tab.overflows_horizontally(css("main"))
+  again = tab.bounding_box("Dive again")
+  expect again.y + again.height <= 568.0
+}
+
+test "clicking and typing at random breaks nothing" {
+  set_time_limit(120s)
+  tab = open_game()
+  tab.run_random_steps(40)
+}

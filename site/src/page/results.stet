@@ -20,7 +20,7 @@ table story(ending: Ending?) -> Str {
   some(:sea_floor)   => "The coast goes on forever, but the numbers that draw it end here."
   some(:lost_at_sea) => "The coast slipped away, and the air ran out. Aim for knots and spirals."
   some(:swallowed)   => "The air ran out in the dark. Aim a little to the wet side of the coast."
-  none               => "The dive was ended with air to spare."
+  none               => "The dive ended early, with air to spare."
 }
 
 pub view Results() {

@@ -1,6 +1,7 @@
-import test_tabs { BrowserTab, css, wait }
+import test_tabs { BrowserTab, TestColor, css, wait }
 import ../helpers { open_game, text_of }
-import ../picture/patch { Patch }
+import ../picture/patch { Axis, Patch }
+import ../rules/plane { View }
 import ../rules/postcards
 import ../rules/session { Session }
 
@@ -34,24 +35,39 @@ test "a dive that drifts off the coast ends with its figures and five postcards"
   expect tab.texts(css(".strip strong")) == cards.map(card => scale.magnification(card.view.depth))
 }
 
-test "a postcard shows its own view, and a click puts that on the stage" {
+// Whether the color is within a few pixels of the middle of the view's postcard.
+fn is_in_middle(color: TestColor, view: View) -> Bool {
+  whole = Patch.postcard(view)
+  across = Axis { ..whole.across, first: view.center.x - 8 * whole.across.pitch, pixels: 16 }
+  down = Axis { ..whole.down, first: view.center.y - 8 * whole.down.pitch, pixels: 16 }
+  rgba = patch.paint(Patch { ..whole, across, down }).rgba
+  rgba.chunks(4).any(pixel => {
+    (color.r - Int(pixel[0])).abs()
+        + (color.g - Int(pixel[1])).abs()
+        + (color.b - Int(pixel[2])).abs()
+      <= 6
+  })
+}
+
+fn middle_of(tab: BrowserTab, selector: Str) -> TestColor {
+  box = tab.bounding_box(css(selector))
+  tab.color_at(css(selector), box.width / 2.0, box.height / 2.0)
+}
+
+test "each postcard shows its own view, and a click puts that on the stage" {
   set_time_limit(120s)
   tab = lost_in_the_valley()
-  first = css(".strip li:first-child canvas")
-  painting =
-    patch.paint(Patch.postcard(postcards.choose(drifted_from_the_valley().dive().sights)[0].view))
-  box = tab.bounding_box(css("#stage"))
-  before = tab.color_at(css("#stage"), box.width / 2.0, box.height / 2.0)
-  tab.click(css(".strip li:first-child button"))
-  wait(2s)
-  expect tab.attribute(css(".strip li:first-child button"), "aria-pressed") == "true"
-  expect tab.color_at(css("#stage"), box.width / 2.0, box.height / 2.0) != before
+  cards = postcards.choose(drifted_from_the_valley().dive().sights)
+  for i, card in cards {
+    expect is_in_middle(middle_of(tab, ".strip li:nth-child({i + 1}) canvas"), card.view)
+  }
 
-  // The middle of this card is in smooth water, so it needn't be read to the pixel.
-  card = tab.bounding_box(first)
-  seen = tab.color_at(first, card.width / 2.0, card.height / 2.0)
-  at = 4 * (225 * 600 + 300)
-  expect (seen.g - Int(painting.rgba[at + 1])).abs() < 30
+  // The second card is near the top of its level, where the stage shows that level's colors alone.
+  expect not is_in_middle(middle_of(tab, "#stage"), cards[1].view)
+  tab.click(css(".strip li:nth-child(2) button"))
+  wait(2s)
+  expect tab.attribute(css(".strip li:nth-child(2) button"), "aria-pressed") == "true"
+  expect is_in_middle(middle_of(tab, "#stage"), cards[1].view)
 }
 
 test "late presses don't throw the results away" {

@@ -25,3 +25,6 @@ h1 em { color: var(--sand) }
 .sites input { position: absolute; inset: 0; width: 100%; height: 100%; margin: 0; opacity: 0; cursor: pointer }
 .sites small { color: var(--mist); font-size: 0.8rem; font-weight: 400; line-height: 1.3 }
 .sites .best { color: var(--sand); font-weight: 600 }
+
+/* On a small screen the panel scrolls, and Dive stays within reach. */
+.large { position: sticky; bottom: 0.5rem }
