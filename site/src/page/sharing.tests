@@ -83,4 +83,7 @@ test "a link that was cut short says so" {
   tab = open_game("/?dive={short_code[..10]}")
   expect tab.texts(role(:alert)) == [explanation(:damaged)]
   expect tab.value("Replay a friend's dive") == short_code[..10]
+
+  // On a phone the form is below the fold, and the focus brings it into view.
+  expect tab.is_focused("Replay a friend's dive")
 }

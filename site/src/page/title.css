@@ -27,4 +27,4 @@ h1 em { color: var(--sand) }
 .sites .best { color: var(--sand); font-weight: 600 }
 
 /* On a small screen the panel scrolls, and Dive stays within reach. */
-.large { position: sticky; bottom: 0.5rem }
+.large { position: sticky; bottom: 0.5rem; box-shadow: 0 0 0 0.5rem var(--night) }
