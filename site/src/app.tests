@@ -46,6 +46,21 @@ test "the pointer is drawn where a press would go" {
   expect is_black(color_at(tab, 0.52, 0.0)) and is_black(color_at(tab, -0.3, 0.0))
 }
 
+test "a press leaves a cross where the pointer was, and the view starts toward it" {
+  tab = open_game()
+  tab.resize(501, 501)
+  tab.click("Dive")
+  wait(1010ms)
+  tab.press("space")
+  wait(100ms)
+  tab.press("p")
+  wait(200ms)
+
+  // The cross has come in from 0.5 to 0.42, and this is its left arm.
+  expect color_at(tab, 0.394, 0.0).r > 200
+  expect is_black(color_at(tab, 0.028, 0.0))
+}
+
 test "every screen fits a small phone" {
   tab = open_game()
   tab.resize(320, 568)
