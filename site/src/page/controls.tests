@@ -1,5 +1,7 @@
 import test_tabs { BrowserTab, css, wait }
 import ../helpers { open_game, text_of }
+import ../rules/recording { Recording }
+import ../rules/replay_code
 
 with test_tabs
 
@@ -27,6 +29,70 @@ test "Space, Enter, a click and a tap all steer" {
   }
 
   expect has_steered(tab)
+}
+
+// Ends the dive a moment later, and reads its presses from the replay code.
+fn presses_made(tab: BrowserTab) -> List<Int> {
+  wait(300ms)
+  tab.click("Pause")
+  tab.click("Surface now")
+  replay_code.read(text_of(tab, "code")).presses.map(press => Int(press))
+}
+
+type Button = key(name: Text) | mouse | finger
+
+fn push(tab: BrowserTab, button: Button, x: F64 = 100.0, y: F64 = 250.0) {
+  match button {
+    :key(name) => tab.key_down(name)
+    :mouse => {
+      tab.point_at(css(".stage"), x, y)
+      tab.pointer_down()
+    }
+    :finger => tab.finger_down(css(".stage"), x, y)
+  }
+}
+
+fn let_go(tab: BrowserTab, button: Button) {
+  match button {
+    :key(name) => tab.key_up(name)
+    :mouse => tab.pointer_up()
+    :finger => tab.finger_up()
+  }
+}
+
+test "a press lands on the tick when the button goes down, however long it's held" {
+  button = each(Button.key("space"), :key("enter"), :mouse, :finger)
+  tab = diving()
+  wait(10ms)
+  push(tab, button)
+  wait(300ms)
+  if button is :key(name) { tab.key_repeat(name) }
+  wait(300ms)
+  let_go(tab, button)
+
+  // The Island starts at depth 50, and half a second is 15 ticks.
+  expect presses_made(tab) == [65]
+}
+
+test "a tap steers from each corner of the stage, even through a gauge" {
+  tab = diving()
+  wait(10ms)
+  for (x, y) in [(20.0, 20.0), (180.0, 20.0), (20.0, 480.0), (197.0, 497.0)] {
+    push(tab, :finger, x: x, y: y)
+    let_go(tab, :finger)
+    wait(200ms)
+  }
+
+  expect presses_made(tab) == [65, 71, 77, 83]
+}
+
+test "the right button, other keys and the corner's buttons don't steer" {
+  tab = diving()
+  tab.right_click("Steer toward the pointer")
+  tab.press("x")
+  tab.press_in("Mute", each("space", "enter"))
+  expect tab.attribute("Mute", "aria-pressed") == "true"
+  expect presses_made(tab) == []
 }
 
 test "the key that starts a dive doesn't steer it, even if it's held" {
@@ -65,6 +131,42 @@ test "going to another tab pauses the dive" {
   tab.hide()
   wait(5s)
   tab.show()
+  expect tab.is_visible("Paused")
+}
+
+// Another window leaves the page in view, so all that the page hears is a blur. With a detail, the
+// event bubbles up to the window.
+fn go_to_another_window(tab: BrowserTab) { tab.fire_event(css("main"), "blur", detail: "0") }
+
+test "going to another window pauses the dive, each time, and no tick passes meanwhile" {
+  tab = diving()
+  for _ in 0..2 {
+    wait(10ms)
+    go_to_another_window(tab)
+    wait(5s)
+    expect tab.is_visible("Paused")
+    tab.click("Carry on")
+    wait(500ms)
+    expect not tab.is_visible("Paused")
+  }
+
+  tab.click("Pause")
+  tab.click("Surface now")
+  expect replay_code.read(text_of(tab, "code")).end == 95
+}
+
+test "a replay pauses too, when it's hidden or its window is left" {
+  script = Recording { site: :island, presses: [], end: 100 }
+  tab = open_game("/?dive={replay_code.write(script)}")
+  wait(500ms)
+  expect not tab.is_visible("Paused")
+  if each(true, false) {
+    go_to_another_window(tab)
+  } else {
+    tab.fire_event(css("main"), "visibilitychange")
+  }
+
+  wait(5s)
   expect tab.is_visible("Paused")
 }
 
