@@ -10,14 +10,39 @@ pub fn step_limit(level: Level) -> Int { 200 + 60 * level }
 // An orbit after some steps: z, and its derivative with respect to c.
 pub data Orbit { steps: Int = 0, x: F64 = 0.0, y: F64 = 0.0, dx: F64 = 0.0, dy: F64 = 0.0 }
 
+// Where an orbit ends up, taken one step at a time. The loops below are proved to agree with it.
+spec fn fate(z: Orbit, cx: F64, cy: F64, limit: Int) -> Orbit? {
+  require limit <= Int.max_value()
+  decreases max(limit - z.steps, 0)
+
+  if not (z.x * z.x + z.y * z.y <= escape_radius_squared) { return z }
+  if z.steps >= limit { return none }
+  next = Orbit {
+    steps: z.steps + 1,
+    x: z.x * z.x - z.y * z.y + cx,
+    y: 2.0 * z.x * z.y + cy,
+    dx: 2.0 * (z.x * z.dx - z.y * z.dy) + 1.0,
+    dy: 2.0 * (z.x * z.dy + z.y * z.dx),
+  }
+
+  fate(next, cx, cy, limit)
+}
+
 // Returns the orbit as it escaped, or none for a point that's black.
 pub fn escape(cx: F64, cy: F64, limit: Int) -> Orbit? { follow(Orbit {}, cx, cy, limit) }
 
 fn follow(from: Orbit, cx: F64, cy: F64, limit: Int) -> Orbit? {
+  claim identical(result, if is_in_main_body(cx, cy) { none } else { fate(from, cx, cy, limit) })
+
   if is_in_main_body(cx, cy) { return none }
 
   var steps = from.steps, x = from.x, y = from.y, dx = from.dx, dy = from.dy
   while x * x + y * y <= escape_radius_squared {
+    invariant identical(
+      fate(Orbit { steps, x, y, dx, dy }, cx, cy, limit),
+      fate(from, cx, cy, limit),
+    )
+
     if steps >= limit { return none }
     (dx, dy) = (2.0 * (x * dx - y * dy) + 1.0, 2.0 * (x * dy + y * dx))
     (x, y) = (x * x - y * y + cx, 2.0 * x * y + cy)
@@ -32,11 +57,23 @@ const lanes = 4
 // Gives the same answers as `escape` for a row of points, but faster. Neighbors last about equally
 // long, so they run side by side until one escapes, and then each is finished by itself.
 pub fn escapes(xs: [F64], cy: F64, limit: Int) -> List<Orbit?> {
+  claim result.size == xs.size
+  claim every i, cx in xs { identical(result[i], escape(cx, cy, limit)) }
+
   var found = List<Orbit?>()
   for group in xs.chunks(lanes) {
+    invariant every i, orbit in found { identical(orbit, escape(xs[i], cy, limit)) }
+
     is_shared = group.size == lanes and not is_in_main_body(group[0], cy)
     starts = if is_shared { follow_together(group, cy, limit) } else { [Orbit {}; lanes] }
-    for i, cx in group { found.push(follow(starts[i], cx, cy, limit)) }
+    prove every i, cx in group { identical(cx, xs[found.size + i]) }
+    spec done = found.size
+    for i, cx in group {
+      invariant found.size == done + i
+      invariant every at, orbit in found { identical(orbit, escape(xs[at], cy, limit)) }
+
+      found.push(follow(starts[i], cx, cy, limit))
+    }
   }
 
   found
@@ -44,11 +81,24 @@ pub fn escapes(xs: [F64], cy: F64, limit: Int) -> List<Orbit?> {
 
 simd fn follow_together(group: [F64], cy: F64, limit: Int) -> [Orbit; lanes] {
   require group.size == lanes
+  claim every k in 0..lanes {
+    identical(fate(result[k], group[k], cy, limit), fate(Orbit {}, group[k], cy, limit))
+  }
 
   var cx = [0.0; lanes], x = [0.0; lanes], y = [0.0; lanes], dx = [0.0; lanes], dy = [0.0; lanes]
   var size = [0.0; lanes], steps = 0
   for k in 0..lanes { cx[k] = group[k] }
+  prove every k in 0..lanes { identical(cx[k], group[k]) }
   while steps < limit and size[0] + size[1] + size[2] + size[3] <= escape_radius_squared {
+    invariant every k in 0..lanes {
+      identical(size[k], x[k] * x[k] + y[k] * y[k])
+        and identical(
+          fate(Orbit { steps, x: x[k], y: y[k], dx: dx[k], dy: dy[k] }, group[k], cy, limit),
+          fate(Orbit {}, group[k], cy, limit),
+        )
+    }
+
+    prove every k in 0..lanes { size[k] <= escape_radius_squared }
     for k in 0..lanes {
       (dx[k], dy[k]) =
         (2.0 * (x[k] * dx[k] - y[k] * dy[k]) + 1.0, 2.0 * (x[k] * dy[k] + y[k] * dx[k]))

@@ -1,3 +1,5 @@
+import math { tau }
+
 test "well-known points of the set are black" {
   for (x, y) in [(0.0, 0.0), (-1.0, 0.0), (-2.0, 0.0), (0.0, 1.0), (-0.12, 0.75), (-1.755, 0.0)] {
     expect escape(x, y, 1000) is none
@@ -24,6 +26,17 @@ test "the shortcut takes in no point that would escape" {
       for _ in 0..200 { (x, y) = (x * x - y * y + cx, 2.0 * x * y + cy) }
       expect x * x + y * y <= 4.0
     }
+  }
+}
+
+// The cardioid is u/2 - u²/4 for each u in the unit disk, and the bulb is -1 + u/4.
+test "the shortcut ends within a millionth of the cardioid's edge, and of the bulb's" {
+  (size, is_inside) = each((0.999_999, true), (1.000_001, false))
+  for step in 0..100 {
+    angle = tau * (F64(step) + 0.5) / 100.0
+    (u, v) = (size * angle.cos(), size * angle.sin())
+    expect is_in_main_body(u / 2.0 - (u * u - v * v) / 4.0, v / 2.0 - u * v / 2.0) == is_inside
+    expect is_in_main_body(-1.0 + u / 4.0, v / 4.0) == is_inside
   }
 }
 
