@@ -17,7 +17,7 @@ fn Color.mixed(self, other: Color, share: F64) -> Color {
   }
 }
 
-pub const black = Color { red: 0.0, green: 0.0, blue: 0.0 }
+const black = Color { red: 0.0, green: 0.0, blue: 0.0 }
 
 // The colors drift from each of these zones to the next on the way down.
 table Zone | rock: Int | cliff: Int | beach: Int | surf: Int | shallows: Int | shelf: Int

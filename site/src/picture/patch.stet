@@ -61,19 +61,42 @@ pub data Painting {
   has_coast: Bool,
 }
 
+// Whether a row's first pixels are pure black just where a survey at that level would find black.
+spec fn shows_row(rgba: [u8], patch: Patch, row: Int, columns: Int) -> Bool {
+  require 0 <= row < patch.down.pixels, 0 <= columns <= patch.across.pixels
+
+  start = 4 * row * patch.across.pixels
+  start + 4 * columns <= rgba.size and every column in 0..columns {
+    at = start + 4 * column
+    (rgba[at] == 0 and rgba[at + 1] == 0 and rgba[at + 2] == 0)
+      == orbit.is_black(patch.across.position(column), patch.down.position(row), patch.level)
+  }
+}
+
 export fn paint(patch: Patch) -> Painting {
+  claim result.width == patch.across.pixels and result.height == patch.down.pixels
+  claim result.rgba.size == 4 * result.width * result.height
+  claim every row in 0..result.height { shows_row(result.rgba, patch, row, result.width) }
+
   palette = Palette(patch.level)
   limit = orbit.step_limit(patch.level)
   xs = List.filled_by(patch.across.pixels, column => patch.across.position(column))
   near = 4.0 * plane.to_float(patch.across.pitch)
   var rgba = List<u8>(), has_coast = false
   for row in 0..patch.down.pixels {
-    for found in orbit.escapes(xs, patch.down.position(row), limit) {
+    invariant rgba.size == 4 * row * xs.size
+    invariant every above in 0..row { shows_row(rgba, patch, above, xs.size) }
+
+    for column, found in orbit.escapes(xs, patch.down.position(row), limit) {
+      invariant rgba.size == 4 * (row * xs.size + column)
+      invariant every above in 0..row { shows_row(rgba, patch, above, xs.size) }
+      invariant shows_row(rgba, patch, row, column)
+
       if found is some(escape) {
         has_coast = has_coast or escape.distance() < near
-        add_pixel(edit rgba, palette.color(escape))
+        add_lit_pixel(edit rgba, palette.color(escape))
       } else {
-        add_pixel(edit rgba, colors.black)
+        add_pixel(edit rgba, 0, 0, 0)
       }
     }
   }
@@ -81,9 +104,16 @@ export fn paint(patch: Patch) -> Painting {
   Painting { width: patch.across.pixels, height: patch.down.pixels, rgba, has_coast }
 }
 
-fn add_pixel(edit rgba: List<u8>, color: Color) {
-  rgba.push(u8(color.red.to_int_clamped(0, 255)))
-  rgba.push(u8(color.green.to_int_clamped(0, 255)))
-  rgba.push(u8(color.blue.to_int_clamped(0, 255)))
+// A point that escapes on one of its last steps fades almost to black, but never all the way.
+fn add_lit_pixel(edit rgba: List<u8>, color: Color) {
+  red = u8(color.red.to_int_clamped(0, 255))
+  green = u8(color.green.to_int_clamped(0, 255))
+  add_pixel(edit rgba, red, green, u8(color.blue.to_int_clamped(1, 255)))
+}
+
+fn add_pixel(edit rgba: List<u8>, red: u8, green: u8, blue: u8) {
+  rgba.push(red)
+  rgba.push(green)
+  rgba.push(blue)
   rgba.push(255)
 }

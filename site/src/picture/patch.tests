@@ -1,3 +1,7 @@
+import ../rules/replay_code
+import ../rules/session { Session }
+import ../rules/survey { Survey }
+
 const tenth = plane.units_per_one / 10
 
 // Paints a square of four pixels by four, whose first pixel is this many tenths from the origin.
@@ -13,6 +17,53 @@ test "the set is black, and pixels go across before they go down" {
   pixels = paint_at(0, 0, 2 * tenth).rgba.chunks(4).map(is_black)
   expect pixels[..4] == [true, true, false, false]
   expect pixels[12..] == [true, false, false, false]
+}
+
+// To the right of 1/4 on the real axis, every point escapes, and the nearer ones take longer.
+fn steps_to_escape(units: Int) -> Int {
+  var z = 0.0, steps = 0
+  while z <= 100.0 { (z, steps) = (z * z + plane.to_float(units), steps + 1) }
+  steps
+}
+
+test "a point that escapes on the last step isn't black, and one that needs another step is" {
+  level = each(0..=plane.last_level)
+  limit = 200 + 60 * level
+  var slow = plane.units_per_one / 4, quick = plane.units_per_one
+  while quick - slow >= 2 * finest_pitch {
+    middle = (slow + quick) / 2
+    if steps_to_escape(middle) > limit { slow = middle } else { quick = middle }
+  }
+
+  expect (steps_to_escape(slow), steps_to_escape(quick)) == (limit + 1, limit)
+  across = Axis { first: slow, pitch: quick - slow, pixels: 2 }
+  rgba = paint(Patch { across, down: Axis { ..across, first: 0, pixels: 1 }, level }).rgba
+  expect rgba.chunks(4).map(is_black) == [true, false]
+}
+
+test "down the example dive, the picture is black at just the cells where the survey is" {
+  set_time_limit(120s)
+  var session = Session.replay(replay_code.read(replay_code.example))
+  session.skip_to_end()
+
+  // With these radii, a pixel can be put exactly on each cell's middle.
+  views = session.dive().sights.map(sight => sight.view).filter(view => view.radius() % 24 == 0)
+  expect views.size == 19 and views.any(view => view.depth > 2800)
+  var black_cells = 0
+  for view in views {
+    half_cell = view.radius() / 24
+    across = Axis { first: view.center.x - 23 * half_cell, pitch: 2 * half_cell, pixels: 24 }
+    down = Axis { ..across, first: view.center.y - 23 * half_cell }
+    pixels = paint(Patch { across, down, level: view.depth / 75 }).rgba.chunks(4).map(is_black)
+    terrain = Survey.of(view).terrain
+    for i, cell in survey.cells {
+      expect pixels[(cell.y + 23) / 2 * 24 + (cell.x + 23) / 2] == (terrain[i] == :black)
+    }
+
+    black_cells += terrain.count(found => found == :black)
+  }
+
+  expect black_cells > 0
 }
 
 test "open water is blue" {

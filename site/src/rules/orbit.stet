@@ -28,6 +28,12 @@ spec fn fate(z: Orbit, cx: F64, cy: F64, limit: Int) -> Orbit? {
   fate(next, cx, cy, limit)
 }
 
+// What the picture and the survey both have to mean by black. The limit is written out again here,
+// so that neither can drift from it.
+pub spec fn is_black(cx: F64, cy: F64, level: Level) -> Bool {
+  is_in_main_body(cx, cy) or fate(Orbit {}, cx, cy, 200 + 60 * level) is none
+}
+
 // Returns the orbit as it escaped, or none for a point that's black.
 pub fn escape(cx: F64, cy: F64, limit: Int) -> Orbit? { follow(Orbit {}, cx, cy, limit) }
 

@@ -1,7 +1,7 @@
 // Measures how much coastline a view has. The grid is fixed to the view's circle, and nothing here
 // knows about a screen or a clock.
 import ./orbit
-import ./plane { View }
+import ./plane { Coordinate, View }
 
 pub const cells_across = 24
 
@@ -27,7 +27,21 @@ fn cells_in_circle() -> List<Cell> {
 pub data Survey { terrain: List<Terrain> }
 
 pub fn Survey.of(view: View) -> Survey {
+  claim result.terrain.size == 448
+  claim every i, cell in cells {
+    (result.terrain[i] == :black) == orbit.is_black(
+      position(view.center.x, cell.x, view),
+      position(view.center.y, cell.y, view),
+      view.depth / 75,
+    )
+  }
+
   Survey { terrain: cells.map(cell => terrain_at(view, cell)) }
+}
+
+// Where a cell's middle is along one axis. The view's radius is 24 half cells.
+pub spec fn position(center: Coordinate, half_cells: Int, view: View) -> F64 {
+  plane.to_float(center) + F64(half_cells) * (plane.to_float(view.radius()) / 24.0)
 }
 
 // A cell is shore if the edge of the set comes within about an eighth of a cell of its middle. On
@@ -43,6 +57,10 @@ fn terrain_at(view: View, cell: Cell) -> Terrain {
 pub type Percent = Int where 0 <= it <= 100
 
 pub fn Survey.share(self, kind: Terrain) -> Percent {
+  // It's a percentage, rounded down.
+  spec hundredths = 100 * @terrain.count(found => found == kind)
+  claim if @terrain.size > 0 { 0 <= hundredths - result * @terrain.size < @terrain.size }
+
   if @terrain.is_empty() { return 0 }
   100 * @terrain.count(found => found == kind) / @terrain.size
 }
