@@ -1,0 +1,96 @@
+import math { tau }
+import test_tabs { BrowserTab, css, wait }
+import ../helpers { open_game, text_of }
+import ../picture/patch { Axis, Patch }
+import ../rules/plane { View }
+import ../rules/replay_code
+import ../rules/session { Session }
+
+with test_tabs
+
+// In a window of 300 pixels, a layer has this many points to the radius at the top of its level.
+const sharpness = 256
+
+// A plain model of one layer, with no lens, tiles or atlas. The color at a spot is blended from the
+// four points round it.
+fn layer_color(view: View, right: F64, down: F64, level: Int) -> List<F64> {
+  pitch = (plane.widest_radius >> level) / sharpness
+  (columns, x_share) = points_round(view.center.x, right, pitch)
+  (rows, y_share) = points_round(view.center.y, down, pitch)
+  rgba = patch.paint(Patch { across: columns, down: rows, level }).rgba
+  List.filled_by(3, channel => {
+    top = blend(F64(rgba[channel]), F64(rgba[channel + 4]), x_share)
+    bottom = blend(F64(rgba[channel + 8]), F64(rgba[channel + 12]), x_share)
+    blend(top, bottom, y_share)
+  })
+}
+
+// Returns the grid's points on either side of a spot, and how far it is from one to the other.
+fn points_round(center: Int, offset: F64, pitch: Int) -> (Axis, F64) {
+  spot = center + offset.floor().to_int_clamped()
+  first = spot - (spot - pitch / 2).floor_mod(pitch)
+  (Axis { first, pitch, pixels: 2 }, (F64(center - first) + offset) / F64(pitch))
+}
+
+fn blend(from: F64, to: F64, share: F64) -> F64 { from + (to - from) * share }
+
+// Returns how far the stage's colors are from the model's, on average, out of 255.
+fn error_on_stage(tab: BrowserTab, view: View) -> F64 {
+  box = tab.bounding_box(css("#stage"))
+  radius = 0.46 * min(box.width, box.height)
+  units_per_pixel = F64(plane.widest_radius) / (F64(view.depth) / 75.0).exp2() / radius
+  level = view.depth / 75
+  next_share = max(F64(view.depth % 75) / 75.0 - 0.4, 0.0) / 0.6
+  var total = 0.0
+  for i in 0..100 {
+    // These two rings are between the pointer's track and the rim, clear of the instruments.
+    (distance, angle) = (radius * if i % 2 == 0 { 0.68 } else { 0.9 }, F64(i) * tau / 100.0)
+    x = (box.width / 2.0 + distance * angle.cos()).floor() + 0.5
+    y = (box.height / 2.0 + distance * angle.sin()).floor() + 0.5
+    right = (x - box.width / 2.0) * units_per_pixel
+    down = (y - box.height / 2.0) * units_per_pixel
+    own = layer_color(view, right, down, level)
+    next = layer_color(view, right, down, min(level + 1, 40))
+    seen = tab.color_at(css("#stage"), x, y)
+    for channel, value in [seen.r, seen.g, seen.b] {
+      total += (F64(value) - blend(own[channel], next[channel], next_share)).abs()
+    }
+  }
+
+  total / 300.0
+}
+
+// Rounding leaves an error of under 2. Half the sharpness, or a tick's lag, is over 6.
+test "the stage shows the view at full sharpness all the way down, and at the sea floor" {
+  set_time_limit(180s)
+  var example = Session.replay(replay_code.read(replay_code.example))
+  example.skip_to_end()
+  tab = open_game()
+  tab.set_frame_rate(5)
+  tab.visit("/?dive={replay_code.example}")
+
+  // At 50 and 98 seconds, the next layer is fading in. The dive ends a third of a second later.
+  var now = 0
+  for second in [11, 50, 76, 96, 98, 99] {
+    // A tiny window is quick to paint, so it's opened up only for a look.
+    tab.resize(40, 40)
+    wait(1s * (second - now - 1))
+    tab.resize(300, 300)
+    wait(1s)
+    now = second
+    depth = min(50 + 30 * second, 3000)
+    sight = example.dive().sights.first_where(it => it.view.depth == depth) else panic("no survey")
+    expect error_on_stage(tab, sight.view) < 3.0
+  }
+
+  expect text_of(tab, "#zoom") == "×1.1 trillion"
+}
+
+test "the stage has the screen's own pixels, up to two to a point and 1,300 on its short side" {
+  (height, pixel_ratio, pixels) = each((100, 2.0, 200), (100, 3.0, 200), (700, 2.0, 1300))
+  tab = open_game()
+  tab.click("Dive")
+  tab.resize(height + 10, height, pixel_ratio: pixel_ratio)
+  wait(100ms)
+  expect tab.attribute(css("#stage"), "height") == "{pixels}"
+}
