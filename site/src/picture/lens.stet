@@ -12,6 +12,12 @@ pub fn Screen.radius(self) -> F64 { 0.46 * F64(max(min(@width, @height), 1)) }
 pub data Lens { screen: Screen, x: F64, y: F64, depth: F64, pixels_per_unit: F64 }
 
 pub fn Lens.new(screen: Screen, camera: Camera, progress: F64 = 0.0) -> Lens {
+  // The lens is as deep as the dive, plus the part of a tick that has passed.
+  spec ahead = if camera.view.depth < 3000 { progress } else { 0.0 }
+  claim if 0.0 <= progress <= 1.0 {
+    (result.depth - F64(camera.view.depth) - ahead).abs() <= 1e-9
+  }
+
   (from, to) = (camera.view, camera.next_view())
   depth = between(from.depth, to.depth, progress)
   magnification = (depth / F64(plane.ticks_per_level)).exp2()
@@ -34,7 +40,11 @@ pub fn Lens.screen_y(self, y: Int) -> F64 {
   F64(@screen.height) / 2.0 + (F64(y) - @y) * @pixels_per_unit
 }
 
-pub fn Lens.level(self) -> plane.Level { plane.level_at(@depth.to_int_clamped(0, plane.sea_floor)) }
+pub fn Lens.level(self) -> plane.Level {
+  claim if 0.0 <= @depth <= 3000.0 { F64(75 * result) <= @depth < F64(75 * result + 75) }
+
+  plane.level_at(@depth.to_int_clamped(0, plane.sea_floor))
+}
 
 // Returns how far the lens is from its level to the next, from 0 to 1.
 pub fn Lens.through_level(self) -> F64 { @depth / F64(plane.ticks_per_level) - F64(@level()) }

@@ -43,6 +43,15 @@ pub const card_height = 450
 // A postcard is as tall as the view's circle.
 pub fn Patch.postcard(view: View) -> Patch {
   claim never panics
+  claim result.level == view.depth / 75
+
+  // Its pixels are square, and it's centered on the view, with the widest whole pitch that fits.
+  spec across = result.across
+  spec down = result.down
+  claim across.pixels == 600 and down.pixels == 450 and across.pitch == down.pitch
+  claim across.first + 300 * across.pitch == view.center.x
+  claim down.first + 225 * down.pitch == view.center.y
+  claim 450 * down.pitch <= 2 * view.radius() < 450 * (down.pitch + 1)
 
   pitch = 2 * view.radius() / card_height
   Patch {

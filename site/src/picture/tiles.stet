@@ -27,8 +27,18 @@ pub table Grade | pixels: Int {
 pub fn Tile.patch(self, grade: Grade) -> Patch {
   // Even at the sea floor, the pixels are far enough apart for an Axis to accept them.
   claim never panics
+  claim result.level == @level
+  claim covers(result.across, @level, @column, grade) and covers(result.down, @level, @row, grade)
 
   Patch { across: axis(@level, @column, grade), down: axis(@level, @row, grade), level: @level }
+}
+
+// Whether the pixels inside the border divide the tile evenly, with a sample in the middle of each.
+spec fn covers(line: Axis, level: Level, index: Int, grade: Grade) -> Bool {
+  side = plane.units_per_one >> level
+  line.pixels == grade.pixels + 2
+    and line.pitch * grade.pixels == side
+    and 2 * (line.first + line.pitch - index * side) == line.pitch
 }
 
 fn axis(level: Level, index: Int, grade: Grade) -> Axis {

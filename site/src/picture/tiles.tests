@@ -41,6 +41,21 @@ test "drafts of three levels come before any sharpening, starting in the middle"
     == [10, 11, 12]
 }
 
+test "at every depth, each tile in view is asked for, and at rest as finely as the screen shows" {
+  is_moving = each(true, false)
+  for depth in 0..=3000 by 15 {
+    camera = camera_at(5000, -7000, depth)
+    lens = Lens(laptop, camera)
+    jobs = Set.of(wish_list(laptop, camera, is_moving))
+
+    // The next layer starts to fade in 30 ticks into a level.
+    grade = if is_moving and depth % 75 >= 30 { Grade.draft } else { Grade.finest }
+    for level in depth / 75..=depth / 75 + if depth % 75 > 30 { 1 } else { 0 } {
+      expect visible(lens, level).all(tile => jobs.has(Job { tile, grade }))
+    }
+  }
+}
+
 test "a small screen isn't painted more finely than it can show" {
   expect grades_for(Screen { width: 200, height: 400 }) == [:draft, :rough]
   expect grades_for(laptop) == [:draft, :rough, :fine, :finest]
