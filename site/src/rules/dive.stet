@@ -15,6 +15,8 @@ pub data Sight { view: View, shore: Percent }
 pub data Dive { camera: Camera, survey: Survey, tally: Tally, sights: List<Sight> }
 
 pub fn Dive.new(site: Site) -> Dive {
+  claim result.tally == Tally { score: 0, air: 1000 } and result.depth() == site.depth
+
   view = site.first_view()
   survey = Survey.of(view)
   Dive {
@@ -27,10 +29,17 @@ pub fn Dive.new(site: Site) -> Dive {
 
 pub fn Dive.depth(self) -> plane.Depth { @camera.view.depth }
 
-pub fn Dive.level(self) -> plane.Level { plane.level_at(@depth()) }
+pub fn Dive.level(self) -> plane.Level {
+  claim result == @camera.view.depth / 75
+
+  plane.level_at(@depth())
+}
 
 // Returns none while the dive can go on.
 pub fn Dive.ending(self) -> Ending? {
+  claim (result is none) == (@depth() < 40 * 75 and @tally.air > 0)
+  claim (result == :sea_floor) == (@depth() == 40 * 75)
+
   if @depth() == plane.sea_floor { return :sea_floor }
   if @tally.air > 0 { return none }
   if @survey.is_mostly_black() { :swallowed } else { :lost_at_sea }
@@ -40,11 +49,23 @@ pub fn Dive.ending(self) -> Ending? {
 pub fn Dive.after_tick(take self, is_pressed: Bool) -> Dive {
   claim if @ending() is none { result.depth() == @depth() + 1 } else { result == self }
 
+  // A press sets the target to the pointer's spot, and nothing else moves it.
+  spec is_steered = is_pressed and (old @ending()) is none
+  claim result.camera.target == if is_steered { @camera.pointer() } else { @camera.target }
+
   // The score and the air change only by a survey of the new view, on every fifth tick.
   claim if @ending() is none and result.depth() % 5 == 0 {
     result.tally == @tally.after(Survey.of(result.camera.view).share(:shore), result.level())
   } else {
     result.tally == @tally
+  }
+
+  // The sonar has that same survey, and the postcards are chosen from the views that were surveyed.
+  claim if @ending() is none and result.depth() % 5 == 0 {
+    sight = Sight { view: result.camera.view, shore: result.survey.share(:shore) }
+    result.survey == Survey.of(result.camera.view) and result.sights == @sights + [sight]
+  } else {
+    result.survey == @survey and result.sights == @sights
   }
 
   if @ending() is not none { return self }

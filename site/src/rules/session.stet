@@ -18,10 +18,14 @@ pub type Session { pub readonly playthrough: Playthrough, pilot: Pilot, spare_ms
   claim if @pilot is :replay(script) { @playthrough.follows(script) }
 
 pub fn Session.play(site: Site) -> Session {
+  claim result.playthrough == Playthrough(site) and result.pilot == :player(false)
+
   Session { playthrough: Playthrough(site), pilot: :player(false) }
 }
 
 pub fn Session.replay(script: Recording) -> Session {
+  claim result.playthrough == Playthrough(script.site) and result.pilot == :replay(script)
+
   Session { playthrough: Playthrough(script.site), pilot: :replay(script) }
 }
 
@@ -30,6 +34,11 @@ pub fn Session.dive(self) -> read Dive { @playthrough.dive }
 pub fn Session.is_replay(self) -> Bool { @pilot is :replay(_) }
 
 pub fn Session.is_over(self) -> Bool {
+  // Nothing but the air, the sea floor or surfacing ends a player's dive.
+  claim if @pilot is :player(_) {
+    result == (@dive().tally.air == 0 or @dive().depth() == 3000)
+  }
+
   if @dive().ending() is not none { return true }
   match @pilot {
     :player(_) => false
@@ -40,30 +49,61 @@ pub fn Session.is_over(self) -> Bool {
 
 // The press lands on the next tick to run. A replay takes no notice.
 pub fn Session.press(edit self) {
+  spec next_pilot = if old @pilot is :player(_) { Pilot.player(true) } else { old @pilot }
+  claim identical(self, Session { ..old self, pilot: next_pilot })
+
   if @pilot is :player(_) { @pilot = :player(true) }
 }
 
 // Ends the player's dive where it is.
 pub fn Session.surface(edit self) {
+  spec next_pilot = if old @pilot is :player(_) { Pilot.surfaced } else { old @pilot }
+  claim identical(self, Session { ..old self, pilot: next_pilot })
+
   if @pilot is :player(_) { @pilot = :surfaced }
 }
 
+// What running any number of ticks does. A press that was waiting lands on the first of them, and
+// the player's dive gets no other. A replay stays a replay of the same script.
+spec fn Session.has_run_on(self, from: Session) -> Bool {
+  (start, presses) = (from.dive().depth(), from.playthrough.presses)
+  if @dive().depth() <= start {
+    return @playthrough == from.playthrough and @pilot == from.pilot
+  }
+
+  @playthrough.site == from.playthrough.site and match from.pilot {
+    :player(true) => @pilot == :player(false) and @playthrough.presses == presses + [start]
+    :player(false) => @pilot == :player(false) and @playthrough.presses == presses
+    :replay(_) => @pilot == from.pilot
+    :surfaced => false
+  }
+}
+
 pub fn Session.advance(edit self, elapsed_ms: F64) {
+  claim @has_run_on(old self)
+
   @spare_ms += elapsed_ms.clamp(0.0, longest_frame_ms)
   while @spare_ms >= tick_ms and not @is_over() {
+    invariant @has_run_on(old self)
+
     @spare_ms -= tick_ms
     @tick()
   }
 }
 
 pub fn Session.skip_to_end(edit self) {
-  claim @is_over()
+  claim @is_over() and @has_run_on(old self)
 
-  while not @is_over() { @tick() }
+  while not @is_over() {
+    invariant @has_run_on(old self)
+
+    @tick()
+  }
 }
 
 fn Session.tick(edit self) {
   require not @is_over()
+  claim @dive().depth() == old @dive().depth() + 1 and @has_run_on(old self)
 
   is_pressed = match @pilot {
     :player(is_pressing) => is_pressing

@@ -24,6 +24,10 @@ pub fn Tally.after(self, shore: Percent, level: Level) -> Tally {
   claim if shore < 5 + level { result.score < @score or result.score == 0 }
   claim if shore < 5 + level { result.air < @air or result.air == 0 }
 
+  // It earns its share or costs its shortfall, counted once more for every five levels.
+  spec points = if shore >= 5 + level { shore } else { shore - (5 + level) }
+  claim result.score == max(@score + points * (1 + level / 5), 0)
+
   if is_rich(shore, level) {
     return Tally { score: @score + shore * multiplier(level), air: min(@air + 12, full_air) }
   }
