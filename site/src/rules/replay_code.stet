@@ -26,6 +26,8 @@ pub const example =
 
 // Takes the code out of a link, and drops any spaces or line breaks that it picked up on the way.
 pub fn find_in(pasted: Str) -> Text {
+  claim never panics
+
   (before, after) = pasted.cut_text("dive=")
   (code, _) = (after else before).cut('&')
   code.words().list().join("")
@@ -39,11 +41,39 @@ pub fn write(recording: Recording) -> Text {
 }
 
 pub fn read(code: Str) -> Recording {
+  claim never panics
+
   words = words_in(code) else fail Flaw.not_a_code
   if words.size < 4 { fail Flaw.not_a_code }
   if words[0] != check_of(words[1..]) { fail Flaw.damaged }
   if words[1] / base != edition { fail Flaw.other_edition }
   recording_in(words[1..]) else fail Flaw.damaged
+}
+
+// A slip in copying a code never gives some other dive.
+pub proof fn one_wrong_character_is_refused(good: Str, bad: Str, at: Int) {
+  require read(good) succeeds
+  require bad.size == good.size, 0 <= at < good.size, bad[at] != good[at]
+  require every i in 0..good.size { i == at or bad[i] == good[i] }
+  claim read(bad) fails
+
+  if words_in(good) is some(right) and words_in(bad) is some(wrong) {
+    // Just one word differs, and in one digit, so by at most 61 × 62.
+    word = at / 2
+    prove every i in 0..right.size { i == word or right[i] == wrong[i] }
+    prove 0 < (right[word] - wrong[word]).abs() < check_modulus
+    if word > 0 {
+      one_word_changes_the_check(right[1..], wrong[1..], word - 1)
+    } else {
+      prove right[1..] == wrong[1..]
+    }
+  }
+}
+
+pub proof fn a_missing_end_is_refused(whole: Str, start: Str) {
+  require read(whole) succeeds
+  require start.size < whole.size, whole.starts_with(start)
+  claim read(start) fails
 }
 
 fn body_of(recording: Recording) -> List<Word> {
@@ -74,8 +104,31 @@ fn recording_in(body: [Word]) -> Recording? {
   Recording { site, presses, end }
 }
 
+spec fn checksum(body: [Word]) -> Int {
+  claim 0 <= result < check_modulus
+
+  last = body.last() else return 0
+  (checksum(body[..body.size - 1]) * 101 + last) % check_modulus
+}
+
+proof fn one_word_changes_the_check(a: [Word], b: [Word], at: Int) {
+  require a.size == b.size, 0 <= at < a.size, 0 < (a[at] - b[at]).abs() < check_modulus
+  require every i in 0..a.size { i == at or a[i] == b[i] }
+  claim checksum(a) != checksum(b)
+  decreases a.size
+
+  last = a.size - 1
+  if at < last {
+    one_word_changes_the_check(a[..last], b[..last], at)
+  } else {
+    prove a[..last] == b[..last]
+  }
+}
+
 // Each word has its own weight, so a changed digit or two swapped words change the check.
 fn check_of(body: [Word]) -> Word {
+  claim result == checksum(body)
+
   var check = 0
   for word in body { check = (check * 101 + word) % check_modulus }
   check
@@ -100,6 +153,7 @@ fn spell(words: [Word]) -> Text {
 }
 
 fn words_in(code: Str) -> List<Word>? {
+  claim if result is some(words) { spells(code, words) }
   claim every words: List<Word> {
     if spells(code, words) { result == words }
   }

@@ -54,6 +54,7 @@ test "a code with a good check is still refused if no dive could have made it" {
   expect read(signed([66, 3000, 0])) fails Flaw.damaged
 }
 
+expect read(signed([0, 100, 0])) fails Flaw.other_edition
 expect read(signed([124, 100, 0])) fails Flaw.other_edition
 expect read("hello there!") fails Flaw.not_a_code
 
