@@ -61,6 +61,19 @@ test "a press leaves a cross where the pointer was, and the view starts toward i
   expect is_black(color_at(tab, 0.028, 0.0))
 }
 
+test "what's outside the scored circle is dimmed, and nothing inside it" {
+  tab = open_game()
+  tab.resize(501, 501)
+  tab.click("Dive")
+  tab.press("p")
+  wait(200ms)
+
+  // This is all open water, which changes little over so short a way.
+  (middle, inside) = (color_at(tab, 0.0, -0.9), color_at(tab, 0.0, -0.98))
+  expect (inside.b - middle.b).abs() < 15
+  expect color_at(tab, 0.0, -1.02).b < inside.b * 3 / 4
+}
+
 test "every screen fits a small phone" {
   tab = open_game()
   tab.resize(320, 568)

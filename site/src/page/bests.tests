@@ -28,6 +28,24 @@ test "the best dive outlasts a worse one and a reload, and can be watched" {
   expect text_of(tab, ".score dd, code") == "60 | Your best is 60 | {code}"
 }
 
+test "each site keeps its own best, and its link plays that dive" {
+  tab = open_game()
+  tab.click("Dive")
+  surface_after(tab, 550ms)
+  tab.click("Dive sites")
+  tab.click("Lightning Point")
+  expect not tab.is_visible("Watch your best here")
+  tab.click("Dive")
+  surface_after(tab, 550ms)
+  (score, code) = (text_of(tab, ".score dd:not(.standing)"), text_of(tab, "code"))
+  tab.click("Dive sites")
+  expect text_of(tab, "label:has(.best) strong") == "The Island | Lightning Point"
+  expect text_of(tab, ".best") == "Best 31 | Best {score}"
+  tab.click("Watch your best here")
+  wait(2s)
+  expect text_of(tab, "code") == code and replay_code.read(code).site == :lightning
+}
+
 test "a friend's dive doesn't become the player's best" {
   tab = open_game("/?dive={replay_code.write(Recording { site: :island, presses: [], end: 80 })}")
   wait(3s)

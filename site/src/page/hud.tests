@@ -24,6 +24,24 @@ test "the gauges show the dive as the rules have it" {
   expect tab.attribute(role(:progressbar, "Depth"), "aria-valuenow") == "3"
 }
 
+test "at level 8 points count twice, and a view needs 13% of shore" {
+  tab = open_game()
+  tab.click("Seahorse Valley")
+  tab.click("Dive")
+  expect text_of(tab, "#mark, #multiplier") == "2× points | Need 13%"
+  expect tab.count(css(".draining")) == 0
+}
+
+test "a frame that's a second late moves the dive on by only a quarter of a second" {
+  tab = open_game()
+  tab.set_frame_rate(1)
+  tab.click("Dive")
+  wait(7s)
+
+  // That's 52 ticks, so the last survey was at depth 100. At full speed it would have been ×11.
+  expect text_of(tab, "#zoom") == "×2.5"
+}
+
 test "the sonar has a dot for each sample, in the color of what's there" {
   tab = open_game()
   tab.click("Dive")
@@ -55,4 +73,14 @@ test "drifting into the set brings a warning, and the air falls" {
   expect tab.count(css(".draining")) == 1
   expect tab.attribute(role(:progressbar, "Air"), "aria-valuenow")
     == "{drifted(270).tally.air / 10}"
+}
+
+test "drifting out to sea brings its own warning" {
+  set_time_limit(120s)
+  tab = open_game()
+  tab.set_frame_rate(5)
+  tab.click("Seahorse Valley")
+  tab.click("Dive")
+  wait(15s)
+  expect text_of(tab, "#advice") == "Blank water is closing in"
 }
