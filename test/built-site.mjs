@@ -1,0 +1,173 @@
+#!/usr/bin/env node
+// Plays the built site from a subfolder in a real Chromium. Page tests can't do that: they're served
+// at the top of a site, have no workers, and can't look inside a saved picture.
+import assert from "node:assert/strict";
+import { spawn } from "node:child_process";
+import { once } from "node:events";
+import { mkdtempSync, readFileSync, rmSync, writeFileSync } from "node:fs";
+import { createServer } from "node:http";
+import { tmpdir } from "node:os";
+import { extname, join } from "node:path";
+import { setTimeout as sleep } from "node:timers/promises";
+
+const { SITE, SKIP_FILE, CHROME, CHROME_PATH } = process.env;
+const folder = "/games/shore/";
+const types = {
+  ".css": "text/css",
+  ".html": "text/html",
+  ".js": "text/javascript",
+  ".mjs": "text/javascript",
+  ".svg": "image/svg+xml",
+  ".wasm": "application/wasm",
+};
+
+const served = [];
+const missing = [];
+const server = createServer((request, response) => {
+  const path = new URL(request.url, home).pathname;
+  try {
+    assert(path.startsWith(folder));
+    const file = path.slice(folder.length) || "index.html";
+    const body = readFileSync(join(SITE, file));
+    served.push(file);
+    response.writeHead(200, { "content-type": types[extname(file)] ?? "text/plain" }).end(body);
+  } catch {
+    missing.push(path);
+    response.writeHead(404).end();
+  }
+}).listen(0, "127.0.0.1");
+
+await once(server, "listening");
+const home = `http://127.0.0.1:${server.address().port}${folder}`;
+
+// Chromium takes commands on one pipe and answers on another, and quits if they're closed.
+const profile = mkdtempSync(join(tmpdir(), "shore-"));
+const flags = [
+  "--headless",
+  "--no-sandbox",
+  "--disable-background-networking",
+  "--remote-debugging-pipe",
+  "--window-size=640,480",
+  `--user-data-dir=${profile}`,
+];
+const chromium = spawn(CHROME_PATH ?? CHROME ?? "chromium", flags, {
+  stdio: ["ignore", "ignore", "ignore", "pipe", "pipe"],
+});
+
+const waiting = new Map();
+const errors = [];
+let unread = "";
+chromium.stdio[4].setEncoding("utf8").on("data", (text) => {
+  const messages = (unread + text).split("\0");
+  unread = messages.pop();
+  for (const message of messages.map((each) => JSON.parse(each))) {
+    if (message.method === "Runtime.exceptionThrown") errors.push(message.params.exceptionDetails);
+    waiting.get(message.id)?.(message);
+  }
+});
+
+let sessionId;
+async function send(method, params = {}) {
+  const id = waiting.size + 1;
+  chromium.stdio[3].write(`${JSON.stringify({ id, sessionId, method, params })}\0`);
+  const { result, error } = await new Promise((resolve) => waiting.set(id, resolve));
+  assert.equal(error ?? result.exceptionDetails, undefined);
+  return result;
+}
+
+// Runs a function in the page.
+async function run(code, ...values) {
+  const expression = `(${code})(...${JSON.stringify(values)})`;
+  const options = { awaitPromise: true, returnByValue: true, userGesture: true };
+  return (await send("Runtime.evaluate", { expression, ...options })).result.value;
+}
+
+async function until(code, ...values) {
+  const deadline = Date.now() + 90_000;
+  while (!(await run(code, ...values))) {
+    assert(Date.now() < deadline, `this never came true: ${code} ${values}`);
+    await sleep(100);
+  }
+}
+
+// Waits for the button to be there and enabled, and clicks it.
+function click(label) {
+  return until((wanted) => {
+    const button = [...document.querySelectorAll("button:enabled")].find(
+      (each) => (each.ariaLabel ?? each.textContent) === wanted,
+    );
+    button?.click();
+    return button !== undefined;
+  }, label);
+}
+
+function texts(selector) {
+  return run((css) => [...document.querySelectorAll(css)].map((each) => each.textContent), selector);
+}
+
+async function play() {
+  const { targetId } = await send("Target.createTarget", { url: "about:blank" });
+  ({ sessionId } = await send("Target.attachToTarget", { targetId, flatten: true }));
+  await send("Runtime.enable");
+  await send("Emulation.setFocusEmulationEnabled", { enabled: true });
+  await send("Page.setDownloadBehavior", { behavior: "deny" });
+  await send("Page.navigate", { url: home });
+
+  console.log("The example reaches the sea floor with the score that it has outside a browser.");
+  await click("Watch an example");
+  await click("Skip to the end");
+  await until(() => document.querySelector("code") !== null);
+  assert.deepEqual(await texts("h1, dd"), ["The sea floor", "143,998", "×1.1 trillion", "98 s", "37"]);
+
+  console.log("The saved picture has each postcard, pixel for pixel.");
+  await run(() => {
+    const create = URL.createObjectURL;
+    URL.createObjectURL = (file) => create((window.saved = file));
+    navigator.clipboard.writeText = async (text) => (window.copied = text);
+  });
+  await click("Save postcards");
+  await until(() => window.saved !== undefined);
+  const matches = await run(async () => {
+    const picture = await createImageBitmap(window.saved);
+    const sheet = new OffscreenCanvas(picture.width, picture.height).getContext("2d");
+    sheet.drawImage(picture, 0, 0);
+    return [...document.querySelectorAll(".strip canvas")].map((card, i) => {
+      const shown = card.getContext("2d").getImageData(0, 0, 600, 450).data;
+      const kept = sheet.getImageData(30 + 630 * i, 30, 600, 450).data;
+      return new Set(shown).size > 100 && shown.every((value, at) => value === kept[at]);
+    });
+  });
+  assert.deepEqual(matches, [true, true, true, true, true]);
+
+  console.log("A link leads to the site's own folder, and the address stays there afterward.");
+  const [code] = await texts("code");
+  await click("Copy link");
+  await until(() => window.copied !== undefined);
+  const link = await run(() => window.copied);
+  assert.equal(link, `${home}?dive=${code}`);
+  await send("Page.navigate", { url: link });
+  await click("Skip to the end");
+  await click("Try to beat it");
+  await until(() => location.search === "");
+  assert.equal(await run(() => location.href), home);
+
+  assert(served.some((file) => file.endsWith(".wasm")), "the painter should run as Wasm");
+  assert.deepEqual({ missing, errors }, { missing: [], errors: [] });
+}
+
+try {
+  await once(chromium, "spawn");
+  await play();
+} catch (error) {
+  if (error.code === "ENOENT") writeFileSync(SKIP_FILE, "Chromium wasn't found.");
+  else {
+    console.error(error, { missing, errors });
+    process.exitCode = 1;
+  }
+} finally {
+  for (const pipe of chromium.stdio) pipe?.destroy();
+  if (chromium.kill()) await once(chromium, "exit");
+  server.close();
+  rmSync(profile, { recursive: true, force: true, maxRetries: 10 });
+  process.exit();
+}
