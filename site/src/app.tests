@@ -1,4 +1,4 @@
-import test_tabs { BrowserTab, TestColor, css, wait }
+import test_tabs { BrowserTab, TestColor, css, role, wait }
 import ./helpers { open_game, text_of }
 
 with test_tabs
@@ -72,6 +72,24 @@ test "what's outside the scored circle is dimmed, and nothing inside it" {
   (middle, inside) = (color_at(tab, 0.0, -0.9), color_at(tab, 0.0, -0.98))
   expect (inside.b - middle.b).abs() < 15
   expect color_at(tab, 0.0, -1.02).b < inside.b * 3 / 4
+}
+
+test "as the air runs out at sea, dark water closes in from the rim, but not over the pointer" {
+  set_time_limit(120s)
+  tab = open_game()
+  tab.set_frame_rate(5)
+  tab.click("Seahorse Valley")
+  tab.click("Dive")
+  wait(16s)
+  expect tab.attribute(role(:progressbar, "Air"), "aria-valuenow") == "0"
+
+  // The murk is (8, 34, 74), or (6, 25, 54) where it's dimmed. The water here is a brighter blue.
+  for y in [-2.0, -1.3, 1.3, 2.0] {
+    murk = color_at(tab, 0.0, y)
+    expect (murk.r - 6).abs() <= 4 and (murk.g - 25).abs() <= 4 and (murk.b - 54).abs() <= 4
+  }
+
+  expect color_at(tab, 0.0, 0.3).b > 100
 }
 
 test "every screen fits a small phone" {
