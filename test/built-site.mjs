@@ -1,10 +1,11 @@
 #!/usr/bin/env node
 // Plays the built site from a subfolder in a real Chromium. Page tests can't do that: they're served
-// at the top of a site, have no workers, and can't look inside a saved picture.
+// at the top of a site, have no workers, and can't hear notes or look inside a saved picture.
 import assert from "node:assert/strict";
 import { spawn } from "node:child_process";
 import { once } from "node:events";
-import { mkdtempSync, readFileSync, rmSync, writeFileSync } from "node:fs";
+import { mkdtempSync, readFileSync, writeFileSync } from "node:fs";
+import { rm } from "node:fs/promises";
 import { createServer } from "node:http";
 import { tmpdir } from "node:os";
 import { extname, join } from "node:path";
@@ -44,6 +45,7 @@ const home = `http://127.0.0.1:${server.address().port}${folder}`;
 const profile = mkdtempSync(join(tmpdir(), "shore-"));
 const flags = [
   "--headless",
+  "--mute-audio",
   "--no-sandbox",
   "--disable-background-networking",
   "--remote-debugging-pipe",
@@ -113,8 +115,29 @@ async function play() {
   await send("Page.setDownloadBehavior", { behavior: "deny" });
   await send("Page.navigate", { url: home });
 
-  console.log("The example reaches the sea floor with the score that it has outside a browser.");
+  console.log("A dive plays notes until it's muted.");
+  await run(() => {
+    const start = OscillatorNode.prototype.start;
+    window.notes = 0;
+    OscillatorNode.prototype.start = function (when) {
+      window.notes += 1;
+      start.call(this, when);
+    };
+  });
   await click("Watch an example");
+  await until(() => window.notes > 0);
+  await click("Mute");
+  await until(() => document.querySelector("[aria-label=Mute]").ariaPressed === "true");
+  const notes = await run(() => window.notes);
+
+  // A beat comes with every third survey, and each survey changes the score.
+  for (let survey = 0; survey < 7; survey += 1) {
+    const [score] = await texts("#score");
+    await until((before) => document.querySelector("#score").textContent !== before, score);
+  }
+  assert.equal(await run(() => window.notes), notes);
+
+  console.log("The example reaches the sea floor with the score that it has outside a browser.");
   await click("Skip to the end");
   await until(() => document.querySelector("code") !== null);
   assert.deepEqual(await texts("h1, dd"), ["The sea floor", "143,998", "×1.1 trillion", "98 s", "37"]);
@@ -166,8 +189,10 @@ try {
   }
 } finally {
   for (const pipe of chromium.stdio) pipe?.destroy();
-  if (chromium.kill()) await once(chromium, "exit");
+  if (chromium.pid && chromium.exitCode === null) await once(chromium, "exit");
   server.close();
-  rmSync(profile, { recursive: true, force: true, maxRetries: 10 });
+
+  // Chromium's helpers can go on writing to the profile for a moment.
+  await rm(profile, { recursive: true, force: true, maxRetries: 20 });
   process.exit();
 }
