@@ -94,11 +94,9 @@ export fn paint(patch: Patch) -> Painting {
   var rgba = List<u8>(), has_coast = false
   for row in 0..patch.down.pixels {
     invariant rgba.size == 4 * row * xs.size
-    invariant every above in 0..row { shows_row(rgba, patch, above, xs.size) }
 
     for column, found in orbit.escapes(xs, patch.down.position(row), limit) {
       invariant rgba.size == 4 * (row * xs.size + column)
-      invariant every above in 0..row { shows_row(rgba, patch, above, xs.size) }
       invariant shows_row(rgba, patch, row, column)
 
       if found is some(escape) {

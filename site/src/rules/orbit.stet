@@ -73,13 +73,7 @@ pub fn escapes(xs: [F64], cy: F64, limit: Int) -> List<Orbit?> {
     is_shared = group.size == lanes and not is_in_main_body(group[0], cy)
     starts = if is_shared { follow_together(group, cy, limit) } else { [Orbit {}; lanes] }
     prove every i, cx in group { identical(cx, xs[found.size + i]) }
-    spec done = found.size
-    for i, cx in group {
-      invariant found.size == done + i
-      invariant every at, orbit in found { identical(orbit, escape(xs[at], cy, limit)) }
-
-      found.push(follow(starts[i], cx, cy, limit))
-    }
+    for i, cx in group { found.push(follow(starts[i], cx, cy, limit)) }
   }
 
   found

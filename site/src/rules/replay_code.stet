@@ -58,15 +58,12 @@ pub proof fn one_wrong_character_is_refused(good: Str, bad: Str, at: Int) {
   claim read(bad) fails
 
   if words_in(good) is some(right) and words_in(bad) is some(wrong) {
-    // Just one word differs, and in one digit, so by at most 61 × 62.
     word = at / 2
     prove every i in 0..right.size { i == word or right[i] == wrong[i] }
+
+    // That word differs in just one digit, so by at most 61 × 62, which is less than the modulus.
     prove 0 < (right[word] - wrong[word]).abs() < check_modulus
-    if word > 0 {
-      one_word_changes_the_check(right[1..], wrong[1..], word - 1)
-    } else {
-      prove right[1..] == wrong[1..]
-    }
+    if word > 0 { one_word_changes_the_check(right[1..], wrong[1..], word - 1) }
   }
 }
 
@@ -118,11 +115,7 @@ proof fn one_word_changes_the_check(a: [Word], b: [Word], at: Int) {
   decreases a.size
 
   last = a.size - 1
-  if at < last {
-    one_word_changes_the_check(a[..last], b[..last], at)
-  } else {
-    prove a[..last] == b[..last]
-  }
+  if at < last { one_word_changes_the_check(a[..last], b[..last], at) }
 }
 
 // Each word has its own weight, so a changed digit or two swapped words change the check.

@@ -84,8 +84,6 @@ pub fn Session.advance(edit self, elapsed_ms: F64) {
 
   @spare_ms += elapsed_ms.clamp(0.0, longest_frame_ms)
   while @spare_ms >= tick_ms and not @is_over() {
-    invariant @has_run_on(old self)
-
     @spare_ms -= tick_ms
     @tick()
   }
@@ -94,11 +92,7 @@ pub fn Session.advance(edit self, elapsed_ms: F64) {
 pub fn Session.skip_to_end(edit self) {
   claim @is_over() and @has_run_on(old self)
 
-  while not @is_over() {
-    invariant @has_run_on(old self)
-
-    @tick()
-  }
+  while not @is_over() { @tick() }
 }
 
 fn Session.tick(edit self) {
