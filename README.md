@@ -8,9 +8,10 @@ to the sea floor, and you've magnified the set a trillion times.
 Each dive ends with a strip of postcards to save, and a code or link that replays it for a friend.
 Escape or P pauses, and M mutes. Your best dive at each of the four sites is kept in the browser.
 
-    stet run --watch    # serves it at http://127.0.0.1:8080
-    stet test           # runs the tests, which need Chromium
-    stet release        # writes the site to site/dist, which works in any folder
+    stet run --watch     # serves it at http://127.0.0.1:8080
+    stet prove           # proves the claims
+    stet test --scripts  # runs the tests and plays the built site, both of which need Chromium
+    stet release         # writes the site to site/dist, which works in any folder
 
 It's written in Stet, whose pages are experimental. It has only been tried in Chromium.
 
@@ -25,6 +26,7 @@ It's written in Stet, whose pages are experimental. It has only been tried in Ch
 - A dive ends when the air runs out, when you surface from the pause menu, or at level 40.
 - A point that hasn't escaped after 200 steps, plus 60 for each level, is black in both the picture
   and the score. So the very densest coast counts as black, though it isn't strictly in the set.
+  A point that escapes in the last sixth of those steps is scored as usual, but painted darker.
 - If frames are over a quarter of a second apart, the dive slows down. It pauses when you leave it.
 
 The brief has no air, sites or rising mark. They're this game's reading of "close in", and its way
@@ -33,28 +35,55 @@ to end a lost dive while it still has a score.
 ## The rules that it keeps
 
 **Screen size and rendering speed never affect the score.** It's proved that a dive's view, score
-and air are always just what its site and the ticks of its presses give, and that the score changes
-only by a survey of the view on every fifth tick. That the survey tells shore from water and black
-is only tested, and so is turning a key or a tap into a press on the right tick.
+and air are always just what its site and the ticks of its presses give, and that the score and air
+change only by a survey of the view on every fifth tick. Where the grid's cells lie, how the survey
+tells shore from water, and that the clock gives 30 ticks a second are only tested.
 
-**Rich detail feeds the score, and anything less drains it.** That's proved, and so is that more
-shore in a view never leaves you with less score or air.
+**Rich detail feeds the score, and anything less drains it.** That's proved, with the exact points
+that are won or lost, and so is that more shore in a view never leaves you with less score or air.
+How much air comes and goes is only tested. It's also proved that a dive ends just when the air is
+gone or at level 40, unless you surface.
+
+**A press lands on the tick when the button goes down.** It's proved that a press is recorded on the
+next tick to run, that no other press is recorded, and that a press sets the target to the pointer's
+spot and nothing else moves the target. That a key, the mouse or a finger makes one press, as it
+goes down, is only tested. So are where the pointer's spot is, and the glide toward it.
+
+**The dive pauses when you leave it.** That's only tested, for a hidden tab and for another window.
+The second test sends the page a `blur` event, and doesn't open a real window.
 
 **A replay code reproduces the same presses on the same ticks.** It's proved that every code reads
 back as the recording that was written, and that a replay of a recording ends with the original's
-presses, view, score and air, however its frames fall. It's only tested that a code with one wrong
-character or a missing end is refused, and that a whole dive scores the same in Chromium as outside
-a browser.
+presses, view, score and air, however its frames fall and whatever is pressed meanwhile. It's proved
+that a code with one wrong character or a missing end is refused, and that no text makes the reader
+panic. It's only tested that a code is found in a link, that another edition's is refused, and that
+a whole dive scores the same in Chromium as outside a browser.
+
+**The same points are black in the picture and in the score.** It's proved that a pixel of a tile or
+a postcard is pure black, and a survey's cell is black, just when its point hasn't escaped within
+that level's steps. That covers the painter's fast loop, which follows four points at once. Both
+sides take the set's heart and largest bulb from a formula, which is only tested, as is that other
+points are bright enough to see. The proof stops at the tile. The stage smooths its pixels, and from
+two fifths of the way through a level it fades in the next one's tiles, which have 60 more steps. So
+a little of what's scored as black gets its color early.
 
 **The dive ends before the picture turns into blocks.** It's proved that a dive goes no deeper than
-level 40, that every tile and postcard down to there has a valid grid of pixels, and that no two
-rows or columns of such a grid round to the same number. Rounding inside an orbit isn't covered.
-For that, a test paints the sea floor and looks for repeated rows and columns.
+level 40, that every tile and postcard down to there has a valid grid of pixels at its own place and
+level, and that no two rows or columns of such a grid round to the same number. Rounding inside an
+orbit isn't covered. For that, a test paints the sea floor and looks for repeated rows and columns.
+Which tiles are painted and drawn is only tested: the example is played to the sea floor, and the
+stage is compared with a plain model at six depths.
 
-It's also proved that a press sets the target to the pointer's spot and nothing else moves the
-target, and that recording a dive in the logbook never lowers a best score. Where that spot is, and
-all that the page draws and says, is only tested. The choice of notes is tested, but nobody has
-listened to them.
+It's also proved that recording a dive in the logbook never lowers a best score. All that the page
+draws, says and saves is only tested. `test/built-site.mjs` plays the built site from a subfolder
+with real workers, and checks the link, the saved postcards and muting.
+
+The proofs are about the Stet code, and not the JavaScript and Wasm that it's turned into. Most say
+nothing about a call that panics: an index or a range that the compiler can't prove safe is checked
+at run time.
+
+Nothing checks how soft the picture gets on a slow device, since a page test's tiles are painted at
+once, or that old tiles are freed. The choice of notes is tested, but nobody has listened to them.
 
 ## The code
 
