@@ -62,10 +62,11 @@ a whole dive scores the same in Chromium as outside a browser.
 **The same points are black in the picture and in the score.** It's proved that a pixel of a tile or
 a postcard is pure black, and a survey's cell is black, just when its point hasn't escaped within
 that level's steps. That covers the painter's fast loop, which follows four points at once. Both
-sides take the set's heart and largest bulb from a formula, which is only tested, as is that other
-points are bright enough to see. The proof stops at the tile. The stage smooths its pixels, and from
-two fifths of the way through a level it fades in the next one's tiles, which have 60 more steps. So
-a little of what's scored as black gets its color early.
+sides take the set's heart and largest bulb from a formula, which is only tested. So is that a point
+is bright enough to see if it escapes before the last sixth of the steps. The proof stops at the
+tile. The stage smooths its pixels, and from two fifths of the way through a level it fades in the
+next one's tiles, which have 60 more steps. So a little of what's scored as black gets its color
+early.
 
 **The dive ends before the picture turns into blocks.** It's proved that a dive goes no deeper than
 level 40, that every tile and postcard down to there has a valid grid of pixels at its own place and
