@@ -1,6 +1,7 @@
 #!/usr/bin/env node
 // Plays the built site from a subfolder in a real Chromium. Page tests can't do that: they're served
-// at the top of a site, have no workers, and can't hear notes or look inside a saved picture.
+// at the top of a site, have no workers or real frames, and can't hear notes or look inside a saved
+// picture.
 import assert from "node:assert/strict";
 import { spawn } from "node:child_process";
 import { once } from "node:events";
@@ -107,12 +108,15 @@ function texts(selector) {
   return run((css) => [...document.querySelectorAll(css)].map((each) => each.textContent), selector);
 }
 
-async function play() {
+async function openTab() {
   const { targetId } = await send("Target.createTarget", { url: "about:blank" });
   ({ sessionId } = await send("Target.attachToTarget", { targetId, flatten: true }));
   await send("Runtime.enable");
   await send("Emulation.setFocusEmulationEnabled", { enabled: true });
   await send("Page.setDownloadBehavior", { behavior: "deny" });
+}
+
+async function play() {
   await send("Page.navigate", { url: home });
 
   console.log("A dive plays notes until it's muted.");
@@ -175,12 +179,74 @@ async function play() {
   assert.equal(await run(() => location.href), home);
 
   assert(served.some((file) => file.endsWith(".wasm")), "the painter should run as Wasm");
-  assert.deepEqual({ missing, errors }, { missing: [], errors: [] });
+}
+
+// Opens the page with a clock that stands still, except that `runFrames` gives some of the browser's
+// real frames a length. It returns between two frames, as a person's press would come.
+async function openWithSteppedClock() {
+  await send("Page.navigate", { url: home });
+  await until(() => document.querySelector("#pasted") !== null);
+  await run(async () => {
+    const request = requestAnimationFrame;
+    let [real, now, length] = [0, performance.now(), 0];
+    window.requestAnimationFrame = (callback) =>
+      request((time) => {
+        if (time !== real) [real, now] = [time, now + length];
+        callback(now);
+      });
+    window.runFrames = async (count, milliseconds) => {
+      length = milliseconds;
+      for (let frame = 0; frame < count; frame += 1) await new Promise(request);
+      await new Promise((resolve) => setTimeout(resolve));
+      length = 0;
+    };
+
+    // The pointer is all that's drawn turned, and it goes round once in 64 ticks.
+    const rotate = CanvasRenderingContext2D.prototype.rotate;
+    CanvasRenderingContext2D.prototype.rotate = function (angle) {
+      window.tickShown = Math.floor((angle * 32) / Math.PI + 1e-6);
+      rotate.call(this, angle);
+    };
+    await window.runFrames(3, 0);
+  });
+}
+
+// Presses after a few frames, and returns the tick that the stage was showing.
+function pressAfterFrames(milliseconds) {
+  return run(async (length) => {
+    await window.runFrames(4, length);
+    const shown = window.tickShown;
+    document.querySelector("#helm").dispatchEvent(new PointerEvent("pointerdown", { bubbles: true }));
+    await window.runFrames(2, 50);
+    return shown;
+  }, milliseconds);
+}
+
+// Ends the dive, and reads its presses from the replay code.
+async function pressesMade() {
+  await click("Pause");
+  await click("Surface now");
+  await until(() => document.querySelector("code") !== null);
+  const [code] = await texts("code");
+  const digits = "0123456789ABCDEFGHIJKLMNOPQRSTUVWXYZabcdefghijklmnopqrstuvwxyz";
+  const words = code.match(/../g).map(([high, low]) => 62 * digits.indexOf(high) + digits.indexOf(low));
+  return words.slice(4);
+}
+
+async function aim() {
+  console.log("On a slow screen, a press goes where the pointer is shown.");
+  await openWithSteppedClock();
+  await click("Dive");
+  const shown = await pressAfterFrames(203);
+  assert.deepEqual(await pressesMade(), [shown]);
 }
 
 try {
   await once(chromium, "spawn");
+  await openTab();
   await play();
+  await aim();
+  assert.deepEqual({ missing, errors }, { missing: [], errors: [] });
 } catch (error) {
   if (error.code === "ENOENT") writeFileSync(SKIP_FILE, "Chromium wasn't found.");
   else {
