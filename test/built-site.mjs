@@ -234,11 +234,19 @@ async function pressesMade() {
 }
 
 async function aim() {
-  console.log("On a slow screen, a press goes where the pointer is shown.");
+  console.log("At any frame rate, a press goes where the pointer is shown, however the dive began.");
   await openWithSteppedClock();
-  await click("Dive");
-  const shown = await pressAfterFrames(203);
-  assert.deepEqual(await pressesMade(), [shown]);
+  for (const start of ["Dive", "Dive again"]) {
+    await click(start);
+    const shown = [];
+    for (const milliseconds of [203, 7, 17, 41, 900]) {
+      shown.push(await pressAfterFrames(milliseconds));
+      await click("Pause");
+      await click("Carry on");
+      shown.push(await pressAfterFrames(milliseconds));
+    }
+    assert.deepEqual(await pressesMade(), shown);
+  }
 }
 
 try {
