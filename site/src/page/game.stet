@@ -86,17 +86,12 @@ fn show_results() {
   @phase = :over
 }
 
-task keep_time {
-  run while @phase == :diving
-
-  var last_frame = await Window.next_frame()
-  while not @session.is_over() {
-    now = await Window.next_frame()
-    @session.advance(now - last_frame)
-    last_frame = now
-  }
-
-  @phase = :ending
+// The stage calls this just before it draws each frame. A loop of the game's own might get its
+// frame after the stage's, and then a press would land further on than the pointer was shown.
+pub fn advance(elapsed_ms: F64) {
+  if @phase != :diving { return }
+  @session.advance(elapsed_ms)
+  if @session.is_over() { @phase = :ending }
 }
 
 task linger {

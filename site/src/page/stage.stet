@@ -1,4 +1,4 @@
-// The canvas that the dive is drawn on.
+// The canvas that the dive is drawn on, and the loop of frames that moves it along.
 import browser
 import ../picture/lens { Lens, Screen }
 import ../picture/tiles
@@ -29,8 +29,12 @@ data Outlook { screen: Screen, camera: Camera, is_moving: Bool }
 fn animate(canvas: HTMLCanvasElement) {
   pen = canvas.get_context("2d", alpha: false) else return
   var drawn: Scene? = none, planned: Outlook? = none
+  var last_frame = await Window.next_frame()
   loop {
-    _ = await Window.next_frame()
+    now = await Window.next_frame()
+    game.advance(now - last_frame)
+    last_frame = now
+
     screen = fit(canvas)
     camera = game.camera()
     outlook = Outlook { screen, camera, is_moving: game.phase == :diving }
