@@ -1,6 +1,7 @@
-import test_tabs { BrowserTab, wait }
+import test_tabs { BrowserTab, role, wait }
 import ../helpers { open_game, text_of }
 import ../rules/recording { Recording }
+import ../rules/session { Session }
 
 with test_tabs
 
@@ -26,6 +27,34 @@ test "the best dive outlasts a worse one and a reload, and can be watched" {
   tab.click("Watch your best here")
   wait(3s)
   expect text_of(tab, ".score dd, code") == "60 | Your best is 60 | {code}"
+}
+
+// With no presses, the air runs out there after just under 16 seconds.
+fn drifting_in_the_valley() -> BrowserTab {
+  tab = open_game()
+  tab.set_frame_rate(5)
+  tab.click("Seahorse Valley")
+  tab.click("Dive")
+  tab
+}
+
+fn score_for_drifting() -> Int {
+  var session = Session.play(:seahorses)
+  session.skip_to_end()
+  session.dive().tally.score
+}
+
+fn is_out_of_air(tab: BrowserTab) -> Bool {
+  tab.attribute(role(:progressbar, "Air"), "aria-valuenow") == "0"
+}
+
+test "a best is kept if the page is left while the last view is being held" {
+  set_time_limit(120s)
+  tab = drifting_in_the_valley()
+  wait(16500ms)
+  expect is_out_of_air(tab)
+  tab.reload()
+  expect text_of(tab, ".best") == "Best {score_for_drifting().with_commas()}"
 }
 
 test "each site keeps its own best, and its link plays that dive" {
