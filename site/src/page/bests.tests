@@ -57,6 +57,20 @@ test "a best is kept if the page is left while the last view is being held" {
   expect text_of(tab, ".best") == "Best {score_for_drifting().with_commas()}"
 }
 
+test "a dive is saved in the very frame that it ends in, however it ends, and not before" {
+  set_time_limit(120s)
+  tab = drifting_in_the_valley()
+  is_surfacing = each(false, true)
+  wait(15s)
+  for frame in 0..15 {
+    if is_surfacing and frame == 2 { surface_after(tab, 0s) }
+    expect (tab.stored(:local, "logbook") is none) == tab.is_visible("Steer toward the pointer")
+    wait(200ms)
+  }
+
+  expect text_of(tab, ".standing") == "New best"
+}
+
 test "each site keeps its own best, and its link plays that dive" {
   tab = open_game()
   tab.click("Dive")
