@@ -29,6 +29,16 @@ test "the best dive outlasts a worse one and a reload, and can be watched" {
   expect text_of(tab, ".score dd, code") == "60 | Your best is 60 | {code}"
 }
 
+test "the replay of a new best isn't called one, whether it's watched or skipped" {
+  tab = open_game()
+  tab.click("Dive")
+  surface_after(tab, 550ms)
+  tab.click("Replay")
+  if each(true, false) { tab.click("Skip to the end") }
+  wait(3s)
+  expect text_of(tab, ".score dd") == "31 | Your best is 31"
+}
+
 // With no presses, the air runs out there after just under 16 seconds.
 fn drifting_in_the_valley() -> BrowserTab {
   tab = open_game()

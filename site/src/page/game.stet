@@ -59,6 +59,7 @@ pub fn resume() {
 
 pub fn surface() {
   @session.surface()
+  log_dive()
   show_results()
 }
 
@@ -70,6 +71,7 @@ task skip_to_end {
 
   replay = @session
   @session = (await worker.run(() => finished(replay))) else finished(replay)
+  log_dive()
   show_results()
 }
 
@@ -79,8 +81,12 @@ fn finished(take replay: Session) -> Session {
   rest
 }
 
-fn show_results() {
+// This is done the moment that a dive ends, since the player may not stay for the results.
+fn log_dive() {
   @is_new_best = not @session.is_replay() and bests.record(@session.playthrough)
+}
+
+fn show_results() {
   @cards = postcards.choose(@session.dive().sights)
   @shown_card = @cards.size - 1
   @phase = :over
@@ -91,7 +97,10 @@ fn show_results() {
 pub fn advance(elapsed_ms: F64) {
   if @phase != :diving { return }
   @session.advance(elapsed_ms)
-  if @session.is_over() { @phase = :ending }
+  if @session.is_over() {
+    log_dive()
+    @phase = :ending
+  }
 }
 
 task linger {
