@@ -117,6 +117,15 @@ test "a pause stops the dive, and carrying on neither steers nor skips ahead" {
   expect text_of(tab, "#zoom") == "×1.9"
 }
 
+test "the dive stays paused if Escape is held down" {
+  tab = diving()
+  tab.key_down("escape")
+  wait(500ms)
+  tab.key_repeat("escape")
+  tab.key_up("escape")
+  expect tab.is_visible("Paused")
+}
+
 test "Space steers again after the Pause button was used" {
   tab = diving()
   tab.press_in("Pause", "space")
