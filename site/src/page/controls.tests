@@ -126,6 +126,22 @@ test "the dive stays paused if Escape is held down" {
   expect tab.is_visible("Paused")
 }
 
+test "no key that's held into a pause ends it, and pressing that key afresh does" {
+  key = each("space", "enter", "escape", "p")
+  tab = diving()
+  tab.key_down(key)
+  if not tab.is_visible("Paused") { tab.click("Pause") }
+  for _ in 0..3 {
+    tab.key_repeat(key)
+    expect tab.is_visible("Paused")
+  }
+
+  tab.key_up(key)
+  expect tab.is_visible("Paused")
+  tab.press(key)
+  expect tab.is_visible("Paused") == (key == "p")
+}
+
 test "Space steers again after the Pause button was used" {
   tab = diving()
   tab.press_in("Pause", "space")
