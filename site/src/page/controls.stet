@@ -62,8 +62,18 @@ fn toggle_sound() {
   Window.focus("helm")
 }
 
+// A key that's still down from the dive isn't an answer to the menu.
+fn ignore_if_held(event: KeyEvent) {
+  if event.repeat and event.key is " " | "Enter" | "Escape" { event.prevent_default() }
+}
+
 pub view PauseMenu() {
-  <dialog.AlertDialog aria-label="Paused" class="pause-menu" on.close={game.resume()}>
+  <dialog.AlertDialog
+    aria-label="Paused"
+    class="pause-menu"
+    on.close={game.resume()}
+    on.keydown={ignore_if_held(event)}
+  >
     <h2>"Paused"</h2>
     <button class="primary" autofocus on.click={game.resume()}>"Carry on"</button>
     if game.session.is_replay() {
