@@ -2,7 +2,9 @@ import math { tau }
 import test_tabs { BrowserTab, css, wait }
 import ../helpers { open_game, text_of }
 import ../picture/patch { Axis, Patch }
+import ../rules/camera { Camera }
 import ../rules/plane { View }
+import ../rules/recording { Recording }
 import ../rules/replay_code
 import ../rules/session { Session }
 
@@ -93,4 +95,45 @@ test "the stage has the screen's own pixels, up to two to a point and 1,300 on i
   tab.resize(height + 10, height, pixel_ratio: pixel_ratio)
   wait(100ms)
   expect tab.attribute(css("#stage"), "height") == "{pixels}"
+}
+
+// This dive keeps to coast so dense that much of it runs out of steps. It keeps enough air that
+// no murk comes inside the circle.
+const dense_dive = Recording {
+  site: :seahorses,
+  presses: [
+    602, 659, 728, 788, 792, 871, 892, 940, 955, 1011, 1048, 1057, 1128, 1132, 1184, 1190, 1203,
+    1223, 1264,
+  ],
+  end: 1300,
+}
+
+// Plays that dive for some frames of six ticks, and pauses it so that every tile gets painted.
+fn pause_dense_dive(frames: Int) -> (BrowserTab, View) {
+  tab = open_game()
+  tab.set_frame_rate(5)
+  tab.resize(40, 40)
+  tab.visit("/?dive={replay_code.write(dense_dive)}")
+  wait(200ms * frames)
+  tab.press("p")
+  tab.resize(300, 300)
+  wait(1s)
+  var camera = Camera(dense_dive.site.first_view())
+  for _ in 0..6 * frames {
+    camera = camera.after_tick(dense_dive.presses.has(camera.view.depth))
+  }
+
+  (tab, camera.view)
+}
+
+fn brightness_at(tab: BrowserTab, x: Int, y: Int) -> Int {
+  color = tab.color_at(css("#stage"), F64(x) + 0.5, F64(y) + 0.5)
+  max(color.r, max(color.g, color.b))
+}
+
+// The points there take about 1,180 steps, and level 16 allows 1,160.
+test "late in a level, coast that only the next level will reach is still black" {
+  set_time_limit(120s)
+  (tab, view) = pause_dense_dive(111)
+  expect view.depth == 1266 and brightness_at(tab, 72, 210) == 0
 }
