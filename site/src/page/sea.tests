@@ -3,6 +3,7 @@ import test_tabs { BrowserTab, css, wait }
 import ../helpers { open_game, text_of }
 import ../picture/patch { Axis, Patch }
 import ../rules/camera { Camera }
+import ../rules/orbit
 import ../rules/plane { View }
 import ../rules/recording { Recording }
 import ../rules/replay_code
@@ -126,6 +127,25 @@ fn pause_dense_dive(frames: Int) -> (BrowserTab, View) {
   (tab, camera.view)
 }
 
+// Returns the steps that the points round a pixel take to escape, for both layers' grids. It takes
+// in a ring more than is blended, to allow for rounding.
+fn steps_round(view: View, x: Int, y: Int) -> List<Int> {
+  units_per_pixel = F64(view.radius()) / 138.0
+  var steps = List<Int>()
+  for level in view.depth / 75..=view.depth / 75 + 1 {
+    pitch = (plane.widest_radius >> level) / sharpness
+    (columns, _) = points_round(view.center.x, (F64(x) - 149.5) * units_per_pixel, pitch)
+    (rows, _) = points_round(view.center.y, (F64(y) - 149.5) * units_per_pixel, pitch)
+    for i in 0..16 {
+      cx = plane.to_float(columns.first + (i % 4 - 1) * pitch)
+      cy = plane.to_float(rows.first + (i / 4 - 1) * pitch)
+      steps.push(orbit.escape(cx, cy, 2000)?.steps else 2001)
+    }
+  }
+
+  steps
+}
+
 fn brightness_at(tab: BrowserTab, x: Int, y: Int) -> Int {
   color = tab.color_at(css("#stage"), F64(x) + 0.5, F64(y) + 0.5)
   max(color.r, max(color.g, color.b))
@@ -136,4 +156,22 @@ test "late in a level, coast that only the next level will reach is still black"
   set_time_limit(120s)
   (tab, view) = pause_dense_dive(111)
   expect view.depth == 1266 and brightness_at(tab, 72, 210) == 0
+}
+
+test "all through a level, the stage is black wherever the score finds only black" {
+  set_time_limit(180s)
+  (tab, view) = pause_dense_dive(each(100, 108, 112))
+  var black_pixels = 0
+  for y in 0..300 by 6 {
+    for x in 0..300 by 6 {
+      // This ring is clear of the instruments.
+      if not (90.0 < F64(x - 150).hypot(F64(y - 150)) < 130.0) { continue }
+      if steps_round(view, x, y).all(steps => steps > 200 + 60 * 16) {
+        expect brightness_at(tab, x, y) == 0
+        black_pixels += 1
+      }
+    }
+  }
+
+  expect black_pixels > 50
 }
