@@ -4,7 +4,12 @@ import worker
 import ../picture/patch { Painting, Patch }
 import ../picture/tiles { Grade, Job, Tile }
 
-pub data Plate { image: ImageBitmap, grade: Grade, has_coast: Bool }
+pub data Plate { image: ImageBitmap, preview: ImageBitmap, grade: Grade, has_coast: Bool }
+
+fn Plate.close(self) {
+  @image.close()
+  @preview.close()
+}
 
 var plates = Map<Tile, Plate>()
 var wishes = List<Job>()
@@ -27,7 +32,7 @@ pub fn wish_for(take jobs: List<Job>) {
 fn discard_unwanted() {
   wanted = Set.of(@wishes.map(job => job.tile))
   for tile, plate in @plates {
-    if not wanted.has(tile) { plate.image.close() }
+    if not wanted.has(tile) { plate.close() }
   }
 
   @plates.retain((tile, _) => wanted.has(tile))
@@ -55,9 +60,10 @@ action carry_out(job: Job) {
   overlap if running
 
   painting = await paint(job.tile.patch(job.grade))
-  image = await to_image(painting)
-  if @plates.get(job.tile) is some(old_plate) { old_plate.image.close() }
-  @plates[job.tile] = Plate { image, grade: job.grade, has_coast: painting.has_coast }
+  image = await to_image(painting.rgba, painting.width)
+  preview = await to_image(painting.preview, painting.width)
+  if @plates.get(job.tile) is some(old_plate) { old_plate.close() }
+  @plates[job.tile] = Plate { image, preview, grade: job.grade, has_coast: painting.has_coast }
   @revision += 1
   @in_hand.swap_remove(job.tile)
   hand_out_jobs()
@@ -72,7 +78,6 @@ pub fn paint(area: Patch) -> Painting {
   }
 }
 
-pub fn to_image(painting: Painting) -> ImageBitmap {
-  pixels = ImageData(Uint8ClampedArray(painting.rgba), painting.width, painting.height)
-  await window.create_image_bitmap(pixels)
+pub fn to_image(rgba: [u8], width: Int) -> ImageBitmap {
+  await window.create_image_bitmap(ImageData(Uint8ClampedArray(rgba), width))
 }

@@ -38,5 +38,6 @@ fn draw_tile(pen: CanvasRenderingContext2D, lens: Lens, tile: Tile, plate: Plate
   (width, height) = (right.round() - x, bottom.round() - y)
   scale = F64(plate.grade.pixels) / (right - left)
   (image_x, image_y) = (1.0 + (x - left) * scale, 1.0 + (y - top) * scale)
-  pen.draw_image(plate.image, image_x, image_y, width * scale, height * scale, x, y, width, height)
+  image = if tile.level > lens.level() { plate.preview } else { plate.image }
+  pen.draw_image(image, image_x, image_y, width * scale, height * scale, x, y, width, height)
 }

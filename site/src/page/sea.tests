@@ -20,7 +20,8 @@ fn layer_color(view: View, right: F64, down: F64, level: Int) -> List<F64> {
   pitch = (plane.widest_radius >> level) / sharpness
   (columns, x_share) = points_round(view.center.x, right, pitch)
   (rows, y_share) = points_round(view.center.y, down, pitch)
-  rgba = patch.paint(Patch { across: columns, down: rows, level }).rgba
+  painting = patch.paint(Patch { across: columns, down: rows, level })
+  rgba = if level > view.depth / 75 { painting.preview } else { painting.rgba }
   List.filled_by(3, channel => {
     top = blend(F64(rgba[channel]), F64(rgba[channel + 4]), x_share)
     bottom = blend(F64(rgba[channel + 8]), F64(rgba[channel + 12]), x_share)

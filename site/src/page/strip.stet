@@ -38,7 +38,8 @@ pub live is_developed = game.cards.all(card => @pictures.has(card.view))
 fn develop(canvas: HTMLCanvasElement, view: View) {
   pen = canvas.get_context("2d") else return
   @pictures.retain((shown, _) => game.cards.any(card => card.view == shown))
-  picture = await atlas.to_image(await atlas.paint(Patch.postcard(view)))
+  painting = await atlas.paint(Patch.postcard(view))
+  picture = await atlas.to_image(painting.rgba, painting.width)
   pen.draw_image(picture, 0, 0)
   @pictures[view] = picture
 }

@@ -66,49 +66,68 @@ pub data Painting {
   height: Pixels,
   rgba: List<u8>,
 
-  // This is false if the patch is all black, or all far from the shore.
+  // A tile fades in while the dive is still on the level above, where more is black. These are the
+  // pixels to show until then.
+  preview: List<u8>,
+
+  // This is false if the patch is all black, or all far from the shore and from running out of
+  // steps.
   has_coast: Bool,
 }
 
 // Whether a row's first pixels are pure black just where a survey at that level would find black.
-spec fn shows_row(rgba: [u8], patch: Patch, row: Int, columns: Int) -> Bool {
+spec fn shows_row(rgba: [u8], patch: Patch, level: Level, row: Int, columns: Int) -> Bool {
   require 0 <= row < patch.down.pixels, 0 <= columns <= patch.across.pixels
 
   start = 4 * row * patch.across.pixels
   start + 4 * columns <= rgba.size and every column in 0..columns {
     at = start + 4 * column
     (rgba[at] == 0 and rgba[at + 1] == 0 and rgba[at + 2] == 0)
-      == orbit.is_black(patch.across.position(column), patch.down.position(row), patch.level)
+      == orbit.is_black(patch.across.position(column), patch.down.position(row), level)
   }
 }
 
 export fn paint(patch: Patch) -> Painting {
   claim result.width == patch.across.pixels and result.height == patch.down.pixels
   claim result.rgba.size == 4 * result.width * result.height
-  claim every row in 0..result.height { shows_row(result.rgba, patch, row, result.width) }
+  claim result.preview.size == result.rgba.size
+  claim every row in 0..result.height {
+    shows_row(result.rgba, patch, patch.level, row, result.width)
+  }
+
+  claim every row in 0..result.height {
+    shows_row(result.preview, patch, max(patch.level - 1, 0), row, result.width)
+  }
 
   palette = Palette(patch.level)
   limit = orbit.step_limit(patch.level)
+  level_above: Level = max(patch.level - 1, 0)
   xs = List.filled_by(patch.across.pixels, column => patch.across.position(column))
   near = 4.0 * plane.to_float(patch.across.pitch)
-  var rgba = List<u8>(), has_coast = false
+  var rgba = List<u8>(), preview = List<u8>(), has_coast = false
   for row in 0..patch.down.pixels {
-    invariant rgba.size == 4 * row * xs.size
+    invariant rgba.size == 4 * row * xs.size and preview.size == rgba.size
 
     for column, found in orbit.escapes(xs, patch.down.position(row), limit) {
-      invariant rgba.size == 4 * (row * xs.size + column)
-      invariant shows_row(rgba, patch, row, column)
+      invariant rgba.size == 4 * (row * xs.size + column) and preview.size == rgba.size
+      invariant shows_row(rgba, patch, patch.level, row, column)
+      invariant shows_row(preview, patch, level_above, row, column)
 
+      proof orbit.is_black_if_late(xs[column], patch.down.position(row), patch.level, level_above)
       if found is some(escape) {
-        has_coast = has_coast or escape.distance() < near
-        add_lit_pixel(edit rgba, palette.color(escape))
+        is_late = escape.steps > orbit.step_limit(level_above)
+        has_coast = has_coast or is_late or escape.distance() < near
+        color = palette.color(escape)
+        add_lit_pixel(edit rgba, color)
+        if is_late { add_pixel(edit preview, 0, 0, 0) } else { add_lit_pixel(edit preview, color) }
       } else {
         add_pixel(edit rgba, 0, 0, 0)
+        add_pixel(edit preview, 0, 0, 0)
       }
     }
   }
 
-  Painting { width: patch.across.pixels, height: patch.down.pixels, rgba, has_coast }
+  Painting { width: patch.across.pixels, height: patch.down.pixels, rgba, preview, has_coast }
 }
 
 // A point that escapes on one of its last steps fades almost to black, but never all the way.

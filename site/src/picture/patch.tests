@@ -76,6 +76,16 @@ test "only a patch with the edge of the set in it has coast" {
   expect not paint_at(-2, 0, tenth / 10).has_coast
 }
 
+test "water that only the last 60 steps reach is black in the preview, and worth painting finely" {
+  across = Axis { first: plane.units_per_one / 4 + plane.units_per_one / 5000, pitch: 4, pixels: 1 }
+  expect 200 < steps_to_escape(across.first) <= 260
+  patch = Patch { across, down: Axis { ..across, first: 0 }, level: 1 }
+  late = paint(patch)
+  expect not is_black(late.rgba) and is_black(late.preview) and late.has_coast
+  deeper = paint(Patch { ..patch, level: 2 })
+  expect deeper.preview == deeper.rgba and not deeper.has_coast
+}
+
 test "at the sea floor, no row or column of the finest pixels repeats the one before" {
   // The point i is on the edge of the set at every depth.
   across = Axis { first: -63, pitch: finest_pitch, pixels: 32 }

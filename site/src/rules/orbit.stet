@@ -13,25 +13,53 @@ pub data Orbit { steps: Int = 0, x: F64 = 0.0, y: F64 = 0.0, dx: F64 = 0.0, dy: 
 // Where an orbit ends up, taken one step at a time. The loops below are proved to agree with it.
 spec fn fate(z: Orbit, cx: F64, cy: F64, limit: Int) -> Orbit? {
   require limit <= Int.max_value()
+  claim if result is some(orbit) { orbit.steps >= z.steps }
   decreases max(limit - z.steps, 0)
 
   if not (z.x * z.x + z.y * z.y <= escape_radius_squared) { return z }
   if z.steps >= limit { return none }
-  next = Orbit {
+  fate(stepped(z, cx, cy), cx, cy, limit)
+}
+
+spec fn stepped(z: Orbit, cx: F64, cy: F64) -> Orbit {
+  require z.steps < Int.max_value()
+
+  Orbit {
     steps: z.steps + 1,
     x: z.x * z.x - z.y * z.y + cx,
     y: 2.0 * z.x * z.y + cy,
     dx: 2.0 * (z.x * z.dx - z.y * z.dy) + 1.0,
     dy: 2.0 * (z.x * z.dy + z.y * z.dx),
   }
-
-  fate(next, cx, cy, limit)
 }
 
 // What the picture and the survey both have to mean by black. The limit is written out again here,
 // so that neither can drift from it.
 pub spec fn is_black(cx: F64, cy: F64, level: Level) -> Bool {
   is_in_main_body(cx, cy) or fate(Orbit {}, cx, cy, 200 + 60 * level) is none
+}
+
+// One orbit settles what's black at every shallower level too.
+pub proof fn is_black_if_late(cx: F64, cy: F64, level: Level, shallower: Level) {
+  require shallower <= level
+  claim is_black(cx, cy, shallower) == match escape(cx, cy, step_limit(level)) {
+    some(orbit) => orbit.steps > step_limit(shallower)
+    none => true
+  }
+
+  fewer_steps(Orbit {}, cx, cy, step_limit(shallower), step_limit(level))
+}
+
+proof fn fewer_steps(z: Orbit, cx: F64, cy: F64, fewer: Int, more: Int) {
+  require z.steps <= fewer <= more <= Int.max_value()
+  claim (fate(z, cx, cy, fewer) is none) == match fate(z, cx, cy, more) {
+    some(orbit) => orbit.steps > fewer
+    none => true
+  }
+
+  decreases fewer - z.steps
+
+  if z.steps < fewer { fewer_steps(stepped(z, cx, cy), cx, cy, fewer, more) }
 }
 
 // Returns the orbit as it escaped, or none for a point that's black.
