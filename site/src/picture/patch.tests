@@ -1,6 +1,8 @@
+import ../rules/plane { Point }
 import ../rules/replay_code
 import ../rules/session { Session }
 import ../rules/survey { Survey }
+import ../rules/tally
 
 const tenth = plane.units_per_one / 10
 
@@ -64,6 +66,16 @@ test "down the example dive, the picture is black at just the cells where the su
   }
 
   expect black_cells > 0
+}
+
+test "a rich view looks rich, though all of its coast is nearly out of steps" {
+  // A dive from Lightning Point gets here by keeping to the edge of the black.
+  view = View { center: Point { x: -103436532129237, y: -957666436445988 }, depth: 2430 }
+  expect Survey.of(view).share(:shore) == 37 and tally.is_rich(37, 32)
+  across = Axis { first: view.center.x - view.radius(), pitch: view.radius() / 12, pixels: 24 }
+  down = Axis { ..across, first: view.center.y - view.radius() }
+  rgba = paint(Patch { across, down, level: 32 }).rgba
+  expect rgba.chunks(4).filter(pixel => pixel[..3].any(value => value >= 128)).size > 24 * 24 / 4
 }
 
 test "open water is blue" {
