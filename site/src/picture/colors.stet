@@ -63,6 +63,12 @@ pub fn Palette.color(self, escape: Orbit) -> Color {
   black.mixed(@tint(sounding), light * fade)
 }
 
+// Coast pays the same however many steps it took, right up to the limit, so it has to look the
+// same.
+pub proof fn late_coast_is_as_bright(level: Level, escape: Orbit, steps: Int) {
+  claim identical(Palette(level).color(Orbit { ..escape, steps }), Palette(level).color(escape))
+}
+
 fn Palette.tint(self, sounding: F64) -> Color {
   if not (sounding > stops[0]) { return @colors[0] }
   for i in 1..stops.size {
