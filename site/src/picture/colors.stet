@@ -40,7 +40,7 @@ fn Zone.colors(self) -> List<Color> {
 }
 
 // All that's needed to color the points of one level.
-pub type Palette { colors: List<Color>, radius: F64, step_limit: F64 }
+pub type Palette { colors: List<Color>, radius: F64 }
 
 pub fn Palette.new(level: Level) -> Palette {
   upper = Zone.all[level / levels_per_zone].colors()
@@ -49,7 +49,6 @@ pub fn Palette.new(level: Level) -> Palette {
   Palette {
     colors: List.filled_by(stops.size, i => upper[i].mixed(lower[i], share)),
     radius: plane.to_float(plane.widest_radius >> level),
-    step_limit: F64(orbit.step_limit(level)),
   }
 }
 
@@ -57,10 +56,7 @@ pub fn Palette.color(self, escape: Orbit) -> Color {
   sounding = (escape.distance() / @radius).log2()
   in_water = ((sounding + 9.4) / 2.0).clamp(0.0, 1.0)
   light = 1.0 + 0.18 * slope(escape) + 0.06 * in_water * terrace(sounding)
-
-  // A point that only just escaped fades out, so that the black has no ragged edge.
-  fade = (6.0 - 6.0 * F64(escape.steps) / @step_limit).clamp(0.0, 1.0)
-  black.mixed(@tint(sounding), light * fade)
+  black.mixed(@tint(sounding), light)
 }
 
 // Coast pays the same however many steps it took, right up to the limit, so it has to look the

@@ -130,7 +130,7 @@ export fn paint(patch: Patch) -> Painting {
   Painting { width: patch.across.pixels, height: patch.down.pixels, rgba, preview, has_coast }
 }
 
-// A point that escapes on one of its last steps fades almost to black, but never all the way.
+// No color of the palette's is near black. The least blue of 1 lets that be proved of the pixel.
 fn add_lit_pixel(edit rgba: List<u8>, color: Color) {
   red = u8(color.red.to_int_clamped(0, 255))
   green = u8(color.green.to_int_clamped(0, 255))
