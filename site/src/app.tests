@@ -24,6 +24,14 @@ test "the first screen has the whole set, with its heart to the right and its he
   expect is_water(color_at(tab, 0.95, 0.0))
 }
 
+test "the sea reaches the left edge of a very wide window" {
+  tab = open_game()
+  tab.resize(1500, 200)
+  tab.click("Dive")
+  wait(500ms)
+  expect tab.color_at(css("#stage"), 2.0, 100.0).b > 50
+}
+
 test "choosing a site shows it, and the dive starts there" {
   tab = open_game()
   tab.click("Lightning Point")
