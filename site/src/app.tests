@@ -32,6 +32,19 @@ test "the sea reaches the left edge of a very wide window" {
   expect tab.color_at(css("#stage"), 2.0, 100.0).b > 50
 }
 
+test "in a window of any shape, each corner of a dive is drawn afresh on every frame" {
+  (width, height) = each((200, 200), (900, 200), (1500, 100), (100, 1500))
+  tab = open_game()
+  tab.click("Dive")
+  tab.resize(width, height)
+  wait(500ms)
+
+  // It's all open water there. What isn't drawn afresh is dimmed again and again, to a blue of 26.
+  for x in [2.0, F64(width) - 2.0] {
+    for y in [2.0, F64(height) - 2.0] { expect tab.color_at(css("#stage"), x, y).b > 50 }
+  }
+}
+
 test "choosing a site shows it, and the dive starts there" {
   tab = open_game()
   tab.click("Lightning Point")
