@@ -6,11 +6,13 @@ import ../rules/plane { Level }
 import ./atlas { Plate }
 
 pub fn draw(pen: CanvasRenderingContext2D, lens: Lens) {
+  // Open water shows wherever there's no tile, as beyond the last ones on a very wide screen.
+  pen.fill_style = "#0b3568"
+  pen.fill_rect(0, 0, lens.screen.width, lens.screen.height)
+
   level = lens.level()
-  if tiles.visible(lens, level).any(tile => atlas.plate_for(tile) is none) {
-    pen.fill_style = "#0b3568"
-    pen.fill_rect(0, 0, lens.screen.width, lens.screen.height)
-    if level > 0 { draw_layer(pen, lens, level - 1) }
+  if level > 0 and tiles.visible(lens, level).any(tile => atlas.plate_for(tile) is none) {
+    draw_layer(pen, lens, level - 1)
   }
 
   draw_layer(pen, lens, level)
