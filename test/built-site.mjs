@@ -25,8 +25,10 @@ const types = {
 
 const served = [];
 const missing = [];
+let withheld;
 const server = createServer((request, response) => {
   const path = new URL(request.url, home).pathname;
+  if (withheld?.test(path)) return response.writeHead(503).end();
   try {
     assert(path.startsWith(folder));
     const file = path.slice(folder.length) || "index.html";
@@ -249,11 +251,20 @@ async function aim() {
   }
 }
 
+async function loseThePainter() {
+  console.log("The page says so while the painter can't be loaded.");
+  withheld = /\.wasm$/;
+  await send("Page.navigate", { url: home });
+  await until(() => document.querySelector("[role=alert]")?.textContent.includes("picture"));
+  withheld = undefined;
+}
+
 try {
   await once(chromium, "spawn");
   await openTab();
   await play();
   await aim();
+  await loseThePainter();
   assert.deepEqual({ missing, errors }, { missing: [], errors: [] });
 } catch (error) {
   if (error.code === "ENOENT") writeFileSync(SKIP_FILE, "Chromium wasn't found.");
