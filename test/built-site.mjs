@@ -252,11 +252,21 @@ async function aim() {
 }
 
 async function loseThePainter() {
-  console.log("The page says so while the painter can't be loaded.");
-  withheld = /\.wasm$/;
-  await send("Page.navigate", { url: home });
-  await until(() => document.querySelector("[role=alert]")?.textContent.includes("picture"));
-  withheld = undefined;
+  console.log("The page says so while any part of the painter is missing, and recovers by itself.");
+  for (const part of [/\.wasm$/, /worker.*\.js$/]) {
+    withheld = part;
+    await send("Page.navigate", { url: home });
+    await until(() => document.querySelector("[role=alert]")?.textContent.includes("picture"));
+    withheld = undefined;
+    await until(() => document.querySelector("[role=alert]") === null);
+
+    // The middle row of the first view goes through the set, where there's no blue.
+    await until(() => {
+      const stage = document.querySelector("#stage");
+      const row = stage.getContext("2d").getImageData(0, stage.height / 2, stage.width, 1);
+      return row.data.some((value, at) => at % 4 === 2 && value === 0);
+    });
+  }
 }
 
 try {
