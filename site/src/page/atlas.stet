@@ -18,6 +18,9 @@ var in_hand = Set<Tile>()
 // This goes up whenever a tile arrives, so that a still picture knows to draw itself again.
 pub var revision = 0
 
+// This is true while the painter can't be loaded.
+pub var is_stalled = false
+
 // Tiles that are no longer wished for are kept until there are this many, in case of a turn.
 const roomy_size = 400
 
@@ -71,7 +74,9 @@ action carry_out(job: Job) {
 
 pub fn paint(area: Patch) -> Painting {
   loop {
-    if await worker.run(() => patch.paint(area)) is some(painting) { return painting }
+    answer = await worker.run(() => patch.paint(area))
+    @is_stalled = answer is none
+    if answer is some(painting) { return painting }
 
     // The worker's script couldn't be loaded, so give the network a moment.
     await sleep(1s)

@@ -18,6 +18,11 @@ pub view Stage() {
     aria-label="The Mandelbrot set"
     on.mount={await animate(element)}
   ></canvas>
+
+  // A stage with no tiles looks just like blank water.
+  if atlas.is_stalled {
+    <p role="alert">"The picture couldn't be loaded. Still trying…"</p>
+  }
 }
 
 // All that a frame depends on. While it stays the same, nothing is drawn.
