@@ -251,6 +251,34 @@ async function aim() {
   }
 }
 
+async function freeTiles() {
+  console.log("Old tiles are freed on the way down.");
+  await openWithSteppedClock();
+  await run(() => {
+    const [create, close] = [createImageBitmap, ImageBitmap.prototype.close];
+    [window.made, window.freed] = [0, 0];
+    window.createImageBitmap = (pixels) => ((window.made += 1), create(pixels));
+    ImageBitmap.prototype.close = function () {
+      window.freed += 1;
+      close.call(this);
+    };
+  });
+  await click("Watch an example");
+  for (let level = 0; level < 12; level += 1) {
+    const before = await run(() => window.made);
+    await run(() => window.runFrames(10, 250));
+    await until(async (earlier) => {
+      const made = window.made;
+      await new Promise((resolve) => setTimeout(resolve, 100));
+      return made > earlier && made === window.made;
+    }, before);
+
+    // The atlas has room for 400 tiles, under 300 more are wanted at once, and each is two images.
+    const kept = await run(() => window.made - window.freed);
+    assert(kept < 2 * 700, `${kept} images are kept at level ${level}`);
+  }
+}
+
 async function loseThePainter() {
   console.log("The page says so while any part of the painter is missing, and recovers by itself.");
   for (const part of [/\.wasm$/, /worker.*\.js$/]) {
@@ -274,6 +302,7 @@ try {
   await openTab();
   await play();
   await aim();
+  await freeTiles();
   await loseThePainter();
   assert.deepEqual({ missing, errors }, { missing: [], errors: [] });
 } catch (error) {

@@ -21,6 +21,14 @@ test "a stalled frame moves the dive on by a quarter of a second" {
   expect session.dive().depth() == 57
 }
 
+test "a clock that steps back neither moves the dive nor holds it up" {
+  var session = Session.play(:island)
+  session.advance(-5000.0)
+  expect session.dive().depth() == 50 and session.progress() == 0.0
+  session.advance(110.0)
+  expect session.dive().depth() == 53
+}
+
 test "two presses in one tick count once, and none is lost between ticks" {
   var session = Session.play(:island)
   session.advance(110.0)
