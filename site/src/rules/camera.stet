@@ -42,12 +42,17 @@ fn toward(from: Coordinate, to: Coordinate) -> Coordinate {
   // The view never overshoots its target, or backs away from it.
   claim min(from, to) <= result <= max(from, to)
 
+  // It closes a twelfth of the gap, to within a unit.
+  claim (12 * (result - from) - (to - from)).abs() < 12
+
   from + (to - from) / glide
 }
 
 pub fn Camera.after_tick(self, is_pressed: Bool) -> Camera {
   claim result.target == if is_pressed { @pointer() } else { @target }
   claim result.view.depth == min(@view.depth + 1, plane.sea_floor)
+  claim result.view.center.x == toward(@view.center.x, @target.x)
+  claim result.view.center.y == toward(@view.center.y, @target.y)
 
   Camera { view: @next_view(), target: if is_pressed { @pointer() } else { @target } }
 }

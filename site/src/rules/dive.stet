@@ -52,6 +52,7 @@ pub fn Dive.after_tick(take self, is_pressed: Bool) -> Dive {
   // A press sets the target to the pointer's spot, and nothing else moves it.
   spec is_steered = is_pressed and (old @ending()) is none
   claim result.camera.target == if is_steered { @camera.pointer() } else { @camera.target }
+  claim if @ending() is none { result.camera == @camera.after_tick(is_pressed) }
 
   // The score and the air change only by a survey of the new view, on every fifth tick.
   claim if @ending() is none and result.depth() % 5 == 0 {
