@@ -17,7 +17,8 @@ live is_in_black = game.session.dive().survey.is_mostly_black()
 live has_pressed = not game.session.playthrough.presses.is_empty()
 
 // The magnification changes only with each survey, so that it can be read.
-live magnification = scale.magnification(game.session.dive().sights.last()?.view.depth else @depth)
+live last_sight = game.session.dive().sights.last() else panic("a dive starts with a survey")
+live magnification = scale.magnification(@last_sight.view.depth)
 
 pub view Hud() {
   <div class="hud" class.draining={not @is_rich}>

@@ -18,7 +18,7 @@ pub fn Logbook.record(edit self, site: Site, entry: Entry) -> Bool {
   claim result == (entry.score > old @best_score(site))
   claim if result { @best(site) == entry } else { identical(self, old self) }
 
-  // No best score is ever lowered, here or anywhere else.
+  // It never lowers a best score, at this site or any other.
   claim every other: Site { @best_score(other) >= (old self).best_score(other) }
 
   if entry.score <= @best_score(site) { return false }

@@ -11,6 +11,7 @@ const sights_per_card = 6
 // Cuts the dive into even stretches, and takes a rich view from each. The blank run at the end of a
 // lost dive is left out.
 pub fn choose(sights: [Sight]) -> List<Sight> {
+  claim never panics
   claim result.size <= most_cards and result.is_empty() == sights.is_empty()
   claim every card in result { sights.has(card) }
 
@@ -22,7 +23,8 @@ pub fn choose(sights: [Sight]) -> List<Sight> {
     // Only the later half of a stretch is searched, which keeps neighboring cards apart.
     start = worthwhile.size * (2 * card + 1) / (2 * count)
     end = worthwhile.size * (card + 1) / count
-    cards.push(worthwhile[start..end].max_by(sight => sight.shore) else worthwhile[start])
+    richest = worthwhile[start..end].max_by(sight => sight.shore)
+    cards.push(richest else panic("no stretch is empty"))
   }
 
   cards
