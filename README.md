@@ -6,7 +6,8 @@ Bright, curling coast feeds your score. Blank water and solid black drain it, an
 to the sea floor, and you've magnified the set a trillion times.
 
 Each dive ends with a strip of postcards to save, and a code or link that replays it for a friend.
-Escape or P pauses, and M mutes. Your best dive at each of the four sites is kept in the browser.
+Escape or P pauses, and M mutes. Your best dive at each of the four sites is kept in the browser,
+from the moment that it ends. A dive that's under way is lost if you close or reload the page.
 
     stet run --watch     # serves it at http://127.0.0.1:8080
     stet prove           # proves the claims
@@ -26,7 +27,7 @@ It's written in Stet, whose pages are experimental. It has only been tried in Ch
 - A dive ends when the air runs out, when you surface from the pause menu, or at level 40.
 - A point that hasn't escaped after 200 steps, plus 60 for each level, is black in both the picture
   and the score. So the very densest coast counts as black, though it isn't strictly in the set.
-  A point that escapes in the last sixth of those steps is scored as usual, but painted darker.
+  That black draws back at the top of each level.
 - If frames are over a quarter of a second apart, the dive slows down. It pauses when you leave it.
 
 The brief has no air, sites or rising mark. They're this game's reading of "close in", and its way
@@ -44,13 +45,16 @@ that are won or lost, and so is that more shore in a view never leaves you with 
 How much air comes and goes is only tested. It's also proved that a dive ends just when the air is
 gone or at level 40, unless you surface.
 
-**A press lands on the tick when the button goes down.** It's proved that a press is recorded on the
-next tick to run, that no other press is recorded, and that a press sets the target to the pointer's
-spot and nothing else moves the target. That a key, the mouse or a finger makes one press, as it
-goes down, is only tested. So are where the pointer's spot is, and the glide toward it.
+**A press lands on the tick that's on screen when the button goes down.** It's proved that a press
+is recorded on the next tick to run, that no other press is recorded, that a press sets the target
+to the pointer's spot and nothing else moves the target, and that each tick takes the view a twelfth
+of the way there. That a key, the mouse or a finger makes one press, as it goes down, is only
+tested. So are where the pointer's spot is, and that the stage is showing that very tick. Below 30
+frames a second, some ticks are never on screen, so there are fewer headings to choose from.
 
 **The dive pauses when you leave it.** That's only tested, for a hidden tab and for another window.
-The second test sends the page a `blur` event, and doesn't open a real window.
+The second test sends the page a `blur` event, and doesn't open a real window. It's also tested that
+a key that's still held down doesn't end a pause.
 
 **A replay code reproduces the same presses on the same ticks.** It's proved that every code reads
 back as the recording that was written, and that a replay of a recording ends with the original's
@@ -61,12 +65,13 @@ a whole dive scores the same in Chromium as outside a browser.
 
 **The same points are black in the picture and in the score.** It's proved that a pixel of a tile or
 a postcard is pure black, and a survey's cell is black, just when its point hasn't escaped within
-that level's steps. That covers the painter's fast loop, which follows four points at once. Both
-sides take the set's heart and largest bulb from a formula, which is only tested. So is that a point
-is bright enough to see if it escapes before the last sixth of the steps. The proof stops at the
-tile. The stage smooths its pixels, and from two fifths of the way through a level it fades in the
-next one's tiles, which have 60 more steps. So a little of what's scored as black gets its color
-early.
+that level's steps. That covers the painter's fast loop, which follows four points at once. The next
+level's tiles fade in early, as previews, and it's proved that those are black by the present
+level's steps. It's also proved that the palette doesn't dim a point for taking many steps. That its
+colors are bright enough to see is only tested, and so is the formula from which both sides take the
+set's heart and largest bulb. The proof stops at the tile, so that the stage draws the right image
+of each is only tested too. The stage smooths its pixels, and while a tile is still being painted,
+the level above or open water stands in for it.
 
 **The dive ends before the picture turns into blocks.** It's proved that a dive goes no deeper than
 level 40, that every tile and postcard down to there has a valid grid of pixels at its own place and
@@ -77,14 +82,15 @@ stage is compared with a plain model at six depths.
 
 It's also proved that recording a dive in the logbook never lowers a best score. All that the page
 draws, says and saves is only tested. `test/built-site.mjs` plays the built site from a subfolder
-with real workers, and checks the link, the saved postcards and muting.
+with real workers and frames. It checks the link, the saved postcards, muting, where a press lands,
+that old tiles are freed, and that the page says so when its painter can't be loaded.
 
 The proofs are about the Stet code, and not the JavaScript and Wasm that it's turned into. Most say
 nothing about a call that panics: an index or a range that the compiler can't prove safe is checked
 at run time.
 
 Nothing checks how soft the picture gets on a slow device, since a page test's tiles are painted at
-once, or that old tiles are freed. The choice of notes is tested, but nobody has listened to them.
+once. The choice of notes is tested, but nobody has listened to them.
 
 ## The code
 
