@@ -1,4 +1,4 @@
-import test_tabs { BrowserTab, TestColor, css, wait }
+import test_tabs { BoundingBox, BrowserTab, TestColor, css, wait }
 import ../helpers { open_game, text_of }
 import ../picture/patch { Axis, Patch }
 import ../rules/plane { View }
@@ -103,4 +103,45 @@ test "diving again starts afresh at the same site" {
   tab = lost_in_the_valley()
   tab.click("Dive again")
   expect text_of(tab, "#score, #zoom") == "0 | ×256"
+}
+
+// All that takes up room on the results. None of these has another inside it.
+const parts = ".stage, .strip, .panel :is(.caption, h1, p, dd, code, button)"
+
+fn is_in_window(tab: BrowserTab, box: BoundingBox) -> Bool {
+  window = tab.bounding_box(css("main"))
+  0.0 <= box.x <= window.width - box.width and 0.0 <= box.y <= window.height - box.height
+}
+
+// Whether the box is wholly in the window, and shares its place with no other part.
+fn is_in_plain_view(tab: BrowserTab, box: BoundingBox) -> Bool {
+  is_in_window(tab, box) and tab.bounding_boxes(css(parts)).count(part => part.overlaps(box)) == 1
+}
+
+fn expect_essentials_in_view(tab: BrowserTab) {
+  for target in [css("h1"), css(".score dd:not(.standing)"), "Copy link", css(".panel .primary")] {
+    expect is_in_plain_view(tab, tab.bounding_box(target))
+  }
+
+  expect is_in_plain_view(tab, tab.bounding_box(css(".strip li:first-child canvas")))
+}
+
+test "on a phone, the heading, the score, Copy link, the main button and a postcard are in view" {
+  set_time_limit(120s)
+  tab = open_game()
+  if each(true, false) {
+    tab.click("Watch an example")
+    tab.click("Skip to the end")
+    wait(1s)
+    expect text_of(tab, "h1, .score dd, .primary") == "The sea floor | 143,998 | Try to beat it"
+  } else {
+    tab.click("Dive")
+    wait(14s)
+    expect text_of(tab, "h1, .primary") == "Swallowed by the black | Dive again"
+  }
+
+  for (width, height) in [(375, 667), (390, 800), (800, 380)] {
+    tab.resize(width, height)
+    expect_essentials_in_view(tab)
+  }
 }
