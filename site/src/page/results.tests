@@ -3,6 +3,8 @@ import ../helpers { open_game, text_of }
 import ../picture/patch { Axis, Patch }
 import ../rules/plane { View }
 import ../rules/postcards
+import ../rules/recording { Recording }
+import ../rules/replay_code
 import ../rules/session { Session }
 
 with test_tabs
@@ -106,29 +108,30 @@ test "diving again starts afresh at the same site" {
 }
 
 // All that takes up room on the results. None of these has another inside it.
-const parts = ".stage, .strip, .panel :is(.caption, h1, p, dd, code, button)"
+const panel_parts = ".panel :is(.caption, h1, p, dd, code, button)"
+const parts = ".stage, .strip, {panel_parts}"
 
-fn is_in_window(tab: BrowserTab, box: BoundingBox) -> Bool {
-  window = tab.bounding_box(css("main"))
+// Returns whether each match is wholly in the window, and shares its place with no other part.
+fn in_plain_view(tab: BrowserTab, target: Str) -> List<Bool> {
+  (window, others) = (tab.bounding_box(css("main")), tab.bounding_boxes(css(parts)))
+  tab.bounding_boxes(target).map(box => {
+    is_inside(box, window) and others.count(other => other.overlaps(box)) == 1
+  })
+}
+
+fn is_inside(box: BoundingBox, window: BoundingBox) -> Bool {
   0.0 <= box.x <= window.width - box.width and 0.0 <= box.y <= window.height - box.height
 }
 
-// Whether the box is wholly in the window, and shares its place with no other part.
-fn is_in_plain_view(tab: BrowserTab, box: BoundingBox) -> Bool {
-  is_in_window(tab, box) and tab.bounding_boxes(css(parts)).count(part => part.overlaps(box)) == 1
-}
-
 fn expect_essentials_in_view(tab: BrowserTab) {
-  for target in [css("h1"), css(".score dd:not(.standing)"), "Copy link", css(".panel .primary")] {
-    expect is_in_plain_view(tab, tab.bounding_box(target))
-  }
-
-  expect is_in_plain_view(tab, tab.bounding_box(css(".strip li:first-child canvas")))
+  essentials = css("h1, .score dd:not(.standing), .primary, .strip li:first-child canvas")
+  expect in_plain_view(tab, essentials) == [true, true, true, true]
+  expect in_plain_view(tab, "Copy link") == [true]
 }
 
 test "on a phone, the heading, the score, Copy link, the main button and a postcard are in view" {
   set_time_limit(120s)
-  tab = open_game()
+  tab = open_game(has_touch: true)
   if each(true, false) {
     tab.click("Watch an example")
     tab.click("Skip to the end")
@@ -143,5 +146,45 @@ test "on a phone, the heading, the score, Copy link, the main button and a postc
   for (width, height) in [(375, 667), (390, 800), (800, 380)] {
     tab.resize(width, height)
     expect_essentials_in_view(tab)
+  }
+
+  expect in_plain_view(tab, css("code")) == [false]
+  tab.click("More below")
+  expect in_plain_view(tab, css("code")) == [true]
+}
+
+// Scrolls down as a player would, for as long as the page says that there's more.
+fn expect_all_within_reach(tab: BrowserTab) {
+  target = css("{panel_parts}:not(.more)")
+  var seen = in_plain_view(tab, target)
+  for _ in 0..20 {
+    if not tab.is_visible("More below") { break }
+    expect is_inside(tab.bounding_box("More below"), tab.bounding_box(css("main")))
+    tab.scroll_by("More below", 0.0, 120.0)
+    for i, is_seen in in_plain_view(tab, target) { seen[i] = seen[i] or is_seen }
+  }
+
+  expect seen.size > 15 and not seen.has(false) and not tab.is_visible("More below")
+}
+
+test "in any window, the results begin with what matters most, and it's plain if there's more" {
+  set_time_limit(180s)
+
+  // Between them, these have a very long code, the longest heading and a six-figure score.
+  frantic = Recording { site: :island, presses: List.filled_by(2950, i => 50 + i), end: 3000 }
+  code = each(replay_code.write(frantic), "HN106I00", replay_code.example)
+
+  // A touch screen has larger buttons.
+  tab = open_game("/?dive={code}", has_touch: each(true, false))
+  tab.click("Skip to the end")
+  wait(1s)
+  for (width, height) in [
+    (320, 568), (375, 553), (375, 667), (360, 740), (390, 800), (768, 1024),
+    (568, 320), (667, 331), (800, 380), (1024, 521), (1280, 600), (1280, 721), (1280, 800),
+  ] {
+    tab.resize(width, height)
+    tab.scroll_by(css(".panel"), 0.0, -2000.0)
+    expect_essentials_in_view(tab)
+    expect_all_within_reach(tab)
   }
 }
