@@ -63,6 +63,10 @@ that a code with one wrong character or a missing end is refused, and that no te
 panic. It's only tested that a code is found in a link, that another edition's is refused, and that
 a whole dive scores the same in Chromium as outside a browser.
 
+**The results show the score and the link without scrolling.** The heading, the score, Copy link,
+the main button and a postcard are in view at once, and "More below" shows until the rest has been
+scrolled to. That's only tested, in thirteen windows from 320×568 and 568×320 up.
+
 **The same points are black in the picture and in the score.** It's proved that a pixel of a tile or
 a postcard is pure black, and a survey's cell is black, just when its point hasn't escaped within
 that level's steps. That covers the painter's fast loop, which follows four points at once. The next

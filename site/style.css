@@ -37,11 +37,12 @@ main {
 #stage { position: absolute; inset: 0; width: 100%; height: 100% }
 
 .panel {
+  --panel-gap: 1.25rem;
   grid-area: panel;
   display: flex;
   flex-direction: column;
   justify-content: safe center;
-  gap: 1.25rem;
+  gap: var(--panel-gap);
   box-sizing: border-box;
   width: min(28rem, 50vw);
   padding: 1.5rem 2rem;
@@ -49,6 +50,10 @@ main {
 }
 
 .panel > * { flex: none }
+
+/* What's scrolled into view on the results stops clear of the sign that there's more below. */
+main:has(.strip), main:has(.strip) .panel { scroll-padding-bottom: 2.5rem }
+
 .panel h1 { margin: 0; font-weight: 500; line-height: 1.05; letter-spacing: -0.02em; outline: none }
 .panel header p { margin: 0.6rem 0 0; color: var(--mist); font-size: 1.05rem }
 
@@ -57,6 +62,9 @@ button.large { min-height: 3rem; font-size: 1.1rem; font-weight: 650 }
 @media (orientation: portrait) {
   main { grid-template: "stage" 1fr / minmax(0, 1fr); overflow-y: auto }
   main:has(.panel) { grid-template: "stage" minmax(30dvh, 1fr) "strip" max-content "panel" max-content / minmax(0, 1fr) }
+
+  /* On the results, the stage gives up its room to the score and the buttons. */
+  main:has(.strip) { grid-template-rows: minmax(clamp(15dvh, 100dvh - 35rem, 30dvh), 1fr) max-content max-content }
   .panel { justify-self: center; width: min(34rem, 100%); padding: 1.25rem; overflow: visible }
 }
 

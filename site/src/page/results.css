@@ -10,18 +10,33 @@ h1 { padding-top: 0.3rem; font-size: clamp(1.9rem, 8vw, 2.3rem) }
 
 .likeness { margin: 0; color: var(--mist) }
 
-/* On a small screen the panel scrolls, and these stay within reach. */
-.buttons {
+.buttons { display: flex; flex-wrap: wrap; gap: 0.5rem }
+.buttons button { flex: 1 }
+.buttons .primary { flex-basis: 100% }
+
+/* These two take up no room, so showing the sign can't be what makes the panel scroll. */
+#end { order: 2; margin-top: calc(-1 * var(--panel-gap)) }
+
+.more {
+  order: 2;
   position: sticky;
-  bottom: 0;
-  display: grid;
-  grid-template-columns: 1fr 1fr;
-  gap: 0.5rem;
-  margin-block: -0.6rem;
-  padding-block: 0.6rem;
+  bottom: 0.25rem;
+  align-self: center;
+  height: 1.75rem;
+  min-height: 0;
+  margin-top: calc(-1.75rem - var(--panel-gap));
+  padding-block: 0;
+  border: 1px solid var(--mist);
+  border-radius: 1rem;
   background: var(--night);
 }
 
-@media (orientation: landscape) { .buttons { bottom: -1.5rem } }
-
-.buttons .primary { grid-column: 1 / -1 }
+/* Where the panel may scroll, the score and the buttons come first, and the small print after. */
+@media (orientation: portrait), (max-height: 720px) {
+  .panel { --panel-gap: 0.6rem; padding: 0.5rem 1.25rem }
+  .panel header { display: contents }
+  .panel h1 { margin-top: calc(-1 * var(--panel-gap)); font-size: 1.6rem }
+  .figures { row-gap: 0.3rem }
+  .score > dd:not(.standing) { font-size: 2.25rem }
+  .panel .story, .likeness { order: 1; margin: 0 }
+}

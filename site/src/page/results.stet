@@ -1,4 +1,5 @@
 // The last screen: how the dive ended, and what it came to.
+import browser
 import icons { Icon }
 import ../rules/dive { Ending }
 import ../rules/plane
@@ -34,7 +35,7 @@ pub view Results() {
         {game.site.title} if game.session.is_replay() { " · Replay" }
       </span>
       <h1 tabindex="-1" autofocus>{headline(dive.ending())}</h1>
-      <p>{story(dive.ending())}</p>
+      <p class="story">{story(dive.ending())}</p>
     </header>
     <dl class="figures">
       <div class="score">
@@ -61,7 +62,28 @@ pub view Results() {
       </button>
       <button on.click={game.choose(game.site)}><Icon name={icons.map}/>"Dive sites"</button>
     </div>
+    <MoreBelow/>
   </section>
+}
+
+// A phone has no scroll bar to show that the panel goes on.
+view MoreBelow() {
+  var is_at_end = true
+
+  fn observe(end: HTMLElement) {
+    IntersectionObserver(entries => {
+      for entry in entries { @is_at_end = entry.is_intersecting }
+    }).observe(end)
+  }
+
+  // The keyboard has no use for the button, since the focus scrolls the panel.
+  if not @is_at_end {
+    <button class="more" tabindex="-1" on.click={Window.scroll_into_view("end")}>
+      "More below"
+      <Icon name={icons.chevron_down}/>
+    </button>
+  }
+  <div id="end" on.mount={observe(element)}></div>
 }
 
 view Standing() {

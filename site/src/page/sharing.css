@@ -18,3 +18,15 @@ code {
   word-break: break-all;
   user-select: all;
 }
+
+/* Where the results may scroll, the code goes below their buttons, since it can be long. */
+@media (orientation: portrait), (max-height: 720px) {
+  .share { display: contents }
+  .share > :is(.caption, code) { order: 1 }
+  .share button { padding-inline: 0.4rem; font-size: 0.875rem }
+}
+
+/* Without their icons, the three buttons fit on one line of a narrow panel. */
+@media (max-width: 359px), (orientation: landscape) and (max-width: 720px) {
+  .share :global(svg) { display: none }
+}

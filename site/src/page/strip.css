@@ -43,3 +43,9 @@ small { color: #4a5a72; font-size: 0.78rem; font-style: italic }
   strong { font-size: 0.8rem }
   small { display: none }
 }
+
+@media (orientation: portrait) and (max-height: 640px) {
+  .strip { padding-block: 0.9rem 0.5rem }
+  button { grid-template-columns: 100% }
+  canvas { height: 3.25rem; object-fit: cover }
+}
