@@ -87,3 +87,50 @@ test "a link that was cut short says so" {
   // On a phone the form is below the fold, and the focus brings it into view.
   expect tab.is_focused("Replay a friend's dive")
 }
+
+fn paste_and_watch(text: Str) -> BrowserTab {
+  tab = open_game()
+  tab.paste("Replay a friend's dive", text)
+  tab.click("Watch")
+  tab
+}
+
+// Skips the replay to its end, and returns its site, its score and its number of presses.
+fn replayed(tab: BrowserTab) -> Text {
+  expect tab.texts(role(:alert)) == []
+  tab.click("Skip to the end")
+  wait(100ms)
+  text_of(tab, "header .caption, .score dd, .figures > :last-child dd")
+}
+
+test "a code plays with words or punctuation round it, or a space inside it" {
+  message = each(
+    "look https://x.example/?dive=IF136S025U5p beat that",
+    "https://x.example/?dive=IF136S025U5p#top",
+    `My code is "IF136S025U5p".`,
+    "look\nIF136S025U5p\nbeat that",
+    "IF136S 025U5p",
+  )
+  expect replayed(paste_and_watch(message)) == "Lightning Point · Replay | 481 | 2"
+}
+
+test "a link plays with the rest of its sentence stuck to it" {
+  rest = each(".", ")", "%20beat%20that", "+beat+that", "%E2%80%9D", "%")
+  expect replayed(open_game("/?dive=IF136S025U5p{rest}")) == "Lightning Point · Replay | 481 | 2"
+}
+
+test "of several codes, the first good one plays" {
+  tab = paste_and_watch("IF136S025U5q or 1o12Cu03B8BiC3 or IF136S025U5p")
+  expect replayed(tab) == "Elephant Bay · Replay | 2,230 | 3"
+}
+
+test "a bad code in a sentence gets a reason, and plays nothing" {
+  (code, reason) = each(
+    ("XH236S025U5p", Flaw.other_edition),
+    ("IF136S025U5q", :damaged),
+    ("IF136S025U", :damaged),
+    ("IF136S025U5pX", :not_a_code),
+  )
+  tab = paste_and_watch("try {code} now")
+  expect tab.texts(role(:alert)) == [explanation(reason)] and tab.is_visible("Dive")
+}
