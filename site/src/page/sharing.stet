@@ -17,7 +17,7 @@ table explanation(flaw: Flaw) -> Str {
 }
 
 fn watch(text: Str) {
-  recording = replay_code.read(replay_code.find_in(text)) catch found {
+  recording = replay_code.read_message(text) catch found {
     @flaw = found
     Window.focus("pasted")
     return

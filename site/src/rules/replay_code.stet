@@ -24,8 +24,32 @@ pub type Flaw = not_a_code | damaged | other_edition
 pub const example =
   "Jk10mO0b0z2G3e4i5k7F8D9TAbBWD8E4FgGiIIJSL0MJNpP1QSSBTXV3VpX2XyZVaScAdkf2gki0jckPlg"
 
+// Reads whatever a player was sent: a code, a link, or a message that has one in it.
+pub fn read_message(message: Str) -> Recording {
+  claim never panics
+
+  // A code or a link by itself comes first, even if spaces have got into the code.
+  claim if read(find_in(message)) returns whole { succeeds and result == whole }
+
+  // Failing that, it's the first unbroken run of letters and digits that's a good code.
+  spec runs = message.bytes.split_where(is_separator)
+  claim if read(find_in(message)) fails flaw {
+    if runs.first_where(run => read(run) succeeds) is some(first) {
+      succeeds and result == read(first)
+    } else if runs.any(run => read(run) fails :other_edition) {
+      fails :other_edition
+    } else {
+      fails found and found == flaw
+    }
+  }
+
+  read(find_in(message))
+}
+
+fn is_separator(byte: u8) -> Bool { byte is not '0'..='9' | 'A'..='Z' | 'a'..='z' }
+
 // Takes the code out of a link, and drops any spaces or line breaks that it picked up on the way.
-pub fn find_in(pasted: Str) -> Text {
+fn find_in(pasted: Str) -> Text {
   claim never panics
 
   (before, after) = pasted.cut_text("dive=")
@@ -40,7 +64,7 @@ pub fn write(recording: Recording) -> Text {
   spell([check_of(body)] + body)
 }
 
-pub fn read(code: Str) -> Recording {
+pub fn read(code: [u8]) -> Recording {
   claim never panics
 
   words = words_in(code) else fail Flaw.not_a_code
@@ -145,7 +169,7 @@ fn spell(words: [Word]) -> Text {
   code
 }
 
-fn words_in(code: Str) -> List<Word>? {
+fn words_in(code: [u8]) -> List<Word>? {
   claim if result is some(words) { spells(code, words) }
   claim every words: List<Word> {
     if spells(code, words) { result == words }

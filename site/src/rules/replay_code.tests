@@ -62,3 +62,27 @@ test "no text makes the reader panic" (text: Text) { _ = is_refused(text) }
 
 expect find_in("  ab12\ncd34 ") == "ab12cd34"
 expect find_in("Look: https://example.com/shore/?dive=ab12&from=mail") == "ab12"
+
+test "a code is found between any two characters but ASCII letters and digits" (
+  before: Text,
+  left: Char,
+  right: Char,
+  after: Text,
+) {
+  message = "{before}{left}{write(sample)}{right}{after}"
+  if [left, right].all(mark => mark is not '0'..='9' | 'A'..='Z' | 'a'..='z') {
+    expect read_message(message) == sample
+  }
+}
+
+test read_message {
+  "见{write(sample)}。"                                  => sample
+  "XH236S025U5p or {write(sample)}"                      => sample
+  "dive=XH236S025U5p&or={write(sample)}"                 => sample
+  "IF136S025U5p was mine. Try /?dive={write(sample)}&x=" => sample
+}
+
+expect read_message("XH236S 025U5p") fails Flaw.other_edition
+expect read_message("IF136S025U5q, XH236S025U5p, hi") fails Flaw.other_edition
+expect read_message("try IF136S 025U5p now") fails Flaw.damaged
+expect read_message("") fails Flaw.not_a_code
