@@ -60,8 +60,16 @@ a key that's still held down doesn't end a pause.
 back as the recording that was written, and that a replay of a recording ends with the original's
 presses, view, score and air, however its frames fall and whatever is pressed meanwhile. It's proved
 that a code with one wrong character or a missing end is refused, and that no text makes the reader
-panic. It's only tested that a code is found in a link, that another edition's is refused, and that
-a whole dive scores the same in Chromium as outside a browser.
+panic. It's only tested that another edition's code is refused, and that a whole dive scores the
+same in Chromium as outside a browser.
+
+**A code can be pasted with a sentence round it.** Text that's just a code, or has a link with the
+code at its end or before an `&`, plays even if spaces have got into the code. Failing that, the
+first unbroken run of ASCII letters and digits that's a good code plays. If there's none, but a run
+is another edition's code, that's the reason given. So a code that's both split by spaces and
+surrounded by words may be refused. That order is proved, for any text. Taking the code out of a
+link and closing its spaces are only tested. So is that the page reads both what's pasted and the
+`dive=` of its own address in this way.
 
 **The results show the score and the link without scrolling.** The heading, the score, Copy link,
 the main button and a postcard are in view at once, and "More below" shows until the rest has been

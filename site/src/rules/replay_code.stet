@@ -43,7 +43,17 @@ pub fn read_message(message: Str) -> Recording {
     }
   }
 
-  read(find_in(message))
+  read(find_in(message)) catch flaw {
+    var reason = flaw
+    for run in message.bytes.split_where(is_separator) {
+      return read(run) catch found {
+        if found == :other_edition { reason = found }
+        continue
+      }
+    }
+
+    fail reason
+  }
 }
 
 fn is_separator(byte: u8) -> Bool { byte is not '0'..='9' | 'A'..='Z' | 'a'..='z' }
