@@ -59,9 +59,9 @@ a key that's still held down doesn't end a pause.
 **A replay code reproduces the same presses on the same ticks.** It's proved that every code reads
 back as the recording that was written, and that a replay of a recording ends with the original's
 presses, view, score and air, however its frames fall and whatever is pressed meanwhile. It's proved
-that a code with one wrong character or a missing end is refused, and that no text makes the reader
-panic. It's only tested that another edition's code is refused, and that a whole dive scores the
-same in Chromium as outside a browser.
+that a code with one wrong ASCII character or a missing end is refused, and that no text makes the
+reader panic. It's only tested that such a code is refused in a sentence too, that another edition's
+is refused, and that a whole dive scores the same in Chromium as outside a browser.
 
 **A code can be pasted with a sentence round it.** Text that's just a code, or has a link with the
 code at its end or before an `&`, plays even if spaces have got into the code. Failing that, the

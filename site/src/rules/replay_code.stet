@@ -107,6 +107,67 @@ pub proof fn a_missing_end_is_refused(whole: Str, start: Str) {
   claim read(start) fails
 }
 
+// Nor does searching a message turn either of those slips into a dive.
+pub proof fn a_missing_end_plays_nothing(whole: Str, start: Str) {
+  require read(whole) succeeds
+  require start.size < whole.size, whole.starts_with(start)
+  claim if find_in(start) returns _ { read_message(start) fails }
+
+  a_missing_end_is_refused(whole, start)
+  stays_whole(start)
+  prove find_in(start) == start
+}
+
+pub proof fn one_wrong_character_plays_nothing(good: Str, bad: Str, at: Int) {
+  require read(good) succeeds
+  require bad.size == good.size, 0 <= at < good.size, bad[at] != good[at]
+  require every i in 0..good.size { i == at or bad[i] == good[i] }
+  claim if find_in(bad) returns _ { read_message(bad) fails }
+
+  one_wrong_character_is_refused(good, bad, at)
+  prove every byte in good.bytes { not is_separator(byte) }
+  if is_separator(bad[at]) {
+    (start, end) = (bad.bytes[..at], bad.bytes[at + 1..])
+    prove start == good.bytes[..at] and end == good.bytes[at + 1..]
+    prove read(start) fails
+    a_missing_start_is_refused(good, at + 1)
+    stays_whole(start)
+    stays_whole(end)
+    prove bad.bytes.split_where(is_separator) == [start, end]
+    if bad[at].is_space() {
+      prove bad.bytes.word_list().join("") == start + end
+      prove find_in(bad) == start + end
+    } else if bad[at] == '&' {
+      prove find_in(bad) == start
+    } else {
+      prove bad.bytes.word_list().join("") == bad
+      prove find_in(bad) == bad or find_in(bad) == end
+    }
+  } else {
+    stays_whole(bad)
+    prove find_in(bad) == bad
+  }
+}
+
+// The count of presses comes just before them, and no later word could pass for it.
+proof fn a_missing_start_is_refused(whole: [u8], from: Int) {
+  require read(whole) succeeds, 0 < from <= whole.size
+  claim read(whole[from..]) fails
+
+  if words_in(whole) is some(all) and words_in(whole[from..]) is some(rest) {
+    lost = from / 2
+    prove every i in 0..rest.size { rest[i] == all[i + lost] }
+    prove every i in 4..all.size { all[i] > 0 and (i == 4 or all[i - 1] < all[i]) }
+    if rest.size > 4 and read(whole[from..]) succeeds { prove rest[4] < rest[2] }
+  }
+}
+
+proof fn stays_whole(text: [u8]) {
+  require every byte in text { not is_separator(byte) }
+  claim text.split_where(is_separator) == [text]
+  claim text.word_list().join("") == text
+}
+
 fn body_of(recording: Recording) -> List<Word> {
   claim result.size == recording.presses.size + 3
   claim result[0] == edition * base + Int(recording.site)

@@ -86,3 +86,13 @@ expect read_message("XH236S 025U5p") fails Flaw.other_edition
 expect read_message("IF136S025U5q, XH236S025U5p, hi") fails Flaw.other_edition
 expect read_message("try IF136S 025U5p now") fails Flaw.damaged
 expect read_message("") fails Flaw.not_a_code
+
+test "a slip in a code plays nothing, even in a sentence" {
+  code = write(sample)
+  for at in 0..code.size {
+    expect read_message("try {code[..at]} now") fails
+    for wrong in ["", " ", "&", "=", ".", "é", "x"] {
+      expect read_message("try {code[..at]}{wrong}{code[at + 1..]} now") fails
+    }
+  }
+}
