@@ -115,7 +115,6 @@ pub proof fn a_missing_end_plays_nothing(whole: Str, start: Str) {
 
   a_missing_end_is_refused(whole, start)
   stays_whole(start)
-  prove find_in(start) == start
 }
 
 pub proof fn one_wrong_character_plays_nothing(good: Str, bad: Str, at: Int) {
