@@ -106,6 +106,16 @@ function click(label) {
   }, label);
 }
 
+const keys = {
+  Enter: { code: "Enter", windowsVirtualKeyCode: 13, text: "\r" },
+  Escape: { code: "Escape", windowsVirtualKeyCode: 27 },
+  p: { code: "KeyP", windowsVirtualKeyCode: 80, text: "p" },
+};
+
+async function press(key) {
+  for (const type of ["keyDown", "keyUp"]) await send("Input.dispatchKeyEvent", { type, key, ...keys[key] });
+}
+
 function texts(selector) {
   return run((css) => [...document.querySelectorAll(css)].map((each) => each.textContent), selector);
 }
@@ -297,6 +307,51 @@ async function loseThePainter() {
   }
 }
 
+function untilNotice(isShown) {
+  return until((wanted) => document.body.textContent.includes("picture couldn't be loaded") === wanted, isShown);
+}
+
+// Lets twenty seconds go by, and checks that a dive at the Island hasn't begun.
+async function expectWaiting() {
+  await run(() => window.runFrames(80, 250));
+  assert.deepEqual(await texts("dialog[open] h2"), ["Paused"]);
+  assert.deepEqual(await texts("#score"), ["0"]);
+  assert.equal(await run(() => document.querySelector("[aria-label=Air]").ariaValueNow), "100");
+  assert.equal(await run(() => window.tickShown), 50);
+}
+
+async function diveBlind() {
+  console.log("Without the picture a dive waits at its first tick, and then for its player.");
+  withheld = /\.wasm$/;
+  await openWithSteppedClock();
+  await untilNotice(true);
+  await click("Dive");
+  await expectWaiting();
+  assert.match((await texts("dialog"))[0], /The picture couldn't be loaded/);
+
+  // Chromium closes a dialog by itself at a second Escape, unless the page stops it.
+  await click("Carry on");
+  for (const key of ["Escape", "Escape", "Escape", "p", "Enter"]) await press(key);
+  await expectWaiting();
+  withheld = undefined;
+  await untilNotice(false);
+  await expectWaiting();
+  await click("Carry on");
+  await run(() => window.runFrames(60, 250));
+  await until(() => document.querySelector("code") !== null);
+  assert.deepEqual(await texts("h1, .score dd:not(.standing), code"), ["Swallowed by the black", "7", "HN106I00"]);
+
+  console.log("A replay pauses too, and can be skipped to its end.");
+  withheld = /\.wasm$/;
+  await send("Page.navigate", { url: `${home}?dive=IF136S025U5p` });
+  await untilNotice(true);
+  assert.deepEqual(await texts("dialog[open] h2"), ["Paused"]);
+  await click("Skip to the end");
+  await until(() => document.querySelector("code") !== null);
+  assert.deepEqual(await texts(".score dd:not(.standing)"), ["481"]);
+  withheld = undefined;
+}
+
 try {
   await once(chromium, "spawn");
   await openTab();
@@ -304,6 +359,7 @@ try {
   await aim();
   await freeTiles();
   await loseThePainter();
+  await diveBlind();
   assert.deepEqual({ missing, errors }, { missing: [], errors: [] });
 } catch (error) {
   if (error.code === "ENOENT") writeFileSync(SKIP_FILE, "Chromium wasn't found.");
