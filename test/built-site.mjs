@@ -349,7 +349,75 @@ async function diveBlind() {
   await click("Skip to the end");
   await until(() => document.querySelector("code") !== null);
   assert.deepEqual(await texts(".score dd:not(.standing)"), ["481"]);
+
+  // The friend's code leaves the address as the player's own dive starts, even though that waits.
+  await click("Try to beat it");
+  await until(() => location.search === "" && document.querySelector("dialog[open]") !== null);
   withheld = undefined;
+}
+
+// Waits until nothing has been painted for a second, and then holds back the workers' jobs.
+function holdPainters() {
+  return run(async () => {
+    const create = createImageBitmap;
+    let last = performance.now();
+    window.createImageBitmap = (pixels) => ((last = performance.now()), create(pixels));
+    while (performance.now() < last + 1000) await new Promise((resolve) => setTimeout(resolve, 50));
+
+    const post = Worker.prototype.postMessage;
+    window.held = 0;
+    Worker.prototype.postMessage = () => (window.held += 1);
+    window.stopHolding = () => (Worker.prototype.postMessage = post);
+  });
+}
+
+// Leaves a dive at its first tick, with all the tiles that it needs so far but no worker. A worker
+// ends if its job is called off, as a postcard's is when the player leaves the results.
+async function diveWithNoWorker() {
+  await send("Emulation.setHardwareConcurrencyOverride", { hardwareConcurrency: 1 });
+  await openWithSteppedClock();
+  await click("Dive");
+  await holdPainters();
+  await run(() => window.stopHolding());
+  await click("Pause");
+  await holdPainters();
+  await click("Surface now");
+  await until(() => window.held > 0);
+  withheld = /worker.*\.js$/;
+  await click("Dive again");
+  await run(() => window.stopHolding());
+}
+
+async function goBlind() {
+  console.log("A dive that loses its picture pauses, and later goes on from the same tick.");
+  await diveWithNoWorker();
+  await until(async () => {
+    await window.runFrames(1, 100);
+    return document.body.textContent.includes("picture couldn't be loaded");
+  });
+  const tick = await run(() => window.runFrames(2, 0).then(() => window.tickShown));
+  assert(tick > 50);
+  await run(() => window.runFrames(10, 250));
+  withheld = undefined;
+  await untilNotice(false);
+  await run(() => window.runFrames(10, 250));
+  assert.equal(await run(() => window.tickShown), tick);
+  await click("Carry on");
+  await run(() => window.runFrames(1, 100.1));
+  assert.equal(await run(() => window.tickShown), tick + 3);
+
+  console.log("Each way to start waits, and the picture comes back even if only a postcard missed it.");
+  await diveWithNoWorker();
+  await click("Pause");
+  for (const start of [["Dive again"], ["Dive sites", "Dive"]]) {
+    await click("Surface now");
+    await untilNotice(true);
+    for (const label of start) await click(label);
+    await expectWaiting();
+  }
+  withheld = undefined;
+  await untilNotice(false);
+  await expectWaiting();
 }
 
 try {
@@ -360,6 +428,7 @@ try {
   await freeTiles();
   await loseThePainter();
   await diveBlind();
+  await goBlind();
   assert.deepEqual({ missing, errors }, { missing: [], errors: [] });
 } catch (error) {
   if (error.code === "ENOENT") writeFileSync(SKIP_FILE, "Chromium wasn't found.");

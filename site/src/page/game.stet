@@ -6,6 +6,7 @@ import ../rules/postcards
 import ../rules/recording { Recording }
 import ../rules/session { Session }
 import ../rules/sites { Site }
+import ./atlas
 import ./bests
 
 // While a dive is ending, its last view is held for a moment. That soaks up the frantic last taps,
@@ -96,11 +97,18 @@ fn show_results() {
 // frame after the stage's, and then a press would land further on than the pointer was shown.
 pub fn advance(elapsed_ms: F64) {
   if @phase != :diving { return }
-  @session.advance(elapsed_ms)
+  run_ticks(elapsed_ms)
   if @session.is_over() {
     log_dive()
     @phase = :ending
   }
+}
+
+fn run_ticks(elapsed_ms: F64) {
+  // No tick runs while the page says that the picture can't be loaded.
+  proved require not atlas.is_stalled
+
+  @session.advance(elapsed_ms)
 }
 
 task linger {
