@@ -56,6 +56,12 @@ frames a second, some ticks are never on screen, so there are fewer headings to 
 The second test sends the page a `blur` event, and doesn't open a real window. It's also tested that
 a key that's still held down doesn't end a pause.
 
+**No tick runs while the page says that the picture can't be loaded.** A dive or a replay pauses
+then, and one that's started waits at its first tick. The pause menu says why. Only the player
+carries it on, and only once the picture is back. Surface now and Skip to the end still work, and a
+picture that's merely slow pauses nothing. It's proved that the stage's clock runs no tick while the
+painter is known to be missing. The rest is only tested, by withholding the painter's files.
+
 **A replay code reproduces the same presses on the same ticks.** It's proved that every code reads
 back as the recording that was written, and that a replay of a recording ends with the original's
 presses, view, score and air, however its frames fall and whatever is pressed meanwhile. It's proved

@@ -98,6 +98,7 @@ button.large { min-height: 3rem; font-size: 1.1rem; font-weight: 650 }
 
 .pause-menu[open] { display: grid; gap: 0.6rem; width: min(18rem, 90vw); background: var(--night); text-align: center }
 .pause-menu > * { margin: 0 }
+.pause-menu p { color: var(--alarm) }
 .pause-menu h2 { font-size: 1.8rem; font-weight: 500 }
 
 /* At the bottom, a toast would cover the buttons on a phone. */

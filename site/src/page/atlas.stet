@@ -74,12 +74,27 @@ action carry_out(job: Job) {
 
 pub fn paint(area: Patch) -> Painting {
   loop {
-    answer = await worker.run(() => patch.paint(area))
-    @is_stalled = answer is none
-    if answer is some(painting) { return painting }
+    if await try_to_paint(area) is some(painting) { return painting }
 
     // The worker's script couldn't be loaded, so give the network a moment.
     await sleep(1s)
+  }
+}
+
+fn try_to_paint(area: Patch) -> Painting? {
+  answer = await worker.run(() => patch.paint(area))
+  @is_stalled = answer is none
+  answer
+}
+
+// Whatever found the painter missing may have been called off since, and a waiting dive may need no
+// new tile. So this finds out when the painter is back.
+task look_for_painter {
+  run while @is_stalled
+
+  loop {
+    await sleep(1s)
+    _ = await try_to_paint(Tile { level: 0, column: 0, row: 0 }.patch(:draft))
   }
 }
 

@@ -2,6 +2,7 @@
 import icons { Icon }
 import widgets/dialog
 import widgets/shortcuts { Command }
+import ./atlas
 import ./game
 import ./sound
 
@@ -75,11 +76,19 @@ pub view PauseMenu() {
     on.keydown={ignore_if_held(event)}
   >
     <h2>"Paused"</h2>
-    <button class="primary" autofocus on.click={game.resume()}>"Carry on"</button>
+
+    // If this were disabled, the focus would go to Surface now, and a late Space would end the
+    // dive.
+    <button class="primary" autofocus aria-disabled={atlas.is_stalled} on.click={game.resume()}>
+      "Carry on"
+    </button>
     if game.session.is_replay() {
       <button on.click={game.skip()}>"Skip to the end"</button>
     } else {
       <button on.click={game.surface()}>"Surface now"</button>
+    }
+    if atlas.is_stalled {
+      <p role="alert">"The picture couldn't be loaded, so the dive has to wait. Still trying…"</p>
     }
   </dialog.AlertDialog>
 }

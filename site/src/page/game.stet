@@ -55,7 +55,7 @@ pub fn pause() {
 }
 
 pub fn resume() {
-  if @phase == :paused { @phase = :diving }
+  if @phase == :paused and not atlas.is_stalled { @phase = :diving }
 }
 
 pub fn surface() {
@@ -96,7 +96,7 @@ fn show_results() {
 // The stage calls this just before it draws each frame. A loop of the game's own might get its
 // frame after the stage's, and then a press would land further on than the pointer was shown.
 pub fn advance(elapsed_ms: F64) {
-  if @phase != :diving { return }
+  if @phase != :diving or atlas.is_stalled { return }
   run_ticks(elapsed_ms)
   if @session.is_over() {
     log_dive()
@@ -122,5 +122,11 @@ task pause_when_away {
   run while @phase == :diving
 
   await Window.wait_for(["blur", "visibilitychange"])
+  pause()
+}
+
+task pause_when_blind {
+  run while @phase == :diving and atlas.is_stalled
+
   pause()
 }

@@ -35,7 +35,7 @@ task follow_link {
   watch(code)
 
   // A friend's code shouldn't stay in the address during a dive of the player's own.
-  await until game.phase == :diving and not game.session.is_replay()
+  await until game.phase is :diving | :paused and not game.session.is_replay()
   window.history.replace_state(window.history.state, "", window.location.pathname)
 }
 

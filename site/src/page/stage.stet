@@ -19,8 +19,8 @@ pub view Stage() {
     on.mount={await animate(element)}
   ></canvas>
 
-  // A stage with no tiles looks just like blank water.
-  if atlas.is_stalled {
+  // A stage with no tiles looks just like blank water. The pause menu has a notice of its own.
+  if atlas.is_stalled and game.phase != :paused {
     <p role="alert">"The picture couldn't be loaded. Still trying…"</p>
   }
 }
