@@ -420,6 +420,22 @@ async function goBlind() {
   await expectWaiting();
 }
 
+async function paintSlowly() {
+  console.log("A dive goes on for as long as one worker paints, though no other can be loaded.");
+  await send("Emulation.setHardwareConcurrencyOverride", { hardwareConcurrency: 4 });
+  let workers = 0;
+  withheld = { test: (path) => /worker.*\.js$/.test(path) && (workers += 1) > 1 };
+  await openWithSteppedClock();
+  await click("Dive");
+  await until(async () => {
+    await window.runFrames(1, 50);
+    return document.querySelector("dialog, [role=alert]") !== null || window.tickShown >= 140;
+  });
+  assert.deepEqual(await texts("dialog, [role=alert]"), []);
+  assert(workers > 3, "the page should have tried for more workers");
+  withheld = undefined;
+}
+
 try {
   await once(chromium, "spawn");
   await openTab();
@@ -429,6 +445,7 @@ try {
   await loseThePainter();
   await diveBlind();
   await goBlind();
+  await paintSlowly();
   assert.deepEqual({ missing, errors }, { missing: [], errors: [] });
 } catch (error) {
   if (error.code === "ENOENT") writeFileSync(SKIP_FILE, "Chromium wasn't found.");
