@@ -59,8 +59,9 @@ a key that's still held down doesn't end a pause.
 **No tick runs while the page says that the picture can't be loaded.** A dive or a replay pauses
 then, and one that's started waits at its first tick. The pause menu says why. Only the player
 carries it on, and only once the picture is back. Surface now and Skip to the end still work, and a
-picture that's merely slow pauses nothing. It's proved that the stage's clock runs no tick while the
-painter is known to be missing. The rest is only tested, by withholding the painter's files.
+picture that's merely slow pauses nothing, even if only one worker could be loaded. It's proved that
+the stage's clock runs no tick while the painter is known to be missing. The rest is only tested, by
+withholding the painter's files.
 
 **A replay code reproduces the same presses on the same ticks.** It's proved that every code reads
 back as the recording that was written, and that a replay of a recording ends with the original's

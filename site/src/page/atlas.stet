@@ -18,7 +18,7 @@ var in_hand = Set<Tile>()
 // This goes up whenever a tile arrives, so that a still picture knows to draw itself again.
 pub var revision = 0
 
-// This is true while the painter can't be loaded.
+// This is true while no worker can load the painter.
 pub var is_stalled = false
 
 // Tiles that are no longer wished for are kept until there are this many, in case of a turn.
@@ -81,10 +81,28 @@ pub fn paint(area: Patch) -> Painting {
   }
 }
 
+// These count the tries that the workers have now, and those that have ever given a painting.
+var tries_under_way = 0
+var paintings_made = 0
+
 fn try_to_paint(area: Patch) -> Painting? {
-  answer = await worker.run(() => patch.paint(area))
-  @is_stalled = answer is none
-  answer
+  made_before = @paintings_made
+  if await ask_worker(area) is some(painting) {
+    @paintings_made += 1
+    @is_stalled = false
+    return painting
+  }
+
+  // If another worker is still painting, the picture is merely slow.
+  await until @tries_under_way == 0 or @paintings_made > made_before
+  if @paintings_made == made_before { @is_stalled = true }
+  none
+}
+
+fn ask_worker(area: Patch) -> Painting? {
+  @tries_under_way += 1
+  on_exit(() => @tries_under_way -= 1)
+  await worker.run(() => patch.paint(area))
 }
 
 // Whatever found the painter missing may have been called off since, and a waiting dive may need no
