@@ -126,6 +126,17 @@ test "the dive stays paused if Escape is held down" {
   expect tab.is_visible("Paused")
 }
 
+test "P pauses, and a fresh press of it carries on without steering" {
+  tab = diving()
+  tab.key_down("p")
+  wait(500ms)
+  tab.key_repeat("p")
+  tab.key_up("p")
+  expect tab.is_visible("Paused")
+  tab.press("p")
+  expect not tab.is_visible("Paused") and presses_made(tab) == []
+}
+
 test "no key that's held into a pause ends it, and pressing that key afresh does" {
   key = each("space", "enter", "escape", "p")
   tab = diving()
