@@ -150,7 +150,33 @@ test "no key that's held into a pause ends it, and pressing that key afresh does
   tab.key_up(key)
   expect tab.is_visible("Paused")
   tab.press(key)
-  expect tab.is_visible("Paused") == (key == "p")
+  expect not tab.is_visible("Paused")
+}
+
+test "each key that pauses also carries on, again and again, wherever the menu's focus is" {
+  key = each("escape", "p")
+  tab = if each(true, false) { diving() } else { open_game("/?dive={replay_code.example}") }
+  for place in 0..4 {
+    tab.press(key)
+    expect tab.is_visible("Paused")
+    match place {
+      0 => {}
+      1 => tab.press("tab")
+      2 => tab.click(css("dialog h2"))
+      else => {
+        // This is a click outside the menu.
+        tab.point_at(css("dialog"), 20.0, -60.0)
+        tab.pointer_down()
+        tab.pointer_up()
+      }
+    }
+
+    // A key that's held after it has carried on doesn't pause again.
+    tab.key_down(key)
+    tab.key_repeat(key)
+    tab.key_up(key)
+    expect not tab.is_visible("Paused")
+  }
 }
 
 test "Space steers again after the Pause button was used" {
