@@ -6,8 +6,9 @@ Bright, curling coast feeds your score. Blank water and solid black drain it, an
 to the sea floor, and you've magnified the set a trillion times.
 
 Each dive ends with a strip of postcards to save, and a code or link that replays it for a friend.
-Escape or P pauses, and M mutes. Your best dive at each of the four sites is kept in the browser,
-from the moment that it ends. A dive that's under way is lost if you close or reload the page.
+Escape or P pauses and carries on, and M mutes. Your best dive at each of the four sites is kept in
+the browser, from the moment that it ends. A dive that's under way is lost if you close or reload
+the page.
 
     stet run --watch     # serves it at http://127.0.0.1:8080
     stet prove           # proves the claims

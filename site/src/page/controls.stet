@@ -63,9 +63,13 @@ fn toggle_sound() {
   Window.focus("helm")
 }
 
-// A key that's still down from the dive isn't an answer to the menu.
-fn ignore_if_held(event: KeyEvent) {
-  if event.repeat and event.key is " " | "Enter" | "Escape" { event.prevent_default() }
+fn hear_menu_key(event: KeyEvent) {
+  if event.repeat {
+    // A key that's still down from the dive isn't an answer to the menu.
+    if event.key is " " | "Enter" | "Escape" { event.prevent_default() }
+  } else if @listener.press(event, keys.filter(key => key.id == :pause)) is not none {
+    game.resume()
+  }
 }
 
 pub view PauseMenu() {
@@ -73,7 +77,7 @@ pub view PauseMenu() {
     aria-label="Paused"
     class="pause-menu"
     on.close={game.resume()}
-    on.keydown={ignore_if_held(event)}
+    on.keydown={hear_menu_key(event)}
   >
     <h2>"Paused"</h2>
 
