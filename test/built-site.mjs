@@ -436,10 +436,23 @@ async function paintSlowly() {
   withheld = undefined;
 }
 
+async function refuseToCopy() {
+  console.log("A refused copy leaves the code selected, with no need of a mouse.");
+  await send("Page.navigate", { url: `${home}?dive=IF136S025U5p` });
+  await click("Skip to the end");
+  await until(() => document.querySelector("code") !== null);
+  await send("Browser.setPermission", { permission: { name: "clipboard-write" }, setting: "denied" });
+  await run(() => [...document.querySelectorAll("button")].find((each) => each.textContent === "Copy code").focus());
+  await press("Enter");
+  await until(() => document.body.textContent.includes("wouldn't copy"));
+  assert.equal(await run(() => getSelection().toString()), "IF136S025U5p");
+}
+
 try {
   await once(chromium, "spawn");
   await openTab();
   await play();
+  await refuseToCopy();
   await aim();
   await freeTiles();
   await loseThePainter();
