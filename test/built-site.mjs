@@ -437,15 +437,31 @@ async function paintSlowly() {
 }
 
 async function refuseToCopy() {
-  console.log("A refused copy leaves the code selected, with no need of a mouse.");
-  await send("Page.navigate", { url: `${home}?dive=IF136S025U5p` });
-  await click("Skip to the end");
-  await until(() => document.querySelector("code") !== null);
+  console.log("A refused copy leaves just the code selected, and in view, with no need of a mouse.");
   await send("Browser.setPermission", { permission: { name: "clipboard-write" }, setting: "denied" });
-  await run(() => [...document.querySelectorAll("button")].find((each) => each.textContent === "Copy code").focus());
-  await press("Enter");
-  await until(() => document.body.textContent.includes("wouldn't copy"));
-  assert.equal(await run(() => getSelection().toString()), "IF136S025U5p");
+  const refusals = {
+    "Copy code": () => {},
+
+    // A page that's served over plain HTTP has no clipboard at all.
+    "Copy link": () => delete Navigator.prototype.clipboard,
+  };
+  for (const [label, refuse] of Object.entries(refusals)) {
+    await send("Page.navigate", { url: `${home}?dive=IF136S025U5p` });
+    await click("Skip to the end");
+    await until(() => document.querySelector("code") !== null);
+    await run(refuse);
+    await run((wanted) => {
+      getSelection().selectAllChildren(document.querySelector("h1"));
+      [...document.querySelectorAll("button")].find((each) => each.textContent === wanted).focus();
+    }, label);
+    await press("Enter");
+    await until(() => document.body.textContent.includes("wouldn't copy"));
+    assert.equal(await run(() => getSelection().toString()), "IF136S025U5p");
+    await until(() => {
+      const { x, bottom } = getSelection().getRangeAt(0).getBoundingClientRect();
+      return document.elementFromPoint(x + 1, bottom - 1)?.tagName === "CODE";
+    });
+  }
 }
 
 try {
