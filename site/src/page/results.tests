@@ -186,5 +186,8 @@ test "in any window, the results begin with what matters most, and it's plain if
     tab.scroll_by(css(".panel"), 0.0, -2000.0)
     expect_essentials_in_view(tab)
     expect_all_within_reach(tab)
+
+    // A line of the code, with its padding, is over 36 pixels high.
+    expect tab.bounding_box(css("code")).height > 36.0
   }
 }
