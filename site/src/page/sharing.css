@@ -22,7 +22,7 @@ code {
 /* Where the results may scroll, the code goes below their buttons, since it can be long. */
 @media (orientation: portrait), (max-height: 720px) {
   .share { display: contents }
-  .share > :is(.caption, code) { order: 1 }
+  .share > :is(.caption, code) { order: 1; flex: none }
   .share button { padding-inline: 0.4rem; font-size: 0.875rem }
 }
 
