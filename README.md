@@ -81,7 +81,8 @@ link and closing its spaces are only tested. So is that the page reads both what
 
 **The results show the score and the link without scrolling.** The heading, the score, Copy link,
 the main button and a postcard are in view at once, and "More below" shows until the rest has been
-scrolled to. That's only tested, in thirteen windows from 320×568 and 568×320 up.
+scrolled to. That's only tested, in thirteen windows from 320×568 and 568×320 up. It's also tested
+that if the browser refuses to copy, the whole code is left selected, and nothing else.
 
 **The same points are black in the picture and in the score.** It's proved that a pixel of a tile or
 a postcard is pure black, and a survey's cell is black, just when its point hasn't escaped within

@@ -442,8 +442,11 @@ async function refuseToCopy() {
   const refusals = {
     "Copy code": () => {},
 
-    // A page that's served over plain HTTP has no clipboard at all.
-    "Copy link": () => delete Navigator.prototype.clipboard,
+    // Over plain HTTP there's no clipboard, so the page tries the older way, which is refused too.
+    "Copy link": () => {
+      delete Navigator.prototype.clipboard;
+      document.execCommand = () => false;
+    },
   };
   for (const [label, refuse] of Object.entries(refusals)) {
     await send("Page.navigate", { url: `${home}?dive=IF136S025U5p` });

@@ -74,7 +74,7 @@ pub view ShareCode() {
 
   <div class="share">
     <span class="caption">"Replay code"</span>
-    <code>{@code}</code>
+    <code id="code">{@code}</code>
     <div class="line">
       <button on.click={await copy_text(link_to(@code), "Link")}>
         <Icon name={icons.link}/>"Copy link"
@@ -98,6 +98,16 @@ fn copy_text(text: Str, name: Str) {
   if await Clipboard.write(text) {
     toasts.show("{name} copied", kind: :success, duration: 3s)
   } else {
-    toasts.show("This browser wouldn't copy it. Select the code and copy it by hand.", kind: :error)
+    select_code()
+    toasts.show(
+      "This browser wouldn't copy it. The code is selected for you to copy.",
+      kind: :error,
+    )
   }
+}
+
+fn select_code() {
+  code = document.get_element_by_id("code") else return
+  if document.get_selection() is some(selection) { selection.select_all_children(code) }
+  Window.scroll_into_view("code")
 }
