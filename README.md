@@ -101,6 +101,10 @@ orbit isn't covered. For that, a test paints the sea floor and looks for repeate
 Which tiles are painted and drawn is only tested: the example is played to the sea floor, and the
 stage is compared with a plain model at six depths.
 
+**During a dive, tiles are asked for ahead of where the view is gliding,** so that a slow device has
+them in time. That's only tested. The built site stops painting just after a press, and the layer
+that first shows 40 ticks later has to be whole.
+
 It's also proved that recording a dive in the logbook never lowers a best score. All that the page
 draws, says and saves is only tested. `test/built-site.mjs` plays the built site from a subfolder
 with real workers and frames. It checks the link, the saved postcards, muting, where a press lands,

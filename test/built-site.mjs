@@ -200,17 +200,16 @@ async function openWithSteppedClock() {
   await until(() => document.querySelector("#pasted") !== null);
   await run(async () => {
     const request = requestAnimationFrame;
-    let [real, now, length] = [0, performance.now(), 0];
+    let [real, now, lengths] = [0, performance.now(), []];
     window.requestAnimationFrame = (callback) =>
       request((time) => {
-        if (time !== real) [real, now] = [time, now + length];
+        if (time !== real) [real, now] = [time, now + (lengths.pop() ?? 0)];
         callback(now);
       });
     window.runFrames = async (count, milliseconds) => {
-      length = milliseconds;
-      for (let frame = 0; frame < count; frame += 1) await new Promise(request);
+      lengths = Array(count).fill(milliseconds);
+      while (lengths.length > 0) await new Promise(request);
       await new Promise((resolve) => setTimeout(resolve));
-      length = 0;
     };
 
     // The pointer is all that's drawn turned, and it goes round once in 64 ticks.
@@ -467,6 +466,40 @@ async function refuseToCopy() {
   }
 }
 
+async function paintAhead() {
+  console.log("Tiles are painted ahead of a gliding view, so a slow device has them in time.");
+  await send("Emulation.setDeviceMetricsOverride", { width: 1280, height: 800, deviceScaleFactor: 1, mobile: false });
+  await openWithSteppedClock();
+  await run((code) => {
+    const field = document.querySelector("#pasted");
+    field.value = code;
+    field.dispatchEvent(new InputEvent("input", { bubbles: true }));
+  }, "RG11L80J9iAdBkCiCmE3EOFAFPGJGuH3ICIGJ6JCJPJjKO");
+  await click("Watch");
+
+  // The dive goes from depth 600 to 1310, with its last press at 1264. Nothing is painted after 1266.
+  await run(() => window.runFrames(111, 200.001));
+  assert.equal(await run(() => window.tickShown), 1266);
+  await holdPainters();
+  await run(() => window.runFrames(13, 100));
+
+  // At 1306 level 18 is fading in, so its tiles are the ones that are drawn faintly.
+  const covered = await run(async () => {
+    const draw = CanvasRenderingContext2D.prototype.drawImage;
+    const areas = new Map();
+    CanvasRenderingContext2D.prototype.drawImage = function (...values) {
+      const [x, y, width, height] = values.slice(5);
+      const inside = (from, size, limit) => Math.max(Math.min(from + size, limit) - Math.max(from, 0), 0);
+      if (this.globalAlpha < 1) areas.set(values[0], inside(x, width, 1280) * inside(y, height, 800));
+      draw.apply(this, values);
+    };
+    await window.runFrames(1, 33.4);
+    return { tick: window.tickShown, area: [...areas.values()].reduce((sum, area) => sum + area, 0) };
+  });
+  assert.deepEqual(covered, { tick: 1306, area: 1280 * 800 });
+  await send("Emulation.clearDeviceMetricsOverride");
+}
+
 try {
   await once(chromium, "spawn");
   await openTab();
@@ -474,6 +507,7 @@ try {
   await refuseToCopy();
   await aim();
   await freeTiles();
+  await paintAhead();
   await loseThePainter();
   await diveBlind();
   await goBlind();

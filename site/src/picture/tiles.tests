@@ -1,4 +1,5 @@
 import ../rules/plane { Depth, Point, View }
+import ../rules/replay_code
 
 const laptop = Screen { width: 1280, height: 800 }
 
@@ -53,6 +54,41 @@ test "at every depth, each tile in view is asked for, and at rest as finely as t
     for level in depth / 75..=depth / 75 + if depth % 75 > 30 { 1 } else { 0 } {
       expect visible(lens, level).all(tile => jobs.has(Job { tile, grade }))
     }
+  }
+}
+
+fn drifted(take camera: Camera, depth: Int) -> Camera {
+  var later = camera
+  while later.view.depth < depth { later = later.after_tick(false) }
+  later
+}
+
+fn asks_for(jobs: [Job], camera: Camera, level: Level) -> Bool {
+  visible(Lens(laptop, camera), level).all(tile => jobs.any(job => job.tile == tile))
+}
+
+test "just after a press, tiles are asked for two levels down, where the view is gliding" {
+  script = replay_code.read("Kc11Ky0J9iAdBkCiCmE3EOFAFPGJGuH3ICIGJ6JCJPJjKO")
+  var camera = Camera(script.site.first_view())
+  while camera.view.depth < 1266 {
+    camera = camera.after_tick(script.presses.has(camera.view.depth))
+  }
+
+  expect script.presses.last() == 1264
+  expect asks_for(wish_list(laptop, camera, true), drifted(camera, 1306), 18)
+}
+
+test "after a press at any depth, both layers to come are asked for as each will first show" (
+  center: Point,
+  depth: Depth,
+) {
+  camera = Camera(View { center, depth }).after_tick(true)
+  jobs = wish_list(laptop, camera, true)
+  level = camera.view.depth / 75
+
+  // A layer first shows 30 ticks into the level above its own.
+  for next in level + 1..=min(level + 2, 40) {
+    expect asks_for(jobs, drifted(camera, 75 * (next - 1) + 30), next)
   }
 }
 
