@@ -20,11 +20,17 @@ It's written in Stet, whose pages are experimental. It has only been tried in Ch
 ## How a dive is scored
 
 - There are 30 ticks to a second. Every 75 ticks is a *level*, which doubles the magnification.
+- The pointer goes round clockwise once in 64 ticks, or about 2.1 seconds. It's halfway from the
+  center to the rim of the circle.
 - Every fifth tick, 448 points on a fixed grid inside the circle are sampled, as the sonar shows. A
   point is *shore* if it's outside the set but very near it.
 - A view is rich if its share of shore is at least 5%, plus 1% for each level. It then earns that
-  share in points, and gives back some air. Otherwise it costs the shortfall, and some air. Points
-  count once at first, and once more for every five levels. The score stops at zero.
+  share in points. Otherwise it costs the shortfall. Points count once at first, and once more for
+  every five levels. The score stops at zero.
+- A dive starts with 1,000 of air, which is the most that it can have. Each sampling of a rich view
+  gives back 12. Any other costs 6, plus 30 times the part of the needed shore that's missing,
+  rounded down. So half the needed shore costs 21, and none costs 36, which uses up full air in
+  under five seconds.
 - A dive ends when the air runs out, when you surface from the pause menu, or at level 40.
 - A point that hasn't escaped after 200 steps, plus 60 for each level, is black in both the picture
   and the score. So the very densest coast counts as black, though it isn't strictly in the set.
