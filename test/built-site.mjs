@@ -288,6 +288,15 @@ async function freeTiles() {
   }
 }
 
+// The middle row of the first view goes through the set, where there's no blue.
+function untilIslandShows() {
+  return until(() => {
+    const stage = document.querySelector("#stage");
+    const row = stage.getContext("2d").getImageData(0, stage.height / 2, stage.width, 1);
+    return row.data.some((value, at) => at % 4 === 2 && value === 0);
+  });
+}
+
 async function loseThePainter() {
   console.log("The page says so while any part of the painter is missing, and recovers by itself.");
   for (const part of [/\.wasm$/, /worker.*\.js$/]) {
@@ -296,13 +305,7 @@ async function loseThePainter() {
     await until(() => document.querySelector("[role=alert]")?.textContent.includes("picture"));
     withheld = undefined;
     await until(() => document.querySelector("[role=alert]") === null);
-
-    // The middle row of the first view goes through the set, where there's no blue.
-    await until(() => {
-      const stage = document.querySelector("#stage");
-      const row = stage.getContext("2d").getImageData(0, stage.height / 2, stage.width, 1);
-      return row.data.some((value, at) => at % 4 === 2 && value === 0);
-    });
+    await untilIslandShows();
   }
 }
 
@@ -355,14 +358,19 @@ async function diveBlind() {
   withheld = undefined;
 }
 
-// Waits until nothing has been painted for a second, and then holds back the workers' jobs.
-function holdPainters() {
+// Waits until nothing has been painted for a second.
+function untilIdle() {
   return run(async () => {
     const create = createImageBitmap;
     let last = performance.now();
     window.createImageBitmap = (pixels) => ((last = performance.now()), create(pixels));
     while (performance.now() < last + 1000) await new Promise((resolve) => setTimeout(resolve, 50));
+  });
+}
 
+// Keeps the workers from getting any more jobs.
+function holdPainters() {
+  return run(() => {
     const post = Worker.prototype.postMessage;
     window.held = 0;
     Worker.prototype.postMessage = () => (window.held += 1);
@@ -375,10 +383,11 @@ function holdPainters() {
 async function diveWithNoWorker() {
   await send("Emulation.setHardwareConcurrencyOverride", { hardwareConcurrency: 1 });
   await openWithSteppedClock();
+  await untilIslandShows();
   await click("Dive");
-  await holdPainters();
-  await run(() => window.stopHolding());
+  await untilIdle();
   await click("Pause");
+  await untilIdle();
   await holdPainters();
   await click("Surface now");
   await until(() => window.held > 0);
@@ -480,6 +489,7 @@ async function paintAhead() {
   // The dive goes from depth 600 to 1310, with its last press at 1264. Nothing is painted after 1266.
   await run(() => window.runFrames(111, 200.001));
   assert.equal(await run(() => window.tickShown), 1266);
+  await untilIdle();
   await holdPainters();
   await run(() => window.runFrames(13, 100));
 
