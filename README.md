@@ -61,7 +61,7 @@ frames a second, some ticks are never on screen, so there are fewer headings to 
 
 **The dive pauses when you leave it.** That's only tested, for a hidden tab and for another window.
 The second test sends the page a `blur` event, and doesn't open a real window. It's also tested that
-a key that's still held down doesn't end a pause.
+a key that's still held down doesn't end a pause, and that a fresh Escape or P does.
 
 **No tick runs while the page says that the picture can't be loaded.** A dive or a replay pauses
 then, and one that's started waits at its first tick. The pause menu says why. Only the player
@@ -82,8 +82,8 @@ code at its end or before an `&`, plays even if spaces have got into the code. F
 first unbroken run of ASCII letters and digits that's a good code plays. If there's none, but a run
 is another edition's code, that's the reason given. So a code that's both split by spaces and
 surrounded by words may be refused. That order is proved, for any text. Taking the code out of a
-link and closing its spaces are only tested. So is that the page reads both what's pasted and the
-`dive=` of its own address in this way.
+link, closing its spaces and which characters end a run are only tested. So is that the page reads
+both what's pasted and the `dive=` of its own address in this way.
 
 **The results show the score and the link without scrolling.** The heading, the score, Copy link,
 the main button and a postcard are in view at once, and "More below" shows until the rest has been
@@ -114,7 +114,8 @@ that first shows 40 ticks later has to be whole.
 It's also proved that recording a dive in the logbook never lowers a best score. All that the page
 draws, says and saves is only tested. `test/built-site.mjs` plays the built site from a subfolder
 with real workers and frames. It checks the link, the saved postcards, muting, where a press lands,
-that old tiles are freed, and that the page says so when its painter can't be loaded.
+a refused copy, that tiles are painted ahead and old ones freed, and what the page does when its
+painter can't be loaded.
 
 The proofs are about the Stet code, and not the JavaScript and Wasm that it's turned into. Most say
 nothing about a call that panics: an index or a range that the compiler can't prove safe is checked
