@@ -40,6 +40,24 @@ It's written in Stet, whose pages are experimental. It has only been tried in Ch
 The brief has no air, sites or rising mark. They're this game's reading of "close in", and its way
 to end a lost dive while it still has a score.
 
+## How a race is run
+
+- Try to beat it starts a dive with the whole of the watched dive as its *rival*. It's offered
+  during a replay, in its pause menu and on its results. Race your best here races your best, and
+  the plain Dive button has no rival.
+- The rival runs tick for tick with you. A gauge shows its score at your depth and who leads, and a
+  green diamond marks the center of its view while that's inside the circle. Once its dive has
+  ended, the mark goes, the gauge says how it ended, and its score stays.
+- The higher final score wins. If your dive ends first, the rest of the rival's is worked out before
+  the results show, which can take a second or two. The results have a chart of both scores.
+- Race again has the same rival. After Race your best here, it has the best as it then stands. Your
+  dive counts for a best as any other does, and the rival's never does.
+- After a race, Copy link gives `?dive=MINE&rival=THEIRS`, which replays the race from the `dive=`
+  side. Try to beat it then races the `dive=` dive. The code is always of one dive alone.
+- In an address or in pasted text, the rival is the unbroken run of ASCII letters and digits straight
+  after the first `rival=`. The dive is looked for with that run taken out. If the rival is empty,
+  damaged, another edition's or from another site, the dive plays alone, and a notice says why.
+
 ## The rules that it keeps
 
 **Screen size and rendering speed never affect the score.** It's proved that a dive's view, score
@@ -68,7 +86,8 @@ then, and one that's started waits at its first tick. The pause menu says why. O
 carries it on, and only once the picture is back. Surface now and Skip to the end still work, and a
 picture that's merely slow pauses nothing, even if only one worker could be loaded. It's proved that
 the stage's clock runs no tick while the painter is known to be missing. The rest is only tested, by
-withholding the painter's files.
+withholding the painter's files. A request for the picture that hangs and never fails counts as
+slow, so it raises no notice, and the dive goes on over blank water.
 
 **A replay code reproduces the same presses on the same ticks.** It's proved that every code reads
 back as the recording that was written, and that a replay of a recording ends with the original's
@@ -88,7 +107,8 @@ both what's pasted and the `dive=` of its own address in this way.
 **The results show the score and the link without scrolling.** The heading, the score, Copy link,
 the main button and a postcard are in view at once, and "More below" shows until the rest has been
 scrolled to. That's only tested, in thirteen windows from 320×568 and 568×320 up. It's also tested
-that if the browser refuses to copy, the whole code is left selected, and nothing else.
+that if the browser refuses to copy, the whole code is left selected, and nothing else. The first
+screen has "More below" too, with Dive still in view.
 
 **The same points are black in the picture and in the score.** It's proved that a pixel of a tile or
 a postcard is pure black, and a survey's cell is black, just when its point hasn't escaped within
