@@ -33,6 +33,11 @@ pub fn Session.dive(self) -> read Dive { @playthrough.dive }
 
 pub fn Session.is_replay(self) -> Bool { @pilot is :replay(_) }
 
+// Returns the whole recording that's being replayed, however little of it has been played.
+pub fn Session.script(self) -> Recording? {
+  if @pilot is :replay(script) { script } else { none }
+}
+
 pub fn Session.is_over(self) -> Bool {
   // Nothing but the air, the sea floor or surfacing ends a player's dive.
   claim if @pilot is :player(_) {
@@ -93,6 +98,14 @@ pub fn Session.skip_to_end(edit self) {
   claim @is_over() and @has_run_on(old self)
 
   while not @is_over() { @tick() }
+}
+
+// Runs on to this depth, unless it ends sooner.
+pub fn Session.run_to(edit self, depth: Int) {
+  claim @has_run_on(old self) and @dive().depth() <= max(depth, old @dive().depth())
+  claim @dive().depth() >= depth or @is_over()
+
+  while @dive().depth() < depth and not @is_over() { @tick() }
 }
 
 fn Session.tick(edit self) {

@@ -1,0 +1,45 @@
+// A dive or a replay, with the rival that runs beside it if it has one.
+import ./recording { Recording }
+import ./session { Session }
+
+pub type Race { pub readonly own: Session, pub readonly rival: Session? }
+  // The rival is a replay at the same site. It's just as deep, unless it has ended higher up.
+  claim if @rival is some(rival) {
+    rival.is_replay()
+      and rival.playthrough.site == @own.playthrough.site
+      and rival.dive().depth() <= @own.dive().depth()
+      and (rival.dive().depth() == @own.dive().depth() or rival.is_over())
+  }
+
+pub fn Race.new(own: Session, rival: Recording? = none) -> Race {
+  require rival is not some(script) or script.site == own.playthrough.site
+  claim identical(result.own, own) and result.rival_script() == rival
+
+  Race { own, rival: caught_up(rival.map(Session.replay), own) }
+}
+
+pub fn Race.rival_script(self) -> Recording? { (try @rival).script() }
+
+// Returns how far the own dive is ahead, at the depth that it has got to.
+pub fn Race.lead(self) -> Int? { @own.dive().tally.score - (try @rival).dive().tally.score }
+
+pub fn Race.press(edit self) { @own.press() }
+
+pub fn Race.surface(edit self) { @own.surface() }
+
+pub fn Race.advance(edit self, elapsed_ms: F64) {
+  @own.advance(elapsed_ms)
+  @rival = caught_up(@rival, @own)
+}
+
+pub fn Race.skip_to_end(edit self) {
+  @own.skip_to_end()
+  @rival = caught_up(@rival, @own)
+}
+
+// The rival has no clock of its own, so it can't drift from the dive or run on through a pause.
+fn caught_up(take rival: Session?, own: Session) -> Session? {
+  var runner = try rival
+  runner.run_to(own.dive().depth())
+  runner
+}

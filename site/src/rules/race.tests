@@ -1,0 +1,77 @@
+import ./dive { Dive }
+import ./replay_code
+
+// This is at Lightning Point, and surfaces at depth 400 with 481 points.
+const short_dive = Recording { site: :lightning, presses: [340, 361], end: 400 }
+
+fn race_against(rival: Recording) -> Race { Race(Session.play(rival.site), rival: rival) }
+
+fn drift_to(edit race: Race, depth: Int) {
+  while race.own.dive().depth() < depth { race.advance(20.0) }
+}
+
+test "the lead changes hands, and the rival's score stays once it has surfaced" {
+  var race = race_against(short_dive)
+  for (depth, lead) in [(340, 0), (380, 11), (390, -5), (410, 43), (855, 1333)] {
+    drift_to(edit race, depth)
+    expect race.lead() == lead
+  }
+
+  expect replay_code.write(race.own.playthrough.recording()) == "W113Dn00"
+}
+
+test "the same presses are tied at every depth" {
+  var race = race_against(replay_code.read("HN106I00"))
+  while not race.own.is_over() {
+    race.advance(20.0)
+    expect race.lead() == 0
+  }
+}
+
+expect Race(Session.play(:island)).lead() is none
+
+// A plain model of a replay, which stops at this depth or at its own end.
+fn replayed_to(script: Recording, depth: Int) -> Dive {
+  var dive = Dive(script.site)
+  for tick in script.site.depth..min(depth, script.end) {
+    dive = dive.after_tick(script.presses.has(tick))
+  }
+
+  dive
+}
+
+type Event = frame(ms: u8) | press | surface
+type Tick = Int where 0 <= it <= 60
+
+fn at_the_island(ticks: [Tick], length: Tick) -> Recording {
+  presses = Set.of(ticks).keys().filter(tick => tick < length).sorted()
+  Recording { site: :island, presses: presses.map(tick => 50 + tick), end: 50 + length }
+}
+
+test "each side of a race is just what it would be alone" (
+  events: List<Event>,
+  ticks: List<Tick>,
+  length: Tick,
+) {
+  script = at_the_island(ticks, length)
+  var race = race_against(script), alone = Session.play(:island)
+  for event in events {
+    match event {
+      :frame(ms) => {
+        race.advance(F64(ms))
+        alone.advance(F64(ms))
+      }
+      :press => {
+        race.press()
+        alone.press()
+      }
+      :surface => {
+        race.surface()
+        alone.surface()
+      }
+    }
+
+    expect race.own == alone and race.rival_script() == script
+    expect race.rival?.dive() == replayed_to(script, alone.dive().depth())
+  }
+}
