@@ -10,6 +10,7 @@
   --sand: #ffd98a;
   --lagoon: #35d0c5;
   --alarm: #ff8f7a;
+  --rival: #6dff5c;
   --font-heading: "Iowan Old Style", "Palatino Linotype", Palatino, Georgia, serif;
 }
 

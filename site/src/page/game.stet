@@ -3,6 +3,7 @@ import worker
 import ../rules/camera { Camera }
 import ../rules/dive { Sight }
 import ../rules/postcards
+import ../rules/race { Race }
 import ../rules/recording { Recording }
 import ../rules/session { Session }
 import ../rules/sites { Site }
@@ -16,8 +17,9 @@ pub type Phase = choosing | diving | paused | skipping | ending | over
 pub var phase = Phase.choosing
 
 // While a site is being chosen, this is the dive that's about to begin there.
-pub var session = Session.play(:island)
+pub var race = Race(Session.play(:island))
 
+pub live session = @race.own
 pub live site = @session.playthrough.site
 
 pub var cards = List<Sight>()
@@ -32,22 +34,31 @@ pub fn camera() -> Camera {
 pub fn show_card(index: Int) { @shown_card = index }
 
 pub fn choose(site: Site) {
-  @session = Session.play(site)
+  @race = Race(Session.play(site))
   @phase = :choosing
 }
 
 pub fn start() {
-  @session = Session.play(@site)
+  @race = Race(Session.play(@site))
   @phase = :diving
 }
 
+pub fn start_race(rival: Recording) {
+  @race = Race(Session.play(rival.site), rival: rival)
+  @phase = :diving
+}
+
+pub fn race_the_replay() {
+  if @session.script() is some(script) { start_race(script) }
+}
+
 pub fn watch(recording: Recording) {
-  @session = Session.replay(recording)
+  @race = Race(Session.replay(recording))
   @phase = :diving
 }
 
 pub fn press() {
-  if @phase == :diving { @session.press() }
+  if @phase == :diving { @race.press() }
 }
 
 pub fn pause() {
@@ -59,7 +70,7 @@ pub fn resume() {
 }
 
 pub fn surface() {
-  @session.surface()
+  @race.surface()
   log_dive()
   show_results()
 }
@@ -70,13 +81,13 @@ pub fn skip() { @phase = :skipping }
 task skip_to_end {
   run while @phase == :skipping
 
-  replay = @session
-  @session = (await worker.run(() => finished(replay))) else finished(replay)
+  replay = @race
+  @race = (await worker.run(() => finished(replay))) else finished(replay)
   log_dive()
   show_results()
 }
 
-fn finished(take replay: Session) -> Session {
+fn finished(take replay: Race) -> Race {
   var rest = replay
   rest.skip_to_end()
   rest
@@ -108,7 +119,7 @@ fn run_ticks(elapsed_ms: F64) {
   // No tick runs while the page says that the picture can't be loaded.
   proved require not atlas.is_stalled
 
-  @session.advance(elapsed_ms)
+  @race.advance(elapsed_ms)
 }
 
 task linger {

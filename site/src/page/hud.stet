@@ -1,6 +1,7 @@
 // The figures round the edge of the stage.
 import browser
 import math { tau }
+import ../rules/dive { Ending }
 import ../rules/plane
 import ../rules/scale
 import ../rules/survey { Survey, Terrain }
@@ -27,6 +28,7 @@ pub view Hud() {
       <strong id="score">{@score.with_commas()}</strong>
       <span id="multiplier">"{tally.multiplier(@level)}× points"</span>
       <Bar name="Air" value={@air} most={tally.full_air}/>
+      <RivalGauge/>
     </div>
     <div class="gauge depth">
       <span class="caption">"Zoom"</span>
@@ -62,6 +64,32 @@ live advice = if game.phase == :skipping {
   "Press when the pointer is over bright coast"
 } else {
   ""
+}
+
+table news_of(ending: Ending?) -> Str {
+  some(:sea_floor)   => "Rival reached the sea floor"
+  some(:lost_at_sea) => "Rival was lost at sea"
+  some(:swallowed)   => "Rival was swallowed"
+  none               => "Rival surfaced"
+}
+
+table wording_of(lead: Int) -> Text {
+  0    => "Tied"
+  1..  => "Ahead by {lead.with_commas()}"
+  else => "Behind by {lead.abs().with_commas()}"
+}
+
+view RivalGauge() {
+  rival = game.race.rival else return
+  lead = game.race.lead() else return
+
+  <div class="gauge rival">
+    <span id="rival-news" role="status">
+      {if rival.is_over() { news_of(rival.dive().ending()) } else { "Rival" }}
+    </span>
+    <b id="rival-score">{rival.dive().tally.score.with_commas()}</b>
+    <b id="lead" class.behind={lead < 0}>{wording_of(lead)}</b>
+  </div>
 }
 
 view Bar(name: Str, value: Int, most: Int) {

@@ -53,9 +53,11 @@ pub view Results() {
     }
     <ShareCode/>
     <div class="buttons">
-      <button class="primary large" on.click={game.start()}>
-        if game.session.is_replay() { "Try to beat it" } else { "Dive again" }
-      </button>
+      if game.session.is_replay() {
+        <button class="primary large" on.click={game.race_the_replay()}>"Try to beat it"</button>
+      } else {
+        <button class="primary large" on.click={game.start()}>"Dive again"</button>
+      }
       <button disabled={not strip.is_developed} on.click={await strip.save()}>
         <Icon name={icons.download}/>
         "Save postcards"

@@ -11,7 +11,7 @@ pub type Race { pub readonly own: Session, pub readonly rival: Session? }
       and (rival.dive().depth() == @own.dive().depth() or rival.is_over())
   }
 
-pub fn Race.new(own: Session, rival: Recording? = none) -> Race {
+pub fn Race.new(own: Session, rival: read Recording? = none) -> Race {
   require rival is not some(script) or script.site == own.playthrough.site
   claim identical(result.own, own) and result.rival_script() == rival
 

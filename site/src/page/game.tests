@@ -1,0 +1,72 @@
+import test_tabs { BoundingBox, BrowserTab, css, wait }
+import ../helpers { racing, short_dive, standings, text_of }
+import ../rules/replay_code
+
+with test_tabs
+
+// Each frame is three ticks, so these stop within the five ticks after depths 340, 380, 390
+// and 410.
+fn expect_leads_over_short_dive(tab: BrowserTab) {
+  wait(450ms)
+  expect standings(tab) == "43 | Rival | 43 | Tied"
+  wait(1300ms)
+  expect standings(tab) == "270 | Rival | 259 | Ahead by 11"
+  wait(400ms)
+  expect text_of(tab, "#lead") == "Behind by 5"
+  wait(600ms)
+  expect standings(tab) == "524 | Rival surfaced | 481 | Ahead by 43"
+}
+
+test "the gauge follows the lead, and the dive goes on after the rival has surfaced" {
+  set_time_limit(120s)
+  tab = racing(short_dive)
+  expect_leads_over_short_dive(tab)
+  tab.set_frame_rate(5)
+  wait(17s)
+  expect text_of(tab, "h1, .score dd, code") == "Lost at sea | 1,814 | New best | W113Dn00"
+}
+
+test "the rival pauses with the player" {
+  set_time_limit(120s)
+  tab = racing(replay_code.example)
+  wait(4450ms)
+  tab.press("p")
+  for _ in 0..2 {
+    expect standings(tab) == "259 | Rival | 208 | Ahead by 51"
+    wait(10s)
+  }
+}
+
+test "the same dive is tied all the way, and the plain Dive button has no rival" {
+  set_time_limit(120s)
+  tab = racing("HN106I00")
+  tab.set_frame_rate(5)
+  for _ in 0..60 {
+    expect text_of(tab, "#lead") == "Tied"
+    wait(200ms)
+  }
+
+  expect standings(tab) == "7 | Rival was swallowed | 7 | Tied"
+  wait(2s)
+  tab.click("Dive sites")
+  tab.click("Dive")
+  expect standings(tab) == "0"
+}
+
+fn covers_circle(box: BoundingBox, stage: BoundingBox) -> Bool {
+  (x, y) = (stage.width / 2.0, stage.height / 2.0)
+  (dx, dy) = (x.clamp(box.x, box.x + box.width) - x, y.clamp(box.y, box.y + box.height) - y)
+  dx.hypot(dy) < 0.46 * min(stage.width, stage.height)
+}
+
+test "on a phone, the rival's gauge covers neither the circle nor another gauge" {
+  set_time_limit(120s)
+  tab = racing(short_dive, has_touch: true)
+  wait(each(1s, 3s))
+  for (width, height) in [(375, 667), (390, 800), (800, 380)] {
+    tab.resize(width, height)
+    gauge = tab.bounding_box(css(".rival"))
+    expect not covers_circle(gauge, tab.bounding_box(css("#stage")))
+    expect tab.bounding_boxes(css(".gauge, .corner")).count(box => box.overlaps(gauge)) == 1
+  }
+}
