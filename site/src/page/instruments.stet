@@ -1,4 +1,4 @@
-// Draws what the player steers by: the scored circle, the pointer and the chosen spot.
+// Draws what the player steers by: the scored circle, the pointer, the chosen spot and the rival.
 import browser
 import math { tau }
 import ../picture/lens { Lens }
@@ -9,7 +9,10 @@ import ../rules/tally
 const ink = "rgb(3 12 26 / 0.9)"
 const chalk = "#ffffff"
 
-pub fn draw(pen: CanvasRenderingContext2D, lens: Lens, dive: Dive) {
+// This is --rival in style.css. The sea has no such green at any depth.
+const rival_green = "#6dff5c"
+
+pub fn draw(pen: CanvasRenderingContext2D, lens: Lens, dive: Dive, rival: Lens?) {
   pen.save()
   pen.translate(F64(lens.screen.width) / 2.0, F64(lens.screen.height) / 2.0)
 
@@ -19,6 +22,10 @@ pub fn draw(pen: CanvasRenderingContext2D, lens: Lens, dive: Dive) {
   pen.line_cap = :round
   draw_murk(pen, dive)
   draw_porthole(pen)
+  if rival is some(other) and lens.spot_of(other) is some((x, y)) {
+    draw_rival(pen, 100.0 * x, 100.0 * y)
+  }
+
   target_x = (lens.screen_x(dive.camera.target.x) - F64(lens.screen.width) / 2.0) / scale
   target_y = (lens.screen_y(dive.camera.target.y) - F64(lens.screen.height) / 2.0) / scale
   draw_target(pen, target_x, target_y)
@@ -50,6 +57,27 @@ fn draw_porthole(pen: CanvasRenderingContext2D) {
   pen.stroke_style = "rgb(255 255 255 / 0.4)"
   pen.line_width = 0.4
   pen.stroke()
+}
+
+// The pointer and the target are white lines, so this is solid and green, and has a name. It's
+// larger than the target, which starts on top of it.
+fn draw_rival(pen: CanvasRenderingContext2D, x: F64, y: F64) {
+  pen.fill_style = rival_green
+  pen.stroke_style = ink
+  pen.line_width = 1.8
+  pen.line_join = :round
+  pen.begin_path()
+  for (dx, dy) in [(1.0, 0.0), (0.0, 1.0), (-1.0, 0.0), (0.0, -1.0)] {
+    pen.line_to(x + 5.5 * dx, y + 5.5 * dy)
+  }
+
+  pen.close_path()
+  pen.stroke()
+  pen.fill()
+  pen.font = "bold 6px sans-serif"
+  pen.text_align = :center
+  pen.stroke_text("Rival", x, y + 12.5)
+  pen.fill_text("Rival", x, y + 12.5)
 }
 
 fn draw_target(pen: CanvasRenderingContext2D, x: F64, y: F64) {

@@ -26,7 +26,7 @@ pub view Stage() {
 }
 
 // All that a frame depends on. While it stays the same, nothing is drawn.
-data Scene { lens: Lens, phase: Phase, revision: Int }
+data Scene { lens: Lens, rival: Lens?, phase: Phase, revision: Int }
 
 // All that the choice of tiles depends on.
 data Outlook { screen: Screen, camera: Camera, is_moving: Bool }
@@ -49,8 +49,10 @@ fn animate(canvas: HTMLCanvasElement) {
 
     planned = outlook
 
-    lens = Lens(screen, camera, progress: game.session.progress())
-    scene = Scene { lens, phase: game.phase, revision: atlas.revision }
+    progress = game.session.progress()
+    lens = Lens(screen, camera, progress: progress)
+    rival = game.race.rival_camera().map(other => Lens(screen, other, progress: progress))
+    scene = Scene { lens, rival, phase: game.phase, revision: atlas.revision }
     if drawn != scene { draw(pen, scene) }
     drawn = scene
   }
@@ -59,7 +61,7 @@ fn animate(canvas: HTMLCanvasElement) {
 fn draw(pen: CanvasRenderingContext2D, scene: Scene) {
   sea.draw(pen, scene.lens)
   if scene.phase is :diving | :paused | :skipping | :ending {
-    instruments.draw(pen, scene.lens, game.session.dive())
+    instruments.draw(pen, scene.lens, game.session.dive(), scene.rival)
   }
 }
 

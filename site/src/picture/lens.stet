@@ -40,6 +40,13 @@ pub fn Lens.screen_y(self, y: Int) -> F64 {
   F64(@screen.height) / 2.0 + (F64(y) - @y) * @pixels_per_unit
 }
 
+// Returns where the other's center is, in radii right and down, if it's inside the scored circle.
+pub fn Lens.spot_of(self, other: Lens) -> (F64, F64)? {
+  scale = @pixels_per_unit / @screen.radius()
+  (right, down) = ((other.x - @x) * scale, (other.y - @y) * scale)
+  if right * right + down * down <= 1.0 { (right, down) } else { none }
+}
+
 pub fn Lens.level(self) -> plane.Level {
   claim if 0.0 <= @depth <= 3000.0 { F64(75 * result) <= @depth < F64(75 * result + 75) }
 

@@ -1,4 +1,5 @@
 // A dive or a replay, with the rival that runs beside it if it has one.
+import ./camera { Camera }
 import ./recording { Recording }
 import ./session { Session }
 
@@ -22,6 +23,12 @@ pub fn Race.rival_script(self) -> Recording? { (try @rival).script() }
 
 // Returns how far the own dive is ahead, at the depth that it has got to.
 pub fn Race.lead(self) -> Int? { @own.dive().tally.score - (try @rival).dive().tally.score }
+
+// Returns none once the rival's dive has ended.
+pub fn Race.rival_camera(self) -> Camera? {
+  rival = try @rival
+  if rival.is_over() { none } else { rival.dive().camera }
+}
 
 pub fn Race.press(edit self) { @own.press() }
 
