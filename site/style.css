@@ -83,7 +83,9 @@ button.large { min-height: 3rem; font-size: 1.1rem; font-weight: 650 }
 
 .corner { position: absolute; right: 1rem; bottom: 1rem; display: flex; gap: 0.5rem }
 
-.corner button {
+.corner .challenge { position: absolute; right: 0; bottom: calc(100% + 0.5rem); width: 100%; border-radius: 2rem }
+
+.corner button:not(.challenge) {
   padding: 0;
   width: 3rem;
   height: 3rem;
@@ -94,7 +96,7 @@ button.large { min-height: 3rem; font-size: 1.1rem; font-weight: 650 }
 
 @media (max-width: 700px), (max-height: 520px) {
   .corner { right: 0.5rem; bottom: 0.5rem; gap: 0.25rem }
-  .corner button { width: 2.75rem; height: 2.75rem }
+  .corner button:not(.challenge) { width: 2.75rem; height: 2.75rem }
 }
 
 .pause-menu[open] { display: grid; gap: 0.6rem; width: min(18rem, 90vw); background: var(--night); text-align: center }

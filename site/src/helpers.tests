@@ -1,4 +1,4 @@
-import test_tabs { BrowserTab, css, open_blank_tab, wait }
+import test_tabs { BrowserTab, css, open_blank_tab }
 
 // Tiles are painted on the test's own thread, so a small window and few frames keep it quick.
 pub fn open_game(address: Str = "/", browser: Str = "tab", has_touch: Bool = false) -> BrowserTab {
@@ -18,8 +18,6 @@ pub const short_dive = "IF136S025U5p"
 // Starts a race against this code.
 pub fn racing(code: Str, has_touch: Bool = false) -> BrowserTab {
   tab = open_game("/?dive={code}", has_touch: has_touch)
-  tab.click("Skip to the end")
-  wait(1s)
   tab.click("Try to beat it")
   tab
 }

@@ -46,6 +46,7 @@ pub view Controls() {
   // Space and Enter belong to these buttons while they have the focus.
   <div class="corner" on.keydown={if event.key is " " | "Enter" { event.stop_propagation() }}>
     if game.session.is_replay() {
+      <button class="primary challenge" on.click={game.race_the_replay()}>"Try to beat it"</button>
       <button aria-label="Skip to the end" on.click={game.skip()}>
         <Icon name={icons.skip_forward}/>
       </button>
@@ -88,6 +89,7 @@ pub view PauseMenu() {
     </button>
     if game.session.is_replay() {
       <button on.click={game.skip()}>"Skip to the end"</button>
+      <button on.click={game.race_the_replay()}>"Try to beat it"</button>
     } else {
       <button on.click={game.surface()}>"Surface now"</button>
     }

@@ -1,5 +1,5 @@
 import test_tabs { BoundingBox, BrowserTab, css, wait }
-import ../helpers { racing, short_dive, standings, text_of }
+import ../helpers { open_game, racing, short_dive, standings, text_of }
 import ../rules/replay_code
 
 with test_tabs
@@ -24,6 +24,36 @@ test "the gauge follows the lead, and the dive goes on after the rival has surfa
   tab.set_frame_rate(5)
   wait(17s)
   expect text_of(tab, "h1, .score dd, code") == "Lost at sea | 1,814 | New best | W113Dn00"
+}
+
+test "the rival is the whole recorded dive, wherever Try to beat it is pressed" {
+  set_time_limit(120s)
+  tab = open_game("/?dive={short_dive}")
+  wait(1s)
+  match each(0..3) {
+    0 => {}
+    1 => tab.press("p")
+    else => wait(3s)
+  }
+
+  tab.click("Try to beat it")
+  expect standings(tab) == "0 | Rival | 0 | Tied" and tab.address() == "/"
+  expect_leads_over_short_dive(tab)
+}
+
+test "the key that starts a race doesn't steer it, and the next press does" {
+  key = each("space", "enter")
+  tab = open_game("/?dive={short_dive}")
+  wait(1s)
+  if each(true, false) { tab.press("p") }
+  tab.press_in("Try to beat it", key)
+  wait(510ms)
+  tab.press(key)
+  wait(300ms)
+  tab.click("Pause")
+  tab.click("Surface now")
+  wait(1s)
+  expect replay_code.read(text_of(tab, "code")).presses == [345]
 }
 
 test "the rival pauses with the player" {
@@ -68,5 +98,15 @@ test "on a phone, the rival's gauge covers neither the circle nor another gauge"
     gauge = tab.bounding_box(css(".rival"))
     expect not covers_circle(gauge, tab.bounding_box(css("#stage")))
     expect tab.bounding_boxes(css(".gauge, .corner")).count(box => box.overlaps(gauge)) == 1
+  }
+}
+
+test "on a phone, Try to beat it covers neither the circle nor anything else in a replay" {
+  tab = open_game("/?dive={short_dive}", has_touch: true)
+  for (width, height) in [(320, 568), (375, 667), (390, 800), (800, 380)] {
+    tab.resize(width, height)
+    button = tab.bounding_box("Try to beat it")
+    expect not covers_circle(button, tab.bounding_box(css("#stage")))
+    expect not tab.bounding_boxes(css(".gauge, .corner, #advice")).any(box => box.overlaps(button))
   }
 }

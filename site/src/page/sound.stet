@@ -63,8 +63,10 @@ task play_presses {
 
   loop {
     heard = @press_count
-    await until @press_count > heard
-    play(Note { pitch: 31, volume: 0.1, seconds: 0.25 })
+
+    // The count falls when a replay gives way to a race.
+    await until @press_count != heard
+    if @press_count > heard { play(Note { pitch: 31, volume: 0.1, seconds: 0.25 }) }
   }
 }
 
