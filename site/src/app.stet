@@ -16,7 +16,7 @@ view Page() {
     <div class="stage">
       <Stage/>
       if game.phase == :diving { <Controls/> }
-      if game.phase is :diving | :paused | :skipping | :ending { <Hud/> }
+      if game.phase is not :choosing | :over { <Hud/> }
     </div>
     match game.phase {
       :choosing => <Title/>
@@ -25,7 +25,7 @@ view Page() {
         <Strip/>
       }
       :paused => <PauseMenu/>
-      :diving | :skipping | :ending => {}
+      :diving | :skipping | :ending | :judging => {}
     }
     <ToastList/>
   </main>

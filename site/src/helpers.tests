@@ -24,3 +24,6 @@ pub fn racing(code: Str, has_touch: Bool = false) -> BrowserTab {
 
 // Returns the player's score, what's said of the rival, its score and the lead.
 pub fn standings(tab: BrowserTab) -> Text { text_of(tab, "#score, .rival > *") }
+
+// Returns the score on the results, what's said of the best, who won and the rival's score.
+pub fn verdict(tab: BrowserTab) -> Text { text_of(tab, ".score dd:not(.verdict), .verdict > *") }

@@ -3,7 +3,7 @@ import worker
 import ../rules/camera { Camera }
 import ../rules/dive { Sight }
 import ../rules/postcards
-import ../rules/race { Race }
+import ../rules/race { Finish, Race }
 import ../rules/recording { Recording }
 import ../rules/session { Session }
 import ../rules/sites { Site }
@@ -11,8 +11,9 @@ import ./atlas
 import ./bests
 
 // While a dive is ending, its last view is held for a moment. That soaks up the frantic last taps,
-// which would otherwise land on the buttons of the results.
-pub type Phase = choosing | diving | paused | skipping | ending | over
+// which would otherwise land on the buttons of the results. While a race is being judged, the rest
+// of the rival's dive is worked out.
+pub type Phase = choosing | diving | paused | skipping | ending | judging | over
 
 pub var phase = Phase.choosing
 
@@ -25,6 +26,7 @@ pub live site = @session.playthrough.site
 pub var cards = List<Sight>()
 pub var shown_card = 0
 pub var is_new_best = false
+pub var finish: Finish? = none
 
 // Once a dive is over, the stage shows one of its postcards.
 pub fn camera() -> Camera {
@@ -52,6 +54,10 @@ pub fn race_the_replay() {
   if @session.script() is some(script) { start_race(script) }
 }
 
+pub fn race_again() {
+  if @race.rival_script() is some(script) { start_race(script) }
+}
+
 pub fn watch(recording: Recording) {
   @race = Race(Session.replay(recording))
   @phase = :diving
@@ -72,7 +78,7 @@ pub fn resume() {
 pub fn surface() {
   @race.surface()
   log_dive()
-  show_results()
+  wind_up()
 }
 
 pub fn skip() { @phase = :skipping }
@@ -84,7 +90,7 @@ task skip_to_end {
   replay = @race
   @race = (await worker.run(() => finished(replay))) else finished(replay)
   log_dive()
-  show_results()
+  wind_up()
 }
 
 fn finished(take replay: Race) -> Race {
@@ -96,6 +102,25 @@ fn finished(take replay: Race) -> Race {
 // This is done the moment that a dive ends, since the player may not stay for the results.
 fn log_dive() {
   @is_new_best = not @session.is_replay() and bests.record(@session.playthrough)
+}
+
+fn wind_up() {
+  @finish = @race.finish()
+  if is_undecided() { @phase = :judging } else { show_results() }
+}
+
+fn is_undecided() -> Bool { @finish is some(finish) and finish.margin() is none }
+
+// This needs no worker, so that Surface now never waits on one that's busy or won't load.
+task judge {
+  run while @phase == :judging
+
+  while is_undecided() {
+    await sleep(1ms)
+    if edit @finish is some(finish) { finish.play_on() }
+  }
+
+  show_results()
 }
 
 fn show_results() {
@@ -126,7 +151,7 @@ task linger {
   run while @phase == :ending
 
   await sleep(1200ms)
-  show_results()
+  wind_up()
 }
 
 task pause_when_away {

@@ -1,5 +1,5 @@
 import test_tabs { BoundingBox, BrowserTab, css, wait }
-import ../helpers { open_game, racing, short_dive, standings, text_of }
+import ../helpers { open_game, racing, short_dive, standings, text_of, verdict }
 import ../rules/replay_code
 
 with test_tabs
@@ -23,7 +23,11 @@ test "the gauge follows the lead, and the dive goes on after the rival has surfa
   expect_leads_over_short_dive(tab)
   tab.set_frame_rate(5)
   wait(17s)
-  expect text_of(tab, "h1, .score dd, code") == "Lost at sea | 1,814 | New best | W113Dn00"
+  expect verdict(tab) == "1,814 | New best | Won by 1,333 | Rival 481"
+  expect text_of(tab, "h1, code, .primary") == "Lost at sea | W113Dn00 | Race again"
+  tab.set_frame_rate(10)
+  tab.click("Race again")
+  expect_leads_over_short_dive(tab)
 }
 
 test "the rival is the whole recorded dive, wherever Try to beat it is pressed" {
@@ -56,7 +60,7 @@ test "the key that starts a race doesn't steer it, and the next press does" {
   expect replay_code.read(text_of(tab, "code")).presses == [345]
 }
 
-test "the rival pauses with the player" {
+test "the rival pauses with the player, and its whole dive counts if the player surfaces" {
   set_time_limit(120s)
   tab = racing(replay_code.example)
   wait(4450ms)
@@ -65,6 +69,17 @@ test "the rival pauses with the player" {
     expect standings(tab) == "259 | Rival | 208 | Ahead by 51"
     wait(10s)
   }
+
+  // The best is saved at once, and the gauge stays at the player's depth while the rival plays out.
+  tab.click("Surface now")
+  expect tab.stored(:local, "logbook") is not none
+  wait(30ms)
+  expect text_of(tab, "#advice") == "Playing out the rival's dive…"
+  expect standings(tab) == "259 | Rival | 208 | Ahead by 51"
+  wait(1s)
+  expect verdict(tab) == "259 | New best | Lost by 143,739 | Rival 143,998"
+  tab.click("Dive sites")
+  expect text_of(tab, ".best") == "Best 259"
 }
 
 test "the same dive is tied all the way, and the plain Dive button has no rival" {
@@ -78,9 +93,13 @@ test "the same dive is tied all the way, and the plain Dive button has no rival"
 
   expect standings(tab) == "7 | Rival was swallowed | 7 | Tied"
   wait(2s)
+  expect verdict(tab) == "7 | New best | Tied | Rival 7"
   tab.click("Dive sites")
   tab.click("Dive")
   expect standings(tab) == "0"
+  tab.click("Pause")
+  tab.click("Surface now")
+  expect verdict(tab) == "0 | Your best is 7" and text_of(tab, ".primary") == "Dive again"
 }
 
 fn covers_circle(box: BoundingBox, stage: BoundingBox) -> Bool {

@@ -56,6 +56,8 @@ pub view Hud() {
 
 live advice = if game.phase == :skipping {
   "Skipping to the end…"
+} else if game.phase == :judging {
+  "Playing out the rival's dive…"
 } else if game.session.is_replay() {
   "Replay"
 } else if @air < tally.full_air * 3 / 4 and not @is_rich {

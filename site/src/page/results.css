@@ -8,6 +8,21 @@ h1 { padding-top: 0.3rem; font-size: clamp(1.9rem, 8vw, 2.3rem) }
 .score .standing { color: var(--mist); font-size: 0.9rem; font-weight: 400 }
 .score .new { color: var(--lagoon); font-weight: 650 }
 
+/* The verdict goes beside the score, so it's in view whenever that is, and pushes nothing down. */
+.score:has(.verdict) {
+  container-type: inline-size;
+  display: grid;
+  grid-template: "caption standing standing" auto "score score verdict" auto / max-content 1fr auto;
+  column-gap: 0.5rem;
+}
+
+.score dd { grid-area: score }
+.score .standing { grid-area: standing }
+.score .verdict { grid-area: verdict; align-self: end; display: grid; text-align: right; white-space: normal }
+.verdict strong { color: var(--foam); font-size: min(1.35rem, 5.8cqw) }
+.verdict .lost { color: var(--alarm) }
+.verdict span { color: var(--rival); font-size: 0.9rem; font-weight: 400 }
+
 .likeness { margin: 0; color: var(--mist) }
 
 .buttons { display: flex; flex-wrap: wrap; gap: 0.5rem }

@@ -41,6 +41,7 @@ pub view Results() {
       <div class="score">
         <dt class="caption">"Score"</dt><dd>{dive.tally.score.with_commas()}</dd>
         <Standing/>
+        <Verdict/>
       </div>
       <div><dt class="caption">"Zoom"</dt><dd>{scale.magnification(dive.depth())}</dd></div>
       <div><dt class="caption">"Time"</dt><dd>"{seconds} s"</dd></div>
@@ -55,6 +56,8 @@ pub view Results() {
     <div class="buttons">
       if game.session.is_replay() {
         <button class="primary large" on.click={game.race_the_replay()}>"Try to beat it"</button>
+      } else if game.finish is not none {
+        <button class="primary large" on.click={game.race_again()}>"Race again"</button>
       } else {
         <button class="primary large" on.click={game.start()}>"Dive again"</button>
       }
@@ -94,4 +97,20 @@ view Standing() {
   } else if bests.at(game.site) is some(best) {
     <dd class="standing">"Your best is {best.score.with_commas()}"</dd>
   }
+}
+
+table verdict_on(margin: Int) -> Text {
+  0    => "Tied"
+  1..  => "Won by {margin.with_commas()}"
+  else => "Lost by {margin.abs().with_commas()}"
+}
+
+view Verdict() {
+  finish = game.finish else return
+  margin = finish.margin() else return
+
+  <dd class="verdict">
+    <strong class.lost={margin < 0}>{verdict_on(margin)}</strong>
+    <span>"Rival {finish.rival.dive().tally.score.with_commas()}"</span>
+  </dd>
 }

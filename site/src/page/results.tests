@@ -1,5 +1,5 @@
 import test_tabs { BoundingBox, BrowserTab, TestColor, css, wait }
-import ../helpers { open_game, text_of }
+import ../helpers { open_game, racing, text_of }
 import ../picture/patch { Axis, Patch }
 import ../rules/plane { View }
 import ../rules/postcards
@@ -124,7 +124,7 @@ fn is_inside(box: BoundingBox, window: BoundingBox) -> Bool {
 }
 
 fn expect_essentials_in_view(tab: BrowserTab) {
-  essentials = css("h1, .score dd:not(.standing), .primary, .strip li:first-child canvas")
+  essentials = css("h1, .score dd:not(.standing, .verdict), .primary, .strip li:first-child canvas")
   expect in_plain_view(tab, essentials) == [true, true, true, true]
   expect in_plain_view(tab, "Copy link") == [true]
 }
@@ -167,6 +167,11 @@ fn expect_all_within_reach(tab: BrowserTab) {
   expect seen.size > 15 and not seen.has(false) and not tab.is_visible("More below")
 }
 
+const windows = [
+  (320, 568), (375, 553), (375, 667), (360, 740), (390, 800), (768, 1024),
+  (568, 320), (667, 331), (800, 380), (1024, 521), (1280, 600), (1280, 721), (1280, 800),
+]
+
 test "in any window, the results begin with what matters most, and it's plain if there's more" {
   set_time_limit(180s)
 
@@ -178,10 +183,7 @@ test "in any window, the results begin with what matters most, and it's plain if
   tab = open_game("/?dive={code}", has_touch: each(true, false))
   tab.click("Skip to the end")
   wait(1s)
-  for (width, height) in [
-    (320, 568), (375, 553), (375, 667), (360, 740), (390, 800), (768, 1024),
-    (568, 320), (667, 331), (800, 380), (1024, 521), (1280, 600), (1280, 721), (1280, 800),
-  ] {
+  for (width, height) in windows {
     tab.resize(width, height)
     tab.scroll_by(css(".panel"), 0.0, -2000.0)
     expect_essentials_in_view(tab)
@@ -189,5 +191,24 @@ test "in any window, the results begin with what matters most, and it's plain if
 
     // A line of the code, with its padding, is over 36 pixels high.
     expect tab.bounding_box(css("code")).height > 36.0
+  }
+}
+
+test "in any window, who won and the rival's score are in view with the rest, no lower than the score" {
+  set_time_limit(180s)
+  tab = racing(replay_code.example, has_touch: each(true, false))
+  wait(4450ms)
+  tab.click("Pause")
+  tab.click("Surface now")
+  wait(1s)
+  expect text_of(tab, ".verdict strong, .primary") == "Lost by 143,739 | Race again"
+  for (width, height) in windows {
+    tab.resize(width, height)
+    tab.scroll_by(css(".panel"), 0.0, -2000.0)
+    expect_essentials_in_view(tab)
+    expect in_plain_view(tab, css(".verdict > *")) == [true, true]
+    [score, verdict] = tab.bounding_boxes(css(".score dd:not(.standing)")) else panic("two figures")
+    expect verdict.y + verdict.height <= score.y + score.height + 0.5
+    expect_all_within_reach(tab)
   }
 }

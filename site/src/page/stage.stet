@@ -60,7 +60,7 @@ fn animate(canvas: HTMLCanvasElement) {
 
 fn draw(pen: CanvasRenderingContext2D, scene: Scene) {
   sea.draw(pen, scene.lens)
-  if scene.phase is :diving | :paused | :skipping | :ending {
+  if scene.phase is not :choosing | :over {
     instruments.draw(pen, scene.lens, game.session.dive(), scene.rival)
   }
 }

@@ -50,3 +50,20 @@ fn caught_up(take rival: Session?, own: Session) -> Session? {
   runner.run_to(own.dive().depth())
   runner
 }
+
+// A race whose own dive has ended. The rival plays on here, and the race keeps it where it was.
+pub type Finish { pub readonly own: Session, pub readonly rival: Session }
+  claim @own.is_over() and @rival.is_replay()
+
+// Returns none if there's no rival, or the own dive is still under way.
+pub fn Race.finish(self) -> Finish? {
+  if @own.is_over() { Finish { own: @own, rival: try @rival } } else { none }
+}
+
+// The rest of a long dive takes a second or two to work out, so it's done a stretch at a time.
+pub fn Finish.play_on(edit self) { @rival.run_to(@rival.dive().depth() + 50) }
+
+// Returns how much the own dive won by. There's no winner until the rival has ended too.
+pub fn Finish.margin(self) -> Int? {
+  if @rival.is_over() { @own.dive().tally.score - @rival.dive().tally.score } else { none }
+}

@@ -30,6 +30,33 @@ test "the same presses are tied at every depth" {
 
 expect Race(Session.play(:island)).lead() is none
 
+fn final_margin(race: Race) -> Int? {
+  var finish = try race.finish()
+  while finish.margin() is none { finish.play_on() }
+  finish.margin()
+}
+
+test "surfacing while ahead steals no win" {
+  var race = race_against(short_dive)
+  drift_to(edit race, 380)
+  expect race.finish() is none
+  race.surface()
+  expect race.lead() == 11 and final_margin(race) == 270 - 481
+}
+
+test "a rival that ends on a lower score than it once had is judged by its last" {
+  var race = race_against(replay_code.read("W113Dn00"))
+  drift_to(edit race, 650)
+  race.surface()
+  expect race.lead() == 0 and final_margin(race) == 2844 - 1814
+}
+
+test "a rival's code that goes on after its air ran out ends there" {
+  var race = race_against(Recording { site: :island, presses: [], end: 3000 })
+  race.surface()
+  expect final_margin(race) == -7
+}
+
 // A plain model of a replay, which stops at this depth or at its own end.
 fn replayed_to(script: Recording, depth: Int) -> Dive {
   var dive = Dive(script.site)
