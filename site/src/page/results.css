@@ -16,9 +16,10 @@ h1 { padding-top: 0.3rem; font-size: clamp(1.9rem, 8vw, 2.3rem) }
   column-gap: 0.5rem;
 }
 
+.score:has(.verdict) dd:not(.standing) { align-self: end }
 .score dd { grid-area: score }
 .score .standing { grid-area: standing }
-.score .verdict { grid-area: verdict; align-self: end; display: grid; text-align: right; white-space: normal }
+.score .verdict { grid-area: verdict; display: grid; line-height: 1.15; text-align: right; white-space: normal }
 .verdict strong { color: var(--foam); font-size: min(1.35rem, 5.8cqw) }
 .verdict .lost { color: var(--alarm) }
 .verdict span { color: var(--rival); font-size: 0.9rem; font-weight: 400 }

@@ -5,6 +5,7 @@ import ../rules/dive { Ending }
 import ../rules/plane
 import ../rules/scale
 import ./bests
+import ./chart { Chart }
 import ./game
 import ./sharing { ShareCode }
 import ./strip
@@ -67,6 +68,7 @@ pub view Results() {
       </button>
       <button on.click={game.choose(game.site)}><Icon name={icons.map}/>"Dive sites"</button>
     </div>
+    if game.finish is some(finish) { <Chart finish={finish}/> }
     <MoreBelow/>
   </section>
 }

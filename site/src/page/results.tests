@@ -108,7 +108,7 @@ test "diving again starts afresh at the same site" {
 }
 
 // All that takes up room on the results. None of these has another inside it.
-const panel_parts = ".panel :is(.caption, h1, p, dd, code, button)"
+const panel_parts = ".panel :is(.caption, h1, p, dd, code, button, figure > svg)"
 const parts = ".stage, .strip, {panel_parts}"
 
 // Returns whether each match is wholly in the window, and shares its place with no other part.

@@ -3,14 +3,14 @@ import ./camera { Camera }
 import ./plane { View }
 import ./sites { Site }
 import ./survey { Percent, Survey }
-import ./tally { Tally }
+import ./tally { Score, Tally }
 
 pub const ticks_per_survey = 5
 
 pub type Ending = sea_floor | lost_at_sea | swallowed
 
-// A view that was surveyed on the way down.
-pub data Sight { view: View, shore: Percent }
+// A view that was surveyed on the way down, and the score that it left.
+pub data Sight { view: View, shore: Percent, score: Score }
 
 pub data Dive { camera: Camera, survey: Survey, tally: Tally, sights: List<Sight> }
 
@@ -23,7 +23,7 @@ pub fn Dive.new(site: Site) -> Dive {
     camera: Camera(view),
     survey,
     tally: Tally {},
-    sights: [Sight { view, shore: survey.share(:shore) }],
+    sights: [Sight { view, shore: survey.share(:shore), score: 0 }],
   }
 }
 
@@ -61,9 +61,9 @@ pub fn Dive.after_tick(take self, is_pressed: Bool) -> Dive {
     result.tally == @tally
   }
 
-  // The sonar has that same survey, and the postcards are chosen from the views that were surveyed.
+  // The sonar has that same survey, and the postcards and the chart are made from the views surveyed.
   claim if @ending() is none and result.depth() % 5 == 0 {
-    sight = Sight { view: result.camera.view, shore: result.survey.share(:shore) }
+    sight = Sight { view: result.camera.view, shore: result.survey.share(:shore), score: result.tally.score }
     result.survey == Survey.of(result.camera.view) and result.sights == @sights + [sight]
   } else {
     result.survey == @survey and result.sights == @sights
@@ -80,5 +80,5 @@ fn Dive.take_survey(edit self) {
   @survey = Survey.of(@camera.view)
   shore = @survey.share(:shore)
   @tally = @tally.after(shore, @level())
-  @sights.push(Sight { view: @camera.view, shore })
+  @sights.push(Sight { view: @camera.view, shore, score: @tally.score })
 }

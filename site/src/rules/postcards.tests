@@ -4,8 +4,12 @@ import ./survey { Percent }
 // Returns the position of each sight that's chosen.
 fn chosen(shores: [Percent]) -> List<Int> {
   center = Point { x: 0, y: 0 }
-  sights =
-    List.filled_by(shores.size, i => Sight { view: View { center, depth: i }, shore: shores[i] })
+  sights = List.filled_by(shores.size, i => Sight {
+    view: View { center, depth: i },
+    shore: shores[i],
+    score: 0,
+  })
+
   choose(sights).map(card => card.view.depth)
 }
 
