@@ -1,5 +1,5 @@
 import test_tabs { BrowserTab, role, wait }
-import ../helpers { open_game, text_of }
+import ../helpers { open_game, racing, short_dive, text_of, verdict }
 import ../rules/recording { Recording }
 import ../rules/session { Session }
 
@@ -124,4 +124,75 @@ test "a dive still ends properly when nothing can be saved" {
   tab.click("Dive")
   surface_after(tab, 550ms)
   expect text_of(tab, "h1") == "Back at the surface"
+}
+
+test "Race again after Race your best here is against the best as it now stands" {
+  set_time_limit(180s)
+  tab = open_game()
+  tab.set_frame_rate(5)
+  tab.click("Lightning Point")
+  expect not tab.is_visible("Race your best here")
+  tab.click("Dive")
+  wait(20s)
+  tab.click("Dive sites")
+  expect text_of(tab, ".best") == "Best 1,814"
+  tab.click("Race your best here")
+  surface_after(tab, 10_800ms)
+  wait(1s)
+  expect verdict(tab) == "2,844 | New best | Won by 1,030 | Rival 1,814"
+  tab.click("Race again")
+  wait(20s)
+  expect verdict(tab) == "1,814 | Your best is 2,844 | Lost by 1,030 | Rival 2,844"
+}
+
+// Races again, surfaces after this long, and returns the verdict.
+fn raced_again(tab: BrowserTab, time: Duration) -> Text {
+  tab.click("Race again")
+  surface_after(tab, time)
+  wait(1s)
+  verdict(tab)
+}
+
+test "a race against the best follows it each time, and one against a watched dive never does" {
+  set_time_limit(120s)
+  tab = open_game()
+  tab.click("Dive")
+  surface_after(tab, 550ms)
+  tab.click("Dive sites")
+  tab.click("Race your best here")
+  surface_after(tab, 0s)
+  wait(1s)
+  expect raced_again(tab, 1050ms) == "60 | New best | Won by 29 | Rival 31"
+  expect raced_again(tab, 550ms) == "31 | Your best is 60 | Lost by 29 | Rival 60"
+  tab.click("Replay")
+  tab.click("Try to beat it")
+  surface_after(tab, 0s)
+  wait(1s)
+  expect raced_again(tab, 0s) == "0 | Your best is 60 | Lost by 31 | Rival 31"
+}
+
+test "a rival's dive doesn't become the player's best" {
+  tab = racing(short_dive)
+  surface_after(tab, 0s)
+  wait(1s)
+  expect verdict(tab) == "0 | Lost by 481 | Rival 481"
+  tab.click("Dive sites")
+  expect text_of(tab, ".best") == "" and not tab.is_visible("Race your best here")
+}
+
+test "a best that can't be read gets a reason, and starts no race" {
+  tab = open_game()
+  tab.click("Dive")
+  surface_after(tab, 550ms)
+  code = text_of(tab, "code")
+  kept = tab.stored(:local, "logbook") else panic("the best wasn't saved")
+  tab.click("Dive sites")
+  tab.click("Race your best here")
+  surface_after(tab, 0s)
+  wait(1s)
+  tab.store(:local, "logbook", kept.replace(code, "XH236S025U5p"))
+  expect raced_again(tab, 0s) == "0 | Your best is 31 | Lost by 31 | Rival 31"
+  tab.click("Dive sites")
+  tab.click("Race your best here")
+  expect tab.has_text(role(:alert), "another edition") and tab.is_visible("Dive")
 }

@@ -2,9 +2,11 @@
 import worker
 import ../rules/camera { Camera }
 import ../rules/dive { Sight }
+import ../rules/logbook { Entry }
 import ../rules/postcards
 import ../rules/race { Finish, Race }
 import ../rules/recording { Recording }
+import ../rules/replay_code
 import ../rules/session { Session }
 import ../rules/sites { Site }
 import ./atlas
@@ -27,6 +29,7 @@ pub var cards = List<Sight>()
 pub var shown_card = 0
 pub var is_new_best = false
 pub var finish: Finish? = none
+var is_racing_best = false
 
 // Once a dive is over, the stage shows one of its postcards.
 pub fn camera() -> Camera {
@@ -45,17 +48,30 @@ pub fn start() {
   @phase = :diving
 }
 
-pub fn start_race(rival: Recording) {
+fn start_race(rival: Recording, is_best: Bool) {
   @race = Race(Session.play(rival.site), rival: rival)
+  @is_racing_best = is_best
   @phase = :diving
 }
 
 pub fn race_the_replay() {
-  if @session.script() is some(script) { start_race(script) }
+  if @session.script() is some(script) { start_race(script, false) }
 }
 
+// This fails if the saved code can't be read.
+pub fn race_best(best: Entry) { start_race(replay_code.read(best.code), true) }
+
 pub fn race_again() {
-  if @race.rival_script() is some(script) { start_race(script) }
+  // If another tab has cleared or spoiled the best meanwhile, the rival stays the same.
+  if @is_racing_best and bests.at(@site) is some(best) {
+    race_best(best) catch _ { race_same_rival() }
+  } else {
+    race_same_rival()
+  }
+}
+
+fn race_same_rival() {
+  if @race.rival_script() is some(script) { start_race(script, @is_racing_best) }
 }
 
 pub fn watch(recording: Recording) {

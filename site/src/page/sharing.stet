@@ -3,6 +3,7 @@ import browser
 import icons { Icon }
 import router
 import widgets/toasts
+import ../rules/logbook { Entry }
 import ../rules/replay_code { Flaw }
 import ./bests
 import ./game
@@ -17,14 +18,20 @@ table explanation(flaw: Flaw) -> Str {
 }
 
 fn watch(text: Str) {
-  recording = replay_code.read_message(text) catch found {
-    @flaw = found
-    Window.focus("pasted")
-    return
-  }
+  recording = replay_code.read_message(text) catch found { return refuse(found) }
 
   (@pasted, @flaw) = ("", none)
   game.watch(recording)
+}
+
+fn race_best(best: Entry) {
+  game.race_best(best) catch found { return refuse(found) }
+  (@pasted, @flaw) = ("", none)
+}
+
+fn refuse(reason: Flaw) {
+  @flaw = reason
+  Window.focus("pasted")
 }
 
 // A link with a code in it plays at once. If the code is bad, it's left in the form with the
@@ -61,9 +68,12 @@ pub view ReplayForm() {
         "Watch an example"
       </button>
       if bests.at(game.site) is some(best) {
-        <button type="button" class="link" on.click={watch(best.code)}>
-          "Watch your best here"
-        </button>
+        <div class="others">
+          <button type="button" class="link" on.click={watch(best.code)}>
+            "Watch your best here"
+          </button>
+          <button type="button" class="link" on.click={race_best(best)}>"Race your best here"</button>
+        </div>
       }
     </div>
   </form>
