@@ -1,4 +1,4 @@
-import test_tabs { BrowserTab, css, open_blank_tab }
+import test_tabs { BrowserTab, css, open_blank_tab, wait }
 
 // Tiles are painted on the test's own thread, so a small window and few frames keep it quick.
 pub fn open_game(address: Str = "/", browser: Str = "tab", has_touch: Bool = false) -> BrowserTab {
@@ -27,3 +27,20 @@ pub fn standings(tab: BrowserTab) -> Text { text_of(tab, "#score, .rival > *") }
 
 // Returns the score on the results, what's said of the best, who won and the rival's score.
 pub fn verdict(tab: BrowserTab) -> Text { text_of(tab, ".score dd:not(.verdict), .verdict > *") }
+
+// Follows a dive with no presses from its start, and stops just past depths 340, 380, 390 and 410.
+pub fn expect_leads_over_short_dive(tab: BrowserTab) {
+  wait(450ms)
+  expect standings(tab) == "43 | Rival | 43 | Tied"
+  wait(1300ms)
+  expect standings(tab) == "270 | Rival | 259 | Ahead by 11"
+  wait(400ms)
+  expect text_of(tab, "#lead") == "Behind by 5"
+  wait(600ms)
+  expect standings(tab) == "524 | Rival surfaced | 481 | Ahead by 43"
+}
+
+pub fn copied_link(tab: BrowserTab) -> Text {
+  tab.click("Copy link")
+  (tab.copied() else panic("nothing was copied")).cut('?').1 else panic("a link has a query")
+}

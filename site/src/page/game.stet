@@ -74,8 +74,8 @@ fn race_same_rival() {
   if @race.rival_script() is some(script) { start_race(script, @is_racing_best) }
 }
 
-pub fn watch(recording: Recording) {
-  @race = Race(Session.replay(recording))
+pub fn watch(recording: Recording, rival: Recording?) {
+  @race = Race(Session.replay(recording), rival: rival)
   @phase = :diving
 }
 

@@ -1,21 +1,11 @@
 import test_tabs { BoundingBox, BrowserTab, css, wait }
-import ../helpers { open_game, racing, short_dive, standings, text_of, verdict }
+import ../helpers {
+  copied_link, expect_leads_over_short_dive, open_game, racing, short_dive, standings, text_of,
+  verdict,
+}
 import ../rules/replay_code
 
 with test_tabs
-
-// Each frame is three ticks, so these stop within the five ticks after depths 340, 380, 390
-// and 410.
-fn expect_leads_over_short_dive(tab: BrowserTab) {
-  wait(450ms)
-  expect standings(tab) == "43 | Rival | 43 | Tied"
-  wait(1300ms)
-  expect standings(tab) == "270 | Rival | 259 | Ahead by 11"
-  wait(400ms)
-  expect text_of(tab, "#lead") == "Behind by 5"
-  wait(600ms)
-  expect standings(tab) == "524 | Rival surfaced | 481 | Ahead by 43"
-}
 
 test "the gauge follows the lead, and the dive goes on after the rival has surfaced" {
   set_time_limit(120s)
@@ -25,6 +15,9 @@ test "the gauge follows the lead, and the dive goes on after the rival has surfa
   wait(17s)
   expect verdict(tab) == "1,814 | New best | Won by 1,333 | Rival 481"
   expect text_of(tab, "h1, code, .primary") == "Lost at sea | W113Dn00 | Race again"
+  expect copied_link(tab) == "dive=W113Dn00&rival=IF136S025U5p"
+  tab.click("Copy code")
+  expect tab.copied() == "W113Dn00"
   tab.set_frame_rate(10)
   tab.click("Race again")
   expect_leads_over_short_dive(tab)
@@ -100,6 +93,7 @@ test "the same dive is tied all the way, and the plain Dive button has no rival"
   tab.click("Pause")
   tab.click("Surface now")
   expect verdict(tab) == "0 | Your best is 7" and text_of(tab, ".primary") == "Dive again"
+  expect copied_link(tab) == "dive={text_of(tab, "code")}"
 }
 
 fn covers_circle(box: BoundingBox, stage: BoundingBox) -> Bool {

@@ -2,8 +2,11 @@
 import browser
 import icons { Icon }
 import router
+import tab
 import widgets/toasts
+import ../rules/link { Link, Mismatch }
 import ../rules/logbook { Entry }
+import ../rules/recording { Recording }
 import ../rules/replay_code { Flaw }
 import ./bests
 import ./game
@@ -17,11 +20,41 @@ table explanation(flaw: Flaw) -> Str {
   :other_edition => "That code is from another edition of the game, so it would play out differently."
 }
 
-fn watch(text: Str) {
-  recording = replay_code.read_message(text) catch found { return refuse(found) }
+table reason_for(mismatch: Mismatch) -> Str {
+  :empty         => "The rival's code is missing"
+  :damaged       => "The rival's code is damaged or cut short"
+  :other_edition => "The rival's code is from another edition of the game"
+  :other_site    => "The rival's dive is from another site"
+}
 
+fn watch(text: Str) { follow(link.in_message(text)) }
+
+fn follow(found: Link) {
+  recording = replay_code.read_message(found.dive) catch reason { return refuse(reason) }
   (@pasted, @flaw) = ("", none)
-  game.watch(recording)
+  code = found.rival else return game.watch(recording, none)
+  rival = link.read_rival(code, recording) catch reason {
+    game.watch(recording, none)
+    return explain(reason)
+  }
+
+  game.watch(recording, rival)
+}
+
+action explain(mismatch: Mismatch) {
+  restart if running
+
+  // A link that's opened in the background would use up the notice's time unseen.
+  await until tab.visible
+  notice = "{reason_for(mismatch)}, so this dive plays alone."
+  _ = await toasts.show_with_button(notice, "OK", kind: :warning)
+}
+
+// The notice goes with the replay that it's about, so it's never in the way of the player's dive.
+task withdraw_notice {
+  run while not game.session.is_replay()
+
+  explain.stop()
 }
 
 fn race_best(best: Entry) {
@@ -37,9 +70,9 @@ fn refuse(reason: Flaw) {
 // A link with a code in it plays at once. If the code is bad, it's left in the form with the
 // reason.
 task follow_link {
-  code = router.query("dive") else return
-  @pasted = code
-  watch(code)
+  found = link.in_address(router.url) else return
+  @pasted = if found.rival is none { found.dive } else { window.location.search }
+  follow(found)
 
   // A friend's code shouldn't stay in the address during a dive of the player's own.
   await until game.phase is :diving | :paused and not game.session.is_replay()
@@ -72,7 +105,9 @@ pub view ReplayForm() {
           <button type="button" class="link" on.click={watch(best.code)}>
             "Watch your best here"
           </button>
-          <button type="button" class="link" on.click={race_best(best)}>"Race your best here"</button>
+          <button type="button" class="link" on.click={race_best(best)}>
+            "Race your best here"
+          </button>
         </div>
       }
     </div>
@@ -80,19 +115,20 @@ pub view ReplayForm() {
 }
 
 pub view ShareCode() {
-  live code = replay_code.write(game.session.playthrough.recording())
+  live recording = game.session.playthrough.recording()
+  live code = replay_code.write(@recording)
 
   <div class="share">
     <span class="caption">"Replay code"</span>
     <code id="code">{@code}</code>
     <div class="line">
-      <button on.click={await copy_text(link_to(@code), "Link")}>
+      <button on.click={await copy_text(link_to(@recording), "Link")}>
         <Icon name={icons.link}/>"Copy link"
       </button>
       <button on.click={await copy_text(@code, "Code")}>
         <Icon name={icons.clipboard}/>"Copy code"
       </button>
-      <button on.click={game.watch(game.session.playthrough.recording())}>
+      <button on.click={game.watch(@recording, game.race.rival_script())}>
         <Icon name={icons.play}/>
         "Replay"
       </button>
@@ -100,8 +136,9 @@ pub view ShareCode() {
   </div>
 }
 
-fn link_to(code: Str) -> Text {
-  "{window.location.origin}{window.location.pathname}?dive={code}"
+fn link_to(recording: Recording) -> Text {
+  query = link.query_for(recording, game.race.rival_script())
+  "{window.location.origin}{window.location.pathname}{query}"
 }
 
 fn copy_text(text: Str, name: Str) {

@@ -1,5 +1,7 @@
 import test_tabs { BrowserTab, becomes_true, css, role, wait }
-import ../helpers { open_game, text_of }
+import ../helpers {
+  copied_link, expect_leads_over_short_dive, open_game, standings, text_of, verdict,
+}
 import ../rules/recording { Recording }
 
 with test_tabs
@@ -133,4 +135,124 @@ test "a bad code in a sentence gets a reason, and plays nothing" {
   )
   tab = paste_and_watch("try {code} now")
   expect tab.texts(role(:alert)) == [explanation(reason)] and tab.is_visible("Dive")
+}
+
+const race_query = "dive=W113Dn00&rival=IF136S025U5p"
+
+fn skipped(tab: BrowserTab) -> Text {
+  tab.click("Skip to the end")
+  wait(1s)
+  verdict(tab)
+}
+
+test "a race's link replays the race, opened or pasted, and sets no best" {
+  set_time_limit(120s)
+  tab = match each(0..3) {
+    0 => open_game("/?{race_query}")
+    1 => paste_and_watch("ha! https://x.example/?{race_query}. Your turn")
+    else => paste_and_watch("rival=IF136S025U5p then W113Dn00")
+  }
+
+  expect_leads_over_short_dive(tab)
+  expect skipped(tab) == "1,814 | Won by 1,333 | Rival 481"
+  expect tab.count(css(".toast")) == 0 and tab.stored(:local, "logbook") is none
+  expect text_of(tab, "code") == "W113Dn00" and copied_link(tab) == race_query
+}
+
+test "Replay plays the race again, and Try to beat it then races the link's own dive" {
+  set_time_limit(180s)
+  tab = open_game("/?{race_query}")
+  _ = skipped(tab)
+  tab.click("Replay")
+  expect_leads_over_short_dive(tab)
+  tab.set_frame_rate(5)
+  wait(17s)
+  expect verdict(tab) == "1,814 | Won by 1,333 | Rival 481"
+  expect text_of(tab, "figcaption .own") == "This dive"
+  tab.click("Try to beat it")
+  wait(20s)
+  expect verdict(tab) == "1,814 | New best | Tied | Rival 1,814"
+}
+
+test "with the codes swapped, the replay ends with the shorter dive, which loses" {
+  tab = open_game("/?dive=IF136S025U5p&rival=W113Dn00")
+  if each(true, false) { tab.click("Skip to the end") }
+  wait(4s)
+  expect verdict(tab) == "481 | Lost by 1,333 | Rival 1,814"
+  expect text_of(tab, "code") == "IF136S025U5p"
+}
+
+test "a friend with another screen and frame rate sees the same leads and the same winner" {
+  set_time_limit(120s)
+  tab = open_game("/?dive={short_code}")
+  tab.click("Try to beat it")
+  var leads = Map<Text, Text>()
+  for step in 0..30 {
+    if step % 9 == 4 { tab.press("space") }
+    wait(100ms)
+    leads[text_of(tab, "#zoom")] = standings(tab)
+  }
+
+  tab.press("escape")
+  tab.click("Surface now")
+  friend = open_game("/?{copied_link(tab)}", browser: "friend")
+  friend.resize(420, 240, pixel_ratio: 2.0)
+  friend.set_frame_rate(7)
+  for _ in 0..13 {
+    wait(200ms)
+    expect standings(friend) == leads.get(text_of(friend, "#zoom"))
+  }
+
+  wait(3s)
+  expect text_of(friend, ".verdict, code") == text_of(tab, ".verdict, code")
+  expect tab.has_text(css(".verdict"), " by ")
+}
+
+test "a rival that can't be raced gets a notice, and the dive plays alone" {
+  set_time_limit(120s)
+  (code, reason) = each(
+    ("IF136S025U5q", "is damaged"),
+    ("XH236S025U5p", "another edition"),
+    ("HN106I00", "another site"),
+    ("", "is missing"),
+  )
+  query = "?dive=W113Dn00&rival={code}"
+  tab = if each(true, false) { open_game("/{query}") } else { paste_and_watch(query) }
+  expect tab.has_text(css(".toast"), reason) and standings(tab) == "0"
+  expect skipped(tab) == "1,814" and tab.count(css("figure")) == 0
+  tab.click("OK")
+  expect copied_link(tab) == "dive=W113Dn00"
+}
+
+test "the notice waits if the link opens in a hidden tab, and goes when the player's dive starts" {
+  tab = open_game()
+  tab.hide()
+  tab.visit("/?dive=W113Dn00&rival=")
+  wait(30s)
+  tab.show()
+  expect tab.count(css(".toast")) == 1
+  tab.click("Try to beat it")
+  wait(500ms)
+  expect tab.count(css(".toast")) == 0
+}
+
+test "the rival never plays as the dive, even when the refused text is tried again" {
+  spoiled = "?dive=W113Dn01&rival=IF136S025U5p"
+  (tab, reason) = match each(0..4) {
+    0 => (open_game("/{spoiled}"), Flaw.damaged)
+    1 => (paste_and_watch("https://x.example/{spoiled}"), Flaw.damaged)
+    2 => (paste_and_watch("rival=IF136S025U5p"), Flaw.not_a_code)
+    else => (open_game("/?dive=rival=IF136S025U5p"), Flaw.not_a_code)
+  }
+
+  expect tab.texts(role(:alert)) == [explanation(reason)] and tab.is_visible("Dive")
+  tab.click("Watch")
+  expect tab.texts(role(:alert)) == [explanation(reason)] and tab.is_visible("Dive")
+}
+
+test "a refused link can be mended in the form, and keeps its rival" {
+  tab = open_game("/?dive=W113Dn01&rival=IF136S025U5p")
+  tab.type("Replay a friend's dive", tab.value("Replay a friend's dive").replace("n01", "n00"))
+  tab.click("Watch")
+  expect standings(tab) == "0 | Rival | 0 | Tied"
 }
