@@ -52,8 +52,8 @@ main {
 
 .panel > * { flex: none }
 
-/* What's scrolled into view on the results stops clear of the sign that there's more below. */
-main:has(.strip), main:has(.strip) .panel { scroll-padding-bottom: 2.5rem }
+/* What's scrolled into view stops clear of the sign that there's more below. */
+main, .panel { scroll-padding-bottom: 2.5rem }
 
 .panel h1 { margin: 0; font-weight: 500; line-height: 1.05; letter-spacing: -0.02em; outline: none }
 .panel header p { margin: 0.6rem 0 0; color: var(--mist); font-size: 1.05rem }

@@ -30,23 +30,6 @@ h1 { padding-top: 0.3rem; font-size: clamp(1.9rem, 8vw, 2.3rem) }
 .buttons button { flex: 1 }
 .buttons .primary { flex-basis: 100% }
 
-/* These two take up no room, so showing the sign can't be what makes the panel scroll. */
-#end { order: 2; margin-top: calc(-1 * var(--panel-gap)) }
-
-.more {
-  order: 2;
-  position: sticky;
-  bottom: 0.25rem;
-  align-self: center;
-  height: 1.75rem;
-  min-height: 0;
-  margin-top: calc(-1.75rem - var(--panel-gap));
-  padding-block: 0;
-  border: 1px solid var(--mist);
-  border-radius: 1rem;
-  background: var(--night);
-}
-
 /* Where the panel may scroll, the score and the buttons come first, and the small print after. */
 @media (orientation: portrait), (max-height: 720px) {
   .panel { --panel-gap: 0.6rem; padding: 0.5rem 1.25rem }

@@ -1,5 +1,4 @@
 // The last screen: how the dive ended, and what it came to.
-import browser
 import icons { Icon }
 import ../rules/dive { Ending }
 import ../rules/plane
@@ -7,6 +6,7 @@ import ../rules/scale
 import ./bests
 import ./chart { Chart }
 import ./game
+import ./more_below { MoreBelow }
 import ./sharing { ShareCode }
 import ./strip
 
@@ -71,26 +71,6 @@ pub view Results() {
     if game.finish is some(finish) { <Chart finish={finish}/> }
     <MoreBelow/>
   </section>
-}
-
-// A phone has no scroll bar to show that the panel goes on.
-view MoreBelow() {
-  var is_at_end = true
-
-  fn observe(end: HTMLElement) {
-    IntersectionObserver(entries => {
-      for entry in entries { @is_at_end = entry.is_intersecting }
-    }).observe(end)
-  }
-
-  // The keyboard has no use for the button, since the focus scrolls the panel.
-  if not @is_at_end {
-    <button class="more" tabindex="-1" on.click={Window.scroll_into_view("end")}>
-      "More below"
-      <Icon name={icons.chevron_down}/>
-    </button>
-  }
-  <div id="end" on.mount={observe(element)}></div>
 }
 
 view Standing() {

@@ -65,6 +65,7 @@ fn race_best(best: Entry) {
 fn refuse(reason: Flaw) {
   @flaw = reason
   Window.focus("pasted")
+  Window.scroll_into_view("flaw")
 }
 
 // A link with a code in it plays at once. If the code is bad, it's left in the form with the
@@ -95,7 +96,7 @@ pub view ReplayForm() {
       />
       <button disabled={@pasted.is_blank()}>"Watch"</button>
     </div>
-    if @flaw is some(flaw) { <p role="alert">{explanation(flaw)}</p> }
+    if @flaw is some(flaw) { <p id="flaw" role="alert">{explanation(flaw)}</p> }
     <div class="others">
       <button type="button" class="link" on.click={watch(replay_code.example)}>
         "Watch an example"

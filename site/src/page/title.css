@@ -23,8 +23,20 @@ h1 em { color: var(--sand) }
 .sites label:has(:checked) { border-color: var(--sand); background: rgb(255 217 138 / 0.1) }
 .sites label:has(:focus-visible) { outline: 2px solid var(--foam); outline-offset: 2px }
 .sites input { position: absolute; inset: 0; width: 100%; height: 100%; margin: 0; opacity: 0; cursor: pointer }
+.sites input { scroll-margin-bottom: 3.5rem } /* The keyboard's choice stops clear of Dive. */
 .sites small { color: var(--mist); font-size: 0.8rem; font-weight: 400; line-height: 1.3 }
 .sites .best { color: var(--sand); font-weight: 600 }
 
-/* On a small screen the panel scrolls, and Dive stays within reach. */
-.large { position: sticky; bottom: 0.5rem; box-shadow: 0 0 0 0.5rem var(--night) }
+/* On a small screen the panel scrolls, and Dive stays within reach, above the sign that says so. */
+.dock {
+  position: sticky;
+  bottom: 0;
+  display: grid;
+  margin-block: -0.5rem -2.5rem;
+  padding-block: 0.5rem 2.5rem;
+  background: var(--night);
+  box-shadow: 0 1.5rem var(--night);
+}
+
+/* Once Dive is in its own place, the form goes over the room that's kept for the sign. */
+.dock + :global(form) { position: relative }

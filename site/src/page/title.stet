@@ -4,6 +4,7 @@ import widgets/shortcuts { KeyCaps }
 import ../rules/sites { Site }
 import ./bests
 import ./game
+import ./more_below { MoreBelow }
 import ./sharing { ReplayForm }
 
 pub view Title() {
@@ -32,8 +33,11 @@ pub view Title() {
       <legend class="caption">"Dive site"</legend>
       for site in Site.all { <SiteChoice site={site}/> }
     </fieldset>
-    <button class="primary large" autofocus on.click={game.start()}>"Dive"</button>
+    <div class="dock">
+      <button class="primary large" autofocus on.click={game.start()}>"Dive"</button>
+    </div>
     <ReplayForm/>
+    <MoreBelow/>
   </section>
 }
 

@@ -1,0 +1,53 @@
+import test_tabs { BrowserTab, css, role, wait }
+import ../helpers { open_game }
+
+with test_tabs
+
+fn with_a_best(has_touch: Bool) -> BrowserTab {
+  tab = open_game(has_touch: has_touch)
+  tab.click("Dive")
+  wait(550ms)
+  tab.click("Pause")
+  tab.click("Surface now")
+  tab.reload()
+  tab
+}
+
+// Whether it's wholly in the window, with neither Dive nor the sign over it.
+fn is_in_view(tab: BrowserTab, target: Str) -> Bool {
+  (box, window) = (tab.bounding_box(target), tab.bounding_box(css("main")))
+  covers = tab.bounding_boxes(css(".primary, .more")).filter(other => other != box)
+  0.0 <= box.y <= window.height - box.height and not covers.any(other => other.overlaps(box))
+}
+
+test "on a phone, Dive is in view, and More below leads to the paste form and the best" {
+  set_time_limit(120s)
+  tab = with_a_best(each(true, false))
+  for (width, height) in [(320, 568), (375, 667), (390, 800), (568, 320), (800, 380)] {
+    tab.resize(width, height)
+    tab.scroll_by(css(".panel"), 0.0, -2000.0)
+    expect is_in_view(tab, "Dive") and is_in_view(tab, "More below")
+    expect not is_in_view(tab, "Race your best here")
+    if width == 375 { tab.scroll_by("More below", 0.0, 2000.0) } else { tab.click("More below") }
+    expect not tab.is_visible("More below")
+    for target in ["Dive", css("#pasted"), "Watch your best here", "Race your best here"] {
+      expect is_in_view(tab, target)
+    }
+  }
+}
+
+test "a window with room for the whole first screen has no sign" {
+  tab = with_a_best(false)
+  tab.resize(1280, 800)
+  wait(200ms)
+  expect is_in_view(tab, "Race your best here") and not tab.is_visible("More below")
+}
+
+test "the sign doesn't cover the reason why a link was refused" {
+  tab = open_game()
+  (width, height) = each((375, 667), (390, 800), (800, 380))
+  tab.resize(width, height)
+  tab.visit("/?dive=W113Dn01")
+  wait(200ms)
+  expect is_in_view(tab, css("#pasted")) and is_in_view(tab, role(:alert))
+}
