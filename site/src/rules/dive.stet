@@ -61,9 +61,15 @@ pub fn Dive.after_tick(take self, is_pressed: Bool) -> Dive {
     result.tally == @tally
   }
 
-  // The sonar has that same survey, and the postcards and the chart are made from the views surveyed.
+  // The sonar has that same survey, and the postcards and the chart are made from the views
+  // surveyed.
   claim if @ending() is none and result.depth() % 5 == 0 {
-    sight = Sight { view: result.camera.view, shore: result.survey.share(:shore), score: result.tally.score }
+    sight = Sight {
+      view: result.camera.view,
+      shore: result.survey.share(:shore),
+      score: result.tally.score,
+    }
+
     result.survey == Survey.of(result.camera.view) and result.sights == @sights + [sight]
   } else {
     result.survey == @survey and result.sights == @sights

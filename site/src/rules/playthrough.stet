@@ -58,6 +58,22 @@ pub proof fn replays_exactly(original: Playthrough, replay: Playthrough) {
   }
 }
 
+// Two plays of one recording are the same at each depth, and neither goes past the other's end.
+pub proof fn keep_in_step(script: Recording, one: Playthrough, other: Playthrough) {
+  require one.follows(script), other.follows(script)
+  require one.dive.depth() >= other.dive.depth() or one.dive.ending() is not none
+  require other.dive.depth() >= one.dive.depth() or other.dive.ending() is not none
+  claim one == other
+
+  if one.dive.depth() <= other.dive.depth() {
+    prove one.follows(other.recording())
+    replays_exactly(other, one)
+  } else {
+    prove other.follows(one.recording())
+    replays_exactly(one, other)
+  }
+}
+
 proof fn later_presses_change_nothing(site: Site, early: [Depth], all: [Depth], depth: Int) {
   require early.is_prefix_of(all), every i in early.size..all.size { all[i] >= depth }
   claim played(site, early, depth) == played(site, all, depth)

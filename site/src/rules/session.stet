@@ -87,6 +87,11 @@ spec fn Session.has_run_on(self, from: Session) -> Bool {
 pub fn Session.advance(edit self, elapsed_ms: F64) {
   claim @has_run_on(old self)
 
+  // So every moment of a player's dive is on the way to the recording that's made at its end.
+  claim every script: Recording {
+    if not @is_replay() and @playthrough.follows(script) { (old @playthrough).follows(script) }
+  }
+
   @spare_ms += elapsed_ms.clamp(0.0, longest_frame_ms)
   while @spare_ms >= tick_ms and not @is_over() {
     @spare_ms -= tick_ms
