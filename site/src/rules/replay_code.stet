@@ -59,7 +59,7 @@ pub fn read_message(message: Str) -> Recording {
 fn is_separator(byte: u8) -> Bool { byte is not '0'..='9' | 'A'..='Z' | 'a'..='z' }
 
 // Takes the code out of a link, and drops any spaces or line breaks that it picked up on the way.
-fn find_in(pasted: Str) -> Text {
+pub fn find_in(pasted: Str) -> Text {
   claim never panics
 
   (before, after) = pasted.cut_text("dive=")
@@ -146,6 +146,21 @@ pub proof fn one_wrong_character_plays_nothing(good: Str, bad: Str, at: Int) {
     stays_whole(bad)
     prove find_in(bad) == bad
   }
+}
+
+// A link's code plays, whatever comes after its `&`.
+pub proof fn a_link_plays(code: Str, rest: Str, message: Str) {
+  require read(code) succeeds, message == "?dive={code}&{rest}"
+  claim if find_in(message) returns _ { read_message(message) == read(code) }
+  claim every byte in code.bytes { not is_separator(byte) }
+
+  prove every byte in code.bytes { not is_separator(byte) }
+
+  stays_whole(code)
+  prove message.bytes[1..6] == "dive=".bytes
+  prove message.cut_text("dive=").0.size == 1
+  prove message.cut_text("dive=").1 == "{code}&{rest}"
+  prove find_in(message) == code
 }
 
 // The count of presses comes just before them, and no later word could pass for it.
