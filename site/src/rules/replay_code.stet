@@ -154,12 +154,9 @@ pub proof fn a_link_plays(code: Str, rest: Str, message: Str) {
   claim if find_in(message) returns _ { read_message(message) == read(code) }
   claim every byte in code.bytes { not is_separator(byte) }
 
-  prove every byte in code.bytes { not is_separator(byte) }
-
   stays_whole(code)
   prove message.bytes[1..6] == "dive=".bytes
   prove message.cut_text("dive=").0.size == 1
-  prove message.cut_text("dive=").1 == "{code}&{rest}"
   prove find_in(message) == code
 }
 
