@@ -260,6 +260,43 @@ async function aim() {
   }
 }
 
+async function race() {
+  console.log("A race that's begun during a replay has a note for its first press.");
+  await openWithSteppedClock();
+  await run(() => {
+    const start = OscillatorNode.prototype.start;
+    window.pitches = [];
+    OscillatorNode.prototype.start = function (when) {
+      window.pitches.push(Math.round(this.frequency.value));
+      start.call(this, when);
+    };
+    navigator.clipboard.writeText = async (text) => (window.copied = text);
+  });
+  await click("Watch an example");
+  await until(() => window.runFrames(1, 250).then(() => window.pitches.length > 0));
+  await run(() => window.runFrames(12, 250));
+  await click("Try to beat it");
+  await run(() => (window.pitches = []));
+  await pressAfterFrames(50);
+  await until(() => window.pitches.includes(1319));
+
+  console.log("Its winner is found though no worker answers, and its link gives the same winner.");
+  await holdPainters();
+  await click("Pause");
+  await click("Surface now");
+  await until(() => document.querySelector("code") !== null);
+  const [code, verdict] = [await texts("code"), await texts(".verdict > *")];
+  assert.equal(verdict[1], "Rival 143,998");
+  await click("Copy link");
+  await until(() => window.copied !== undefined);
+  const link = await run(() => window.copied);
+  assert(link.startsWith(`${home}?dive=${code}&rival=Jk10mO`), link);
+  await send("Page.navigate", { url: link });
+  await click("Skip to the end");
+  await until(() => document.querySelector("code") !== null);
+  assert.deepEqual(await texts(".verdict > *"), verdict);
+}
+
 async function freeTiles() {
   console.log("Old tiles are freed on the way down.");
   await openWithSteppedClock();
@@ -516,6 +553,7 @@ try {
   await play();
   await refuseToCopy();
   await aim();
+  await race();
   await freeTiles();
   await paintAhead();
   await loseThePainter();
