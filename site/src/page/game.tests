@@ -104,8 +104,15 @@ fn covers_circle(box: BoundingBox, stage: BoundingBox) -> Bool {
 
 test "on a phone, the rival's gauge covers neither the circle nor another gauge" {
   set_time_limit(120s)
-  tab = racing(short_dive, has_touch: true)
-  wait(each(1s, 3s))
+  (code, time, news) = each(
+    (short_dive, 1s, "Rival"),
+    (short_dive, 3s, "Rival surfaced"),
+    ("W113Dn00", 17_600ms, "Rival was lost at sea"),
+  )
+  tab = racing(code, has_touch: true)
+  tab.set_frame_rate(5)
+  wait(time)
+  expect text_of(tab, "#rival-news") == news
   for (width, height) in [(375, 667), (390, 800), (800, 380)] {
     tab.resize(width, height)
     gauge = tab.bounding_box(css(".rival"))

@@ -194,14 +194,29 @@ test "in any window, the results begin with what matters most, and it's plain if
   }
 }
 
-test "in any window, who won and the rival's score are in view with the rest, no lower than the score" {
-  set_time_limit(180s)
-  tab = racing(replay_code.example, has_touch: each(true, false))
+fn lost_by_far(has_touch: Bool) -> BrowserTab {
+  tab = racing(replay_code.example, has_touch: has_touch)
   wait(4450ms)
   tab.click("Pause")
   tab.click("Surface now")
   wait(1s)
   expect text_of(tab, ".verdict strong, .primary") == "Lost by 143,739 | Race again"
+  tab
+}
+
+// A six-figure score leaves the verdict the least room.
+fn won_by_far(has_touch: Bool) -> BrowserTab {
+  tab = open_game("/?dive={replay_code.example}&rival=HN106I00", has_touch: has_touch)
+  tab.click("Skip to the end")
+  wait(1s)
+  expect text_of(tab, ".verdict strong, .primary") == "Won by 143,991 | Try to beat it"
+  tab
+}
+
+test "in any window, who won and the rival's score are in view with the rest, no lower than the score" {
+  set_time_limit(180s)
+  has_touch = each(true, false)
+  tab = if each(true, false) { lost_by_far(has_touch) } else { won_by_far(has_touch) }
   for (width, height) in windows {
     tab.resize(width, height)
     tab.scroll_by(css(".panel"), 0.0, -2000.0)
