@@ -273,6 +273,9 @@ async function race() {
     navigator.clipboard.writeText = async (text) => (window.copied = text);
   });
   await click("Watch an example");
+
+  // The first case left the game muted.
+  await click("Mute");
   await until(() => window.runFrames(1, 250).then(() => window.pitches.length > 0));
   await run(() => window.runFrames(12, 250));
   await click("Try to beat it");
