@@ -5,10 +5,10 @@ center. Tap, click, or press Space or Enter, and the dive heads for the spot und
 Bright, curling coast feeds your score. Blank water and solid black drain it, and your air too. Last
 to the sea floor, and you've magnified the set a trillion times.
 
-Each dive ends with a strip of postcards to save, and a code or link that replays it for a friend.
-Escape or P pauses and carries on, and M mutes. Your best dive at each of the four sites is kept in
-the browser, from the moment that it ends. A dive that's under way is lost if you close or reload
-the page.
+Each dive ends with a strip of postcards to save, and a code or link that replays it for a friend,
+who can race it and send the race back. Escape or P pauses and carries on, and M mutes. Your best
+dive at each of the four sites is kept in the browser, from the moment that it ends. A dive that's
+under way is lost if you close or reload the page.
 
     stet run --watch     # serves it at http://127.0.0.1:8080
     stet prove           # proves the claims
@@ -54,9 +54,10 @@ to end a lost dive while it still has a score.
   dive counts for a best as any other does, and the rival's never does.
 - After a race, Copy link gives `?dive=MINE&rival=THEIRS`, which replays the race from the `dive=`
   side. Try to beat it then races the `dive=` dive. The code is always of one dive alone.
-- In an address or in pasted text, the rival is the unbroken run of ASCII letters and digits straight
-  after the first `rival=`. The dive is looked for with that run taken out. If the rival is empty,
-  damaged, another edition's or from another site, the dive plays alone, and a notice says why.
+- In an address or in pasted text, the rival is the unbroken run of ASCII letters and digits
+  straight after the first `rival=`. The dive is looked for with that one run taken out, so a second
+  copy of the rival's code in a message can still play. If the rival is empty, damaged, another
+  edition's or from another site, the dive plays alone, and a notice says why for ten seconds.
 
 ## The rules that it keeps
 
@@ -87,7 +88,8 @@ carries it on, and only once the picture is back. Surface now and Skip to the en
 picture that's merely slow pauses nothing, even if only one worker could be loaded. It's proved that
 the stage's clock runs no tick while the painter is known to be missing. The rest is only tested, by
 withholding the painter's files. A request for the picture that hangs and never fails counts as
-slow, so it raises no notice, and the dive goes on over blank water.
+slow, so it raises no notice, and the dive goes on over blank water. The postcards and Skip to the
+end can then wait for as long as it does.
 
 **A replay code reproduces the same presses on the same ticks.** It's proved that every code reads
 back as the recording that was written, and that a replay of a recording ends with the original's
@@ -102,13 +104,34 @@ first unbroken run of ASCII letters and digits that's a good code plays. If ther
 is another edition's code, that's the reason given. So a code that's both split by spaces and
 surrounded by words may be refused. That order is proved, for any text. Taking the code out of a
 link, closing its spaces and which characters end a run are only tested. So is that the page reads
-both what's pasted and the `dive=` of its own address in this way.
+both what's pasted and the `dive=` of its own address in this way. These proofs, and those about a
+wrong character or a missing end, are about the text once any rival's code has been taken out.
+
+**The rival's score is what its own replay shows.** It's proved that the rival is always at your
+depth unless it has ended, that its view and score are then just those of its own replay, or of its
+end, and that the lead is your score less that one. The gauge, where the mark is drawn, and that the
+gauge stays clear of the circle on a phone are only tested.
+
+**A rival never changes your dive.** It's proved that a press, a frame, surfacing and skipping each
+leave your dive exactly as they would with no rival.
+
+**The rival's whole dive counts.** It's proved that there's no winner until both dives have ended,
+and that the margin is your final score less that of the rival's whole dive. The wording, the chart,
+which dive each button takes as the rival, and that a rival never sets a best are only tested.
+
+**Whoever opens a race's link sees the same race.** It's proved that a replay of a race has the same
+lead at every depth and the same final margin, however the frames of either fell, and that the
+`?dive=MINE&rival=THEIRS` that's written reads back as both dives. It's proved for any text that the
+rival is the run after the first `rival=`, that the dive is looked for as if that run weren't there,
+and that a rival is accepted just when it's a good code at the same site. Taking `dive=` out of the
+page's own address, a race's link inside a sentence and the notice's reason are only tested.
 
 **The results show the score and the link without scrolling.** The heading, the score, Copy link,
 the main button and a postcard are in view at once, and "More below" shows until the rest has been
 scrolled to. That's only tested, in thirteen windows from 320×568 and 568×320 up. It's also tested
-that if the browser refuses to copy, the whole code is left selected, and nothing else. The first
-screen has "More below" too, with Dive still in view.
+that if the browser refuses to copy, the whole code is left selected, and nothing else. After a
+race, who won and the rival's score are beside the score, which is tested in the same windows. The
+first screen has "More below" too, with Dive still in view, and that's tested in five.
 
 **The same points are black in the picture and in the score.** It's proved that a pixel of a tile or
 a postcard is pure black, and a survey's cell is black, just when its point hasn't escaped within
@@ -134,8 +157,8 @@ that first shows 40 ticks later has to be whole.
 It's also proved that recording a dive in the logbook never lowers a best score. All that the page
 draws, says and saves is only tested. `test/built-site.mjs` plays the built site from a subfolder
 with real workers and frames. It checks the link, the saved postcards, muting, where a press lands,
-a refused copy, that tiles are painted ahead and old ones freed, and what the page does when its
-painter can't be loaded.
+a refused copy, a race and its link, that tiles are painted ahead and old ones freed, and what the
+page does when its painter can't be loaded.
 
 The proofs are about the Stet code, and not the JavaScript and Wasm that it's turned into. Most say
 nothing about a call that panics: an index or a range that the compiler can't prove safe is checked
@@ -146,11 +169,13 @@ once. The choice of notes is tested, but nobody has listened to them.
 
 ## The code
 
-- `site/src/rules` is the game, with no screen or clock. Start at `dive.stet`. If a change would
-  make old codes play differently, raise `edition` in `replay_code.stet`, and make a new example.
+- `site/src/rules` is the game, with no screen or clock. Start at `dive.stet`, and go on to
+  `session.stet` and `race.stet`. If a change would make old codes play differently, raise `edition`
+  in `replay_code.stet`, and make a new example.
 - `site/src/picture` paints the set as a pyramid of tiles, roughly at first and then finely. That
   runs as Wasm in workers, so a slow device gets a softer picture at the same pace.
 - `site/src/page` has the state, the views and the canvas.
 
 The page uses Stet's look, icons, dialog, toasts and shortcuts. It leaves out extra/zoomable, since
 the game and not the player does the zooming, and extra/data_table, since nothing here is a table.
+The chart is plain SVG, since Stet has no part for one.
