@@ -2,7 +2,6 @@
 import browser
 import icons { Icon }
 import router
-import tab
 import widgets/toasts
 import ../rules/link { Link, Mismatch }
 import ../rules/logbook { Entry }
@@ -44,8 +43,8 @@ fn follow(found: Link) {
 action explain(mismatch: Mismatch) {
   restart if running
 
-  // A link that's opened in the background would use up the notice's time unseen.
-  await until tab.visible
+  // A link that's opened in the background gets no frames, so its notice waits until it's seen.
+  _ = await Window.next_frame()
   notice = "{reason_for(mismatch)}, so this dive plays alone."
   _ = await toasts.show_with_button(notice, "OK", kind: :warning)
 }

@@ -218,6 +218,7 @@ test "a rival that can't be raced gets a notice, and the dive plays alone" {
   )
   query = "?dive=W113Dn00&rival={code}"
   tab = if each(true, false) { open_game("/{query}") } else { paste_and_watch(query) }
+  wait(150ms)
   expect tab.has_text(css(".toast"), reason) and standings(tab) == "0"
   expect skipped(tab) == "1,814" and tab.count(css("figure")) == 0
   tab.click("OK")
@@ -230,6 +231,7 @@ test "the notice waits if the link opens in a hidden tab, and goes when the play
   tab.visit("/?dive=W113Dn00&rival=")
   wait(30s)
   tab.show()
+  wait(150ms)
   expect tab.count(css(".toast")) == 1
   tab.click("Try to beat it")
   wait(500ms)
