@@ -20,8 +20,8 @@ It's written in Stet, whose pages are experimental. It has only been tried in Ch
 ## How a dive is scored
 
 - There are 30 ticks to a second. Every 75 ticks is a *level*, which doubles the magnification.
-- The pointer goes round clockwise once in 64 ticks, or about 2.1 seconds. It's halfway from the
-  center to the rim of the circle.
+- The pointer goes round once in 64 ticks, or about 2.1 seconds. It's halfway from the center to the
+  rim of the circle.
 - Every fifth tick, 448 points on a fixed grid inside the circle are sampled, as the sonar shows. A
   point is *shore* if it's outside the set but very near it.
 - A view is rich if its share of shore is at least 5%, plus 1% for each level. It then earns that
@@ -40,14 +40,30 @@ It's written in Stet, whose pages are experimental. It has only been tried in Ch
 The brief has no air, sites or rising mark. They're this game's reading of "close in", and its way
 to end a lost dive while it still has a score.
 
+## Which way the pointer turns
+
+- Pointer, on the first screen, is Clockwise or Counterclockwise. The browser remembers it, and it's
+  Clockwise at first, or if what was saved can't be read. Counterclockwise is the same pointer in a
+  left-to-right mirror, and the picture isn't mirrored.
+- Every dive that you start takes the choice as it then stands, by whatever button, and keeps it to
+  its end. The results say "Counterclockwise" beside the site's name. Each site has one best,
+  whichever way it was earned.
+- A code says which way its dive turned. A replay or a rival turns that way, whatever you've chosen,
+  and leaves your choice alone. So the two sides of a race can turn different ways.
+- A clockwise dive has the code that it always had, so old codes, links and bests play as before. A
+  copy of the page from before this choice refuses a counterclockwise code as another edition's.
+
 ## How a race is run
 
 - Try to beat it starts a dive with the whole of the watched dive as its *rival*. It's offered
   during a replay, in its pause menu and on its results. Race your best here races your best, and
   the plain Dive button has no rival.
-- The rival runs tick for tick with you. A gauge shows its score at your depth and who leads, and a
-  green diamond marks the center of its view while that's inside the circle. Once its dive has
-  ended, the mark goes, the gauge says how it ended, and its score stays.
+- The rival runs tick for tick with you. A gauge has a line for your lead, which is labeled "You",
+  or "This dive" in a replay, and a line for the rival's score at your depth. A green diamond marks
+  the center of its view while that's inside the circle. Once its dive has ended, the mark goes, the
+  gauge says how it ended, and its score stays.
+- The hints and the Replay label keep clear of the circle, so that they don't hide the mark. They're
+  below it on an upright phone, and beside it in a wide window.
 - The higher final score wins. If your dive ends first, the rest of the rival's is worked out before
   the results show, which can take a second or two. The results have a chart of both scores.
 - Race again has the same rival. After Race your best here, it has the best as it then stands. Your
