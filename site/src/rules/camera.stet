@@ -10,11 +10,19 @@ pub const pointer_orbit = 0.5
 // Each tick closes one part in this many of the gap between the center and the target.
 const glide = 12
 
-pub data Camera { view: View, target: Point }
+// The way that the pointer circles. One is the other in a mirror, which multiplies x by -1.
+pub table Direction | title: Str         | mirror: F64 {
+  clockwise         | "Clockwise"        | 1.0
+  counterclockwise  | "Counterclockwise" | -1.0
+}
 
-pub fn Camera.new(view: View) -> Camera { Camera { view, target: view.center } }
+pub data Camera { view: View, target: Point, direction: Direction }
 
-// Returns the pointer's angle in radians, clockwise from straight up.
+pub fn Camera.new(view: View, direction: Direction = :clockwise) -> Camera {
+  Camera { view, target: view.center, direction }
+}
+
+// Returns how far the pointer has turned from straight up, in radians.
 pub fn heading(depth: F64) -> F64 { tau * depth / F64(ticks_per_turn) }
 
 // Returns the spot that's under the pointer.
@@ -22,7 +30,7 @@ pub fn Camera.pointer(self) -> Point {
   angle = heading(F64(@view.depth % ticks_per_turn))
   distance = pointer_orbit * F64(@view.radius())
   Point {
-    x: moved(@view.center.x, distance * angle.sin()),
+    x: moved(@view.center.x, @direction.mirror * distance * angle.sin()),
     y: moved(@view.center.y, -distance * angle.cos()),
   }
 }
@@ -54,5 +62,5 @@ pub fn Camera.after_tick(self, is_pressed: Bool) -> Camera {
   claim result.view.center.x == toward(@view.center.x, @target.x)
   claim result.view.center.y == toward(@view.center.y, @target.y)
 
-  Camera { view: @next_view(), target: if is_pressed { @pointer() } else { @target } }
+  Camera { ..self, view: @next_view(), target: if is_pressed { @pointer() } else { @target } }
 }

@@ -9,6 +9,21 @@ test "the pointer starts at the top and goes clockwise, at half the radius" {
   }
 }
 
+test "counterclockwise, it's left at 336, below at 352, right at 368 and above at 384" {
+  (depth, x, y) = each((336, -1, 0), (352, 0, 1), (368, 1, 0), (384, 0, -1))
+  half = plane.radius_at(depth) / 2
+  pointer = Camera { ..camera_at(depth), direction: :counterclockwise }.pointer()
+  expect (pointer.x - x * half).abs() <= 1 and (pointer.y - y * half).abs() <= 1
+}
+
+test "at every depth, one pointer is just the other in a left-to-right mirror" {
+  for depth in 0..=plane.sea_floor {
+    pointer = camera_at(depth).pointer()
+    mirrored = Camera { ..camera_at(depth), direction: :counterclockwise }.pointer()
+    expect mirrored == Point { x: -pointer.x, y: pointer.y }
+  }
+}
+
 test "without a press the view zooms straight in" {
   var camera = camera_at(10)
   for _ in 0..100 { camera = camera.after_tick(false) }
@@ -16,7 +31,7 @@ test "without a press the view zooms straight in" {
 }
 
 test "two seconds after a press, the spot that was under the pointer is in the middle" {
-  var camera = camera_at(each(0, 17, 1000, 2930))
+  var camera = Camera { ..camera_at(each(0, 17, 1000, 2930)), direction: each(Direction.all) }
   spot = camera.pointer()
   camera = camera.after_tick(true)
   for _ in 0..60 { camera = camera.after_tick(false) }

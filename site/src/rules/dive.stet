@@ -1,5 +1,6 @@
-// One dive, a tick at a time. All that goes in is the site, and whether each tick had a press.
-import ./camera { Camera }
+// One dive, a tick at a time. All that goes in is the site, the way that the pointer turns, and
+// whether each tick had a press.
+import ./camera { Camera, Direction }
 import ./plane { View }
 import ./sites { Site }
 import ./survey { Percent, Survey }
@@ -14,13 +15,13 @@ pub data Sight { view: View, shore: Percent, score: Score }
 
 pub data Dive { camera: Camera, survey: Survey, tally: Tally, sights: List<Sight> }
 
-pub fn Dive.new(site: Site) -> Dive {
+pub fn Dive.new(site: Site, direction: Direction = :clockwise) -> Dive {
   claim result.tally == Tally { score: 0, air: 1000 } and result.depth() == site.depth
 
   view = site.first_view()
   survey = Survey.of(view)
   Dive {
-    camera: Camera(view),
+    camera: Camera(view, direction: direction),
     survey,
     tally: Tally {},
     sights: [Sight { view, shore: survey.share(:shore), score: 0 }],

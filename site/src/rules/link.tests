@@ -1,3 +1,4 @@
+import ./camera { Direction }
 import ./plane { Depth }
 import ./sites { Site }
 
@@ -40,17 +41,20 @@ expect read_rival("IF1", mine) fails Mismatch.damaged
 expect read_rival("XH236S025U5p", mine) fails Mismatch.other_edition
 expect read_rival("HN106I00", mine) fails Mismatch.other_site
 
-fn dive_at(site: Site, depths: [Depth]) -> Recording {
+fn dive_at(site: Site, direction: Direction, depths: [Depth]) -> Recording {
   presses = Set.of(depths).keys().filter(depth => site.depth <= depth < 3000).sorted()
-  Recording { site, presses, end: 3000 }
+  Recording { site, direction, presses, end: 3000 }
 }
 
 test "a race's link reads back as both its dives, opened or pasted" (
   site: Site,
+  own_direction: Direction,
+  rival_direction: Direction,
   own_presses: List<Depth>,
   rival_presses: List<Depth>,
 ) {
-  (own, rival) = (dive_at(site, own_presses), dive_at(site, rival_presses))
+  own = dive_at(site, own_direction, own_presses)
+  rival = dive_at(site, rival_direction, rival_presses)
   address = "/games/shore/{query_for(own, rival)}"
   for found in [in_address(address), in_message("ha! https://x.example{address}. Your turn")] {
     Link { dive, rival: some(code) } = found else panic("there should be a rival")

@@ -1,5 +1,6 @@
 // A dive together with the presses that made it. The claim on the type is what makes a replay code
 // trustworthy: the dive is always just what those presses give, whatever else has happened.
+import ./camera { Direction }
 import ./dive { Dive }
 import ./plane { Depth }
 import ./recording { Recording }
@@ -7,22 +8,23 @@ import ./sites { Site }
 
 pub type Playthrough {
   pub readonly site: Site,
+  pub readonly direction: Direction,
   pub readonly presses: List<Depth>,
   pub readonly dive: Dive,
 }
   claim recording.is_in_order(@site, @presses, @dive.depth())
-  claim @dive == played(@site, @presses, @dive.depth())
+  claim @dive == played(@site, @direction, @presses, @dive.depth())
 
 // The dive that comes of pressing on just these ticks, down to this depth.
-spec fn played(site: Site, presses: [Depth], depth: Int) -> Dive {
+spec fn played(site: Site, direction: Direction, presses: [Depth], depth: Int) -> Dive {
   decreases max(depth, 0)
 
-  if depth <= site.depth { return Dive(site) }
-  played(site, presses, depth - 1).after_tick(presses.any(press => press == depth - 1))
+  if depth <= site.depth { return Dive(site, direction: direction) }
+  played(site, direction, presses, depth - 1).after_tick(presses.any(press => press == depth - 1))
 }
 
-pub fn Playthrough.new(site: Site) -> Playthrough {
-  Playthrough { site, presses: [], dive: Dive(site) }
+pub fn Playthrough.new(site: Site, direction: Direction) -> Playthrough {
+  Playthrough { site, direction, presses: [], dive: Dive(site, direction: direction) }
 }
 
 pub fn Playthrough.tick(edit self, is_pressed: Bool) {
@@ -35,12 +37,13 @@ pub fn Playthrough.tick(edit self, is_pressed: Bool) {
 }
 
 pub fn Playthrough.recording(self) -> Recording {
-  Recording { site: @site, presses: @presses, end: @dive.depth() }
+  Recording { site: @site, direction: @direction, presses: @presses, end: @dive.depth() }
 }
 
 // Whether this is the start of the recorded dive, or the whole of it, with no press missed.
 pub spec fn Playthrough.follows(self, script: Recording) -> Bool {
   @site == script.site
+    and @direction == script.direction
     and @dive.depth() <= script.end
     and @presses.is_prefix_of(script.presses)
     and every i in @presses.size..script.presses.size { script.presses[i] >= @dive.depth() }
@@ -52,9 +55,16 @@ pub proof fn replays_exactly(original: Playthrough, replay: Playthrough) {
   require replay.dive.depth() == original.dive.depth() or replay.dive.ending() is not none
   claim replay == original
 
-  later_presses_change_nothing(replay.site, replay.presses, original.presses, replay.dive.depth())
+  (site, direction) = (original.site, original.direction)
+  later_presses_change_nothing(
+    site,
+    direction,
+    replay.presses,
+    original.presses,
+    replay.dive.depth(),
+  )
   if replay.dive.ending() is not none {
-    stays_ended(original.site, original.presses, replay.dive.depth(), original.dive.depth())
+    stays_ended(site, direction, original.presses, replay.dive.depth(), original.dive.depth())
   }
 }
 
@@ -74,18 +84,26 @@ pub proof fn keep_in_step(script: Recording, one: Playthrough, other: Playthroug
   }
 }
 
-proof fn later_presses_change_nothing(site: Site, early: [Depth], all: [Depth], depth: Int) {
+proof fn later_presses_change_nothing(
+  site: Site,
+  direction: Direction,
+  early: [Depth],
+  all: [Depth],
+  depth: Int,
+) {
   require early.is_prefix_of(all), every i in early.size..all.size { all[i] >= depth }
-  claim played(site, early, depth) == played(site, all, depth)
+  claim played(site, direction, early, depth) == played(site, direction, all, depth)
   decreases max(depth, 0)
 
-  if depth > site.depth { later_presses_change_nothing(site, early, all, depth - 1) }
+  if depth > site.depth {
+    later_presses_change_nothing(site, direction, early, all, depth - 1)
+  }
 }
 
-proof fn stays_ended(site: Site, presses: [Depth], from: Int, to: Int) {
-  require site.depth <= from <= to, played(site, presses, from).ending() is not none
-  claim played(site, presses, to) == played(site, presses, from)
+proof fn stays_ended(site: Site, direction: Direction, presses: [Depth], from: Int, to: Int) {
+  require site.depth <= from <= to, played(site, direction, presses, from).ending() is not none
+  claim played(site, direction, presses, to) == played(site, direction, presses, from)
   decreases to - from
 
-  if from < to { stays_ended(site, presses, from, to - 1) }
+  if from < to { stays_ended(site, direction, presses, from, to - 1) }
 }

@@ -1,3 +1,4 @@
+import ./camera { Direction }
 import ./dive { Dive }
 import ./replay_code
 
@@ -59,7 +60,7 @@ test "a rival's code that goes on after its air ran out ends there" {
 
 // A plain model of a replay, which stops at this depth or at its own end.
 fn replayed_to(script: Recording, depth: Int) -> Dive {
-  var dive = Dive(script.site)
+  var dive = Dive(script.site, direction: script.direction)
   for tick in script.site.depth..min(depth, script.end) {
     dive = dive.after_tick(script.presses.has(tick))
   }
@@ -79,9 +80,12 @@ test "each side of a race is just what it would be alone" (
   events: List<Event>,
   ticks: List<Tick>,
   length: Tick,
+  own_direction: Direction,
+  rival_direction: Direction,
 ) {
-  script = at_the_island(ticks, length)
-  var race = race_against(script), alone = Session.play(:island)
+  script = Recording { ..at_the_island(ticks, length), direction: rival_direction }
+  var alone = Session.play(:island, direction: own_direction)
+  var race = Race(alone, rival: script)
   for event in events {
     match event {
       :frame(ms) => {

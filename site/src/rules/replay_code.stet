@@ -2,7 +2,8 @@
 //
 // A code is a row of words, each of which is two digits in base 62. The first is a check on the
 // rest. Then come the edition and site, the depth at the end, the number of presses, and the depth
-// of each press.
+// of each press. The edition's digit also says which way the pointer turned.
+import ./camera { Direction }
 import ./plane { Depth }
 import ./recording { Recording }
 import ./sites { Site }
@@ -19,6 +20,13 @@ type Digit = Int where 0 <= it < base
 type Word = Int where 0 <= it < base * base
 
 pub type Flaw = not_a_code | damaged | other_edition
+
+// Counterclockwise dives have the upper half of the digits. So a page from before they existed says
+// that one is from another edition, and not that it's damaged.
+table edition_digit(direction: Direction) -> Digit {
+  :clockwise        => edition
+  :counterclockwise => edition + base / 2
+}
 
 // This dive goes from the whole set to the sea floor.
 pub const example =
@@ -80,8 +88,8 @@ pub fn read(code: [u8]) -> Recording {
   words = words_in(code) else fail Flaw.not_a_code
   if words.size < 4 { fail Flaw.not_a_code }
   if words[0] != check_of(words[1..]) { fail Flaw.damaged }
-  if words[1] / base != edition { fail Flaw.other_edition }
-  recording_in(words[1..]) else fail Flaw.damaged
+  direction = direction_for(words[1] / base) else fail Flaw.other_edition
+  recording_in(words[1..], direction) else fail Flaw.damaged
 }
 
 // A slip in copying a code never gives some other dive.
@@ -181,12 +189,12 @@ proof fn stays_whole(text: [u8]) {
 
 fn body_of(recording: Recording) -> List<Word> {
   claim result.size == recording.presses.size + 3
-  claim result[0] == edition * base + Int(recording.site)
+  claim result[0] == edition_digit(recording.direction) * base + Int(recording.site)
   claim result[1] == recording.end and result[2] == recording.presses.size
   claim every i, press in recording.presses { result[i + 3] == press }
 
   var body: List<Word> = [
-    edition * base + Int(recording.site),
+    edition_digit(recording.direction) * base + Int(recording.site),
     recording.end,
     recording.presses.size,
   ]
@@ -194,7 +202,11 @@ fn body_of(recording: Recording) -> List<Word> {
   body
 }
 
-fn recording_in(body: [Word]) -> Recording? {
+fn direction_for(digit: Digit) -> Direction? {
+  Direction.all.first_where(direction => edition_digit(direction) == digit)
+}
+
+fn recording_in(body: [Word], direction: Direction) -> Recording? {
   require body.size >= 3
 
   site = try Site.all.get(body[0] % base)
@@ -204,7 +216,7 @@ fn recording_in(body: [Word]) -> Recording? {
   var presses = List<Depth>()
   for word in body[3..] { presses.push(try Depth.of(word)) }
   if not recording.is_in_order(site, presses, end) { return none }
-  Recording { site, presses, end }
+  Recording { site, direction, presses, end }
 }
 
 spec fn checksum(body: [Word]) -> Int {

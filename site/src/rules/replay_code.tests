@@ -13,9 +13,16 @@ test "a code is spelled as it always has been" {
   expect write(Recording { site: :island, presses: [61], end: 124 }) == "Ur1020010z"
 }
 
-test "a code reads back as it was written" (site: Site, depths: List<Depth>) {
+// The body is 32 × 62 + 3, 400, 2, 340 and 361.
+test "a counterclockwise code differs only in its check and its edition's digit" {
+  dive = Recording { site: :lightning, presses: [340, 361], end: 400 }
+  expect write(dive) == "IF136S025U5p"
+  expect write(Recording { ..dive, direction: :counterclockwise }) == "pUW36S025U5p"
+}
+
+test "a code reads back as it was written" (site: Site, direction: Direction, depths: List<Depth>) {
   presses = Set.of(depths).keys().filter(depth => site.depth <= depth < 3000).sorted()
-  recording = Recording { site, presses, end: 3000 }
+  recording = Recording { site, direction, presses, end: 3000 }
   expect read(write(recording)) == recording
 }
 
@@ -26,7 +33,7 @@ test "a dive with a press on every tick has a code" {
 }
 
 test "a code with any one character wrong is refused" {
-  code = write(sample)
+  code = write(Recording { ..sample, direction: each(Direction.all) })
   for at in 0..code.size {
     for digit in 0..base {
       letter = letter_for(digit)
@@ -56,6 +63,18 @@ test "a code with a good check is still refused if no dive could have made it" {
 
 expect read(signed([0, 100, 0])) fails Flaw.other_edition
 expect read(signed([124, 100, 0])) fails Flaw.other_edition
+
+test "only two digits are this edition's" {
+  for digit in 0..base {
+    code = signed([digit * base, 100, 0])
+    match digit {
+      1 => expect read(code).direction == :clockwise
+      32 => expect read(code).direction == :counterclockwise
+      else => expect read(code) fails Flaw.other_edition
+    }
+  }
+}
+
 expect read("hello there!") fails Flaw.not_a_code
 
 test "no text makes the reader panic" (text: Text) { _ = is_refused(text) }

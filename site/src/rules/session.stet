@@ -1,5 +1,6 @@
 // Plays a dive or a replay against the clock. Time decides only how many ticks have been run, and
 // never what happens in one.
+import ./camera { Direction }
 import ./dive { Dive }
 import ./plane
 import ./playthrough { Playthrough }
@@ -17,16 +18,17 @@ pub type Session { pub readonly playthrough: Playthrough, pilot: Pilot, spare_ms
   // A replay has made just the presses that its script has, so far.
   claim if @pilot is :replay(script) { @playthrough.follows(script) }
 
-pub fn Session.play(site: Site) -> Session {
-  claim result.playthrough == Playthrough(site) and result.pilot == :player(false)
+pub fn Session.play(site: Site, direction: Direction = :clockwise) -> Session {
+  claim result.playthrough == Playthrough(site, direction) and result.pilot == :player(false)
 
-  Session { playthrough: Playthrough(site), pilot: :player(false) }
+  Session { playthrough: Playthrough(site, direction), pilot: :player(false) }
 }
 
 pub fn Session.replay(script: Recording) -> Session {
-  claim result.playthrough == Playthrough(script.site) and result.pilot == :replay(script)
+  claim result.playthrough == Playthrough(script.site, script.direction)
+  claim result.pilot == :replay(script)
 
-  Session { playthrough: Playthrough(script.site), pilot: :replay(script) }
+  Session { playthrough: Playthrough(script.site, script.direction), pilot: :replay(script) }
 }
 
 pub fn Session.dive(self) -> read Dive { @playthrough.dive }

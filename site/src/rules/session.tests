@@ -62,8 +62,12 @@ test "a replay that claims to go on after the air ran out stops there" {
   expect finished(Recording { site: :island, presses: [], end: 3000 }).dive().tally.air == 0
 }
 
-test "a code replays the same dive, at another frame rate" (events: List<Event>, frame_ms: u8) {
-  var original = Session.play(:island)
+test "a code replays the same dive, at another frame rate" (
+  direction: Direction,
+  events: List<Event>,
+  frame_ms: u8,
+) {
+  var original = Session.play(:island, direction: direction)
   for event in events {
     match event {
       :frame(ms) => original.advance(F64(ms))
@@ -74,6 +78,24 @@ test "a code replays the same dive, at another frame rate" (events: List<Event>,
   var again = Session.replay(replay_code.read(replay_code.write(original.playthrough.recording())))
   while not again.is_over() { again.advance(F64(frame_ms) + 1.0) }
   expect again.playthrough == original.playthrough
+}
+
+// Returns the depth and the score that a dive at Lightning Point ends with, if it isn't cut short.
+fn outcome(direction: Direction, presses: List<plane.Depth>, end: plane.Depth) -> (Int, Int) {
+  dive = finished(Recording { site: :lightning, direction, presses, end }).dive()
+  (dive.depth(), dive.tally.score)
+}
+
+test outcome {
+  :clockwise, [340, 361], 400         => (400, 481)
+  :counterclockwise, [340, 361], 400  => (400, 540)
+  :counterclockwise, [340, 361], 3000 => (1075, 7395)
+  :clockwise, [], 3000                => (855, 1814)
+  :counterclockwise, [], 3000         => (855, 1814)
+  :clockwise, [384], 3000             => (890, 1150)
+  :counterclockwise, [384], 3000      => (890, 1150)
+  :clockwise, [336], 400              => (400, 321)
+  :counterclockwise, [336], 400       => (400, 387)
 }
 
 // If this fails, codes that people have shared no longer give the same dive, so raise the edition.
