@@ -15,6 +15,9 @@ pub fn text_of(tab: BrowserTab, selector: Str) -> Text { tab.texts(css(selector)
 // This is at Lightning Point, and surfaces at depth 400 with 481 points.
 pub const short_dive = "IF136S025U5p"
 
+// The same presses, counterclockwise, give 540 points.
+pub const mirrored_dive = "pUW36S025U5p"
+
 // Starts a race against this code.
 pub fn racing(code: Str, has_touch: Bool = false) -> BrowserTab {
   tab = open_game("/?dive={code}", has_touch: has_touch)

@@ -2,7 +2,7 @@
 import browser
 import math { tau }
 import ../picture/lens { Lens }
-import ../rules/camera
+import ../rules/camera { Direction }
 import ../rules/dive { Dive }
 import ../rules/tally
 
@@ -29,7 +29,7 @@ pub fn draw(pen: CanvasRenderingContext2D, lens: Lens, dive: Dive, rival: Lens?)
   target_x = (lens.screen_x(dive.camera.target.x) - F64(lens.screen.width) / 2.0) / scale
   target_y = (lens.screen_y(dive.camera.target.y) - F64(lens.screen.height) / 2.0) / scale
   draw_target(pen, target_x, target_y)
-  draw_pointer(pen, camera.heading(lens.depth))
+  draw_pointer(pen, camera.heading(lens.depth), dive.camera.direction)
   pen.restore()
 }
 
@@ -90,14 +90,16 @@ fn draw_target(pen: CanvasRenderingContext2D, x: F64, y: F64) {
   stroke_outlined(pen, 0.7)
 }
 
-fn draw_pointer(pen: CanvasRenderingContext2D, heading: F64) {
+fn draw_pointer(pen: CanvasRenderingContext2D, heading: F64, direction: Direction) {
   orbit = 100.0 * camera.pointer_orbit
   circle(pen, 0.0, 0.0, orbit)
   pen.stroke_style = "rgb(255 255 255 / 0.28)"
   pen.line_width = 0.4
   pen.stroke()
 
-  // The pointer is drawn straight up, and the canvas is turned under it.
+  // The pointer is drawn straight up, and the canvas is turned under it. A mirror takes its dots
+  // too.
+  pen.scale(direction.mirror, 1.0)
   pen.rotate(heading)
   for dot in 1..=5 {
     behind = 0.1 + 0.09 * F64(dot)

@@ -1,5 +1,5 @@
 import test_tabs { BrowserTab, css, wait }
-import ../helpers { racing, short_dive }
+import ../helpers { mirrored_dive, open_game, racing, short_dive }
 import ../rules/plane { View }
 import ../rules/replay_code
 
@@ -27,7 +27,7 @@ fn is_marked(tab: BrowserTab, right: F64, down: F64) -> List<Bool> {
 // A plain model of where the code's view is, from that of a dive that has had no press.
 fn place_of(code: Str, depth: Int) -> (F64, F64) {
   script = replay_code.read(code)
-  var dive = Dive(script.site)
+  var dive = Dive(script.site, direction: script.direction)
   for tick in script.site.depth..min(depth, script.end) {
     dive = dive.after_tick(script.presses.has(tick))
   }
@@ -40,6 +40,11 @@ fn place_of(code: Str, depth: Int) -> (F64, F64) {
 test "the rival's mark is at the center of its view" {
   set_time_limit(120s)
   expect is_marked(paused_at(short_dive, 380), 0.19, 0.53) == [true, true, true, true]
+}
+
+test "a counterclockwise rival's mark is where its own pointer took it" {
+  set_time_limit(120s)
+  expect is_marked(paused_at(mirrored_dive, 380), -0.19, 0.53) == [true, true, true, true]
 }
 
 test "the mark goes when the rival's dive ends" {
@@ -56,4 +61,49 @@ test "the mark shows only while it's inside the circle" {
   (right, down) = place_of(replay_code.example, depth)
   expect (right.hypot(down) < 1.0) == is_shown
   expect is_marked(paused_at(replay_code.example, depth), right, down) == List.filled(4, is_shown)
+}
+
+// Runs a dive that has just begun at Lightning Point, and pauses just past this depth.
+fn run_to(tab: BrowserTab, depth: Int) {
+  tab.resize(400, 400)
+  tab.set_frame_rate(30)
+  wait(Duration.from_ms((depth - 330) * 1000 / 30 + 1))
+  tab.press("p")
+  wait(100ms)
+}
+
+// A thin white line is smoothed to a little under 255. The place is given in radii.
+fn is_white(tab: BrowserTab, right: F64, down: F64) -> Bool {
+  color = tab.color_at(css("#stage"), 200.0 + 184.0 * right, 200.0 + 184.0 * down)
+  min(color.r, min(color.g, color.b)) > 225
+}
+
+// Names each of the four sides of the center that has the pointer's ring.
+fn sides_with_pointer(tab: BrowserTab) -> List<Str> {
+  sides = [("left", -0.5, 0.0), ("below", 0.0, 0.5), ("right", 0.5, 0.0), ("above", 0.0, -0.5)]
+  sides
+    .filter(((_, x, y)) => {
+      [(0.06, 0.0), (-0.06, 0.0), (0.0, 0.06), (0.0, -0.06)].all(
+        ((dx, dy)) => is_white(tab, x + dx, y + dy)
+      )
+    })
+    .map(side => side.0)
+}
+
+// Says whether the first dot is to the left of a pointer that's straight down, and to its right.
+fn dots_at_bottom(tab: BrowserTab) -> (Bool, Bool) {
+  (is_white(tab, -0.094, 0.491), is_white(tab, 0.094, 0.491))
+}
+
+test "a replay's pointer turns as its dive's did, with its dots behind it" {
+  set_time_limit(120s)
+  (code, depth, side, dots) = each(
+    (short_dive, 336, "right", (false, false)),
+    (short_dive, 352, "below", (false, true)),
+    (mirrored_dive, 336, "left", (false, false)),
+    (mirrored_dive, 352, "below", (true, false)),
+  )
+  tab = open_game("/?dive={code}")
+  run_to(tab, depth)
+  expect sides_with_pointer(tab) == [side] and dots_at_bottom(tab) == dots
 }

@@ -34,6 +34,7 @@ h1 { padding-top: 0.3rem; font-size: clamp(1.9rem, 8vw, 2.3rem) }
 @media (orientation: portrait), (max-height: 720px) {
   .panel { --panel-gap: 0.6rem; padding: 0.5rem 1.25rem }
   .panel header { display: contents }
+  .long { letter-spacing: 0; text-transform: none } /* A second line would push the buttons down. */
   .panel h1 { margin-top: calc(-1 * var(--panel-gap)); font-size: 1.6rem }
   .figures { row-gap: 0.3rem }
   .score > dd:not(.standing) { font-size: 2.25rem }

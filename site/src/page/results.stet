@@ -28,12 +28,15 @@ table story(ending: Ending?) -> Str {
 pub view Results() {
   dive = game.session.dive()
   seconds = (dive.depth() - game.site.depth) / plane.ticks_per_second
+  is_counterclockwise = dive.camera.direction == :counterclockwise
 
   <section class="panel">
     // The focus isn't on a button, where a late press of Space would throw the results away.
     <header>
-      <span class="caption">
-        {game.site.title} if game.session.is_replay() { " · Replay" }
+      <span class="caption" class.long={is_counterclockwise}>
+        {game.site.title}
+        if is_counterclockwise { " · Counterclockwise" }
+        if game.session.is_replay() { " · Replay" }
       </span>
       <h1 tabindex="-1" autofocus>{headline(dive.ending())}</h1>
       <p class="story">{story(dive.ending())}</p>

@@ -227,3 +227,20 @@ test "in any window, who won and the rival's score are in view with the rest, no
     expect_all_within_reach(tab)
   }
 }
+
+test "in any window, Counterclockwise is in view beside the site's name, and pushes nothing out" {
+  set_time_limit(180s)
+
+  // This has the longest name for a site, and the tallest score, which is a race's.
+  script = Recording { site: :seahorses, direction: :counterclockwise, presses: [], end: 700 }
+  code = replay_code.write(script)
+  tab = open_game("/?dive={code}&rival={code}", has_touch: each(true, false))
+  tab.click("Skip to the end")
+  wait(1s)
+  expect text_of(tab, "header .caption") == "Seahorse Valley · Counterclockwise · Replay"
+  for (width, height) in windows {
+    tab.resize(width, height)
+    expect_essentials_in_view(tab)
+    expect in_plain_view(tab, css("header .caption, .verdict > *")) == [true, true, true]
+  }
+}

@@ -1,6 +1,6 @@
 import test_tabs { BrowserTab, becomes_true, css, role, wait }
 import ../helpers {
-  copied_link, expect_leads_over_short_dive, open_game, standings, text_of, verdict,
+  copied_link, expect_leads_over_short_dive, mirrored_dive, open_game, standings, text_of, verdict,
 }
 import ../rules/recording { Recording }
 
@@ -114,6 +114,17 @@ test "a code plays with words or punctuation round it, or a space inside it" {
     "IF136S 025U5p",
   )
   expect replayed(paste_and_watch(message)) == "Lightning Point · Replay | 481 | 2"
+}
+
+test "a counterclockwise code plays that way, opened or pasted, and its results say so" {
+  tab = if each(true, false) {
+    open_game("/?dive={mirrored_dive}")
+  } else {
+    paste_and_watch(mirrored_dive)
+  }
+
+  expect replayed(tab) == "Lightning Point · Counterclockwise · Replay | 540 | 2"
+  expect copied_link(tab) == "dive={mirrored_dive}"
 }
 
 test "a link plays with the rest of its sentence stuck to it" {
