@@ -1,6 +1,8 @@
 // The state of the game, and all that the player can do to it.
+import json
+import storage
 import worker
-import ../rules/camera { Camera }
+import ../rules/camera { Camera, Direction }
 import ../rules/dive { Sight }
 import ../rules/logbook { Entry }
 import ../rules/postcards
@@ -31,6 +33,18 @@ pub var is_new_best = false
 pub var finish: Finish? = none
 var is_racing_best = false
 
+live saved_direction = storage.slot("pointer", Direction.clockwise, from_text: direction_in)
+
+// Without this, a slot would keep its last value if it were spoiled while the page is open.
+fn direction_in(saved: Str) -> Direction? {
+  json.try_decode<Direction>(saved) else Direction.clockwise
+}
+
+// A dive takes this as it starts, so another tab can't turn round one that's under way.
+pub live chosen_direction = @saved_direction.value
+
+pub fn choose_direction(direction: Direction) { @saved_direction.set(direction) }
+
 // Once a dive is over, the stage shows one of its postcards.
 pub fn camera() -> Camera {
   if @phase == :over { Camera(@cards[@shown_card].view) } else { @session.dive().camera }
@@ -44,12 +58,12 @@ pub fn choose(site: Site) {
 }
 
 pub fn start() {
-  @race = Race(Session.play(@site))
+  @race = Race(Session.play(@site, direction: @chosen_direction))
   @phase = :diving
 }
 
 fn start_race(rival: Recording, is_best: Bool) {
-  @race = Race(Session.play(rival.site), rival: rival)
+  @race = Race(Session.play(rival.site, direction: @chosen_direction), rival: rival)
   @is_racing_best = is_best
   @phase = :diving
 }

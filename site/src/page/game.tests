@@ -1,7 +1,7 @@
 import test_tabs { BoundingBox, BrowserTab, css, wait }
 import ../helpers {
-  copied_link, expect_leads_over_short_dive, open_game, racing, short_dive, standings, text_of,
-  verdict,
+  copied_link, expect_leads_over_short_dive, mirrored_dive, open_game, racing, short_dive,
+  standings, text_of, verdict,
 }
 import ../rules/replay_code
 
@@ -129,4 +129,108 @@ test "on a phone, Try to beat it covers neither the circle nor anything else in 
     expect not covers_circle(button, tab.bounding_box(css("#stage")))
     expect not tab.bounding_boxes(css(".gauge, .corner, #advice")).any(box => box.overlaps(button))
   }
+}
+
+// Presses at depths 340 and 361, in a dive that has just begun at Lightning Point, and goes on
+// to 400.
+fn press_twice(tab: BrowserTab) {
+  tab.set_frame_rate(30)
+  for gap in [340ms, 700ms] {
+    wait(gap)
+    tab.press("space")
+  }
+
+  wait(1300ms)
+}
+
+fn surfaced(tab: BrowserTab) -> Text {
+  tab.click("Pause")
+  tab.click("Surface now")
+  wait(1s)
+  "{text_of(tab, "header .caption, code")} | {verdict(tab)}"
+}
+
+test "the same presses make another dive counterclockwise, and the site has one best" {
+  set_time_limit(180s)
+  tab = open_game()
+  tab.click("Lightning Point")
+  tab.click("Dive")
+  press_twice(tab)
+  expect surfaced(tab) == "Lightning Point | {short_dive} | 481 | New best"
+  tab.click("Dive sites")
+  tab.click("Counterclockwise")
+  tab.click("Dive")
+  press_twice(tab)
+  expect surfaced(tab) == "Lightning Point · Counterclockwise | {mirrored_dive} | 540 | New best"
+  tab.click("Dive again")
+  press_twice(tab)
+  tab.set_frame_rate(5)
+  wait(25s)
+  expect text_of(tab, "h1, .score dd") == "Lost at sea | 7,395 | New best"
+  expect replay_code.read(text_of(tab, "code")).end == 1075
+
+  // The best keeps its own direction when the choice changes.
+  tab.click("Dive sites")
+  tab.click("Clockwise")
+  expect text_of(tab, ".best") == "Best 7,395"
+  tab.click("Race your best here")
+  expect surfaced(tab)
+    == "Lightning Point | gI135K00 | 0 | Your best is 7,395 | Lost by 7,395 | Rival 7,395"
+}
+
+test "a rival and a replay turn their own way, and each button that starts a race takes the choice" {
+  set_time_limit(180s)
+  (choice, own, rival, result) = each(
+    ("Counterclockwise", mirrored_dive, short_dive, "Won by 59 | Rival 481"),
+    ("Clockwise", short_dive, mirrored_dive, "Lost by 59 | Rival 540"),
+  )
+  tab = open_game()
+  tab.click(choice)
+  tab.visit("/?dive={rival}")
+  tab.click("Skip to the end")
+  wait(1s)
+  expect text_of(tab, "code") == rival
+  for button in ["Try to beat it", "Race again"] {
+    tab.click(button)
+    press_twice(tab)
+    expect surfaced(tab).ends_with(result) and copied_link(tab) == "dive={own}&rival={rival}"
+  }
+
+  friend = open_game("/?{copied_link(tab)}", browser: "friend")
+  friend.click("Skip to the end")
+  wait(1s)
+  expect text_of(friend, "code, .verdict > *") == text_of(tab, "code, .verdict > *")
+  expect friend.stored(:local, "pointer") is none
+  friend.close()
+
+  tab.click("Dive sites")
+  tab.click("Race your best here")
+  press_twice(tab)
+  expect surfaced(tab).contains("Tied") and copied_link(tab) == "dive={own}&rival={own}"
+}
+
+test "a choice in another tab doesn't turn round a dive that's under way, and holds for the next" {
+  set_time_limit(120s)
+  (tab, other) = (open_game(), open_game())
+  tab.click("Lightning Point")
+  tab.click("Dive")
+  is_paused = each(true, false)
+  if is_paused { tab.click("Pause") }
+  other.click("Counterclockwise")
+  other.close()
+  if is_paused { tab.click("Carry on") }
+  press_twice(tab)
+  expect surfaced(tab) == "Lightning Point | {short_dive} | 481 | New best"
+  tab.click("Dive again")
+  press_twice(tab)
+  expect surfaced(tab) == "Lightning Point · Counterclockwise | {mirrored_dive} | 540 | New best"
+}
+
+test "the choice holds for the visit even if it can't be saved" {
+  tab = open_game()
+  tab.set_storage_full(true)
+  tab.click("Counterclockwise")
+  tab.click("Dismiss")
+  tab.click("Dive")
+  expect surfaced(tab).starts_with("The Island · Counterclockwise")
 }

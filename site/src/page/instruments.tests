@@ -65,16 +65,20 @@ test "the mark shows only while it's inside the circle" {
 
 // Runs a dive that has just begun at Lightning Point, and pauses just past this depth.
 fn run_to(tab: BrowserTab, depth: Int) {
-  tab.resize(400, 400)
+  tab.resize(401, 401)
   tab.set_frame_rate(30)
-  wait(Duration.from_ms((depth - 330) * 1000 / 30 + 1))
+  run_for(tab, depth - 330)
+}
+
+fn run_for(tab: BrowserTab, ticks: Int) {
+  wait(Duration.from_ms(ticks * 1000 / 30 + 1))
   tab.press("p")
   wait(100ms)
 }
 
 // A thin white line is smoothed to a little under 255. The place is given in radii.
 fn is_white(tab: BrowserTab, right: F64, down: F64) -> Bool {
-  color = tab.color_at(css("#stage"), 200.0 + 184.0 * right, 200.0 + 184.0 * down)
+  color = tab.color_at(css("#stage"), 200.5 + 184.46 * right, 200.5 + 184.46 * down)
   min(color.r, min(color.g, color.b)) > 225
 }
 
@@ -106,4 +110,36 @@ test "a replay's pointer turns as its dive's did, with its dots behind it" {
   tab = open_game("/?dive={code}")
   run_to(tab, depth)
   expect sides_with_pointer(tab) == [side] and dots_at_bottom(tab) == dots
+}
+
+fn diving_at_lightning_point(choice: Str) -> BrowserTab {
+  tab = open_game()
+  tab.click(choice)
+  tab.click("Lightning Point")
+  tab.click("Dive")
+  tab
+}
+
+test "with Counterclockwise chosen, the pointer goes left, down, right and up" {
+  set_time_limit(120s)
+  (depth, side) = each((336, "left"), (352, "below"), (368, "right"), (384, "above"))
+  tab = diving_at_lightning_point("Counterclockwise")
+  run_to(tab, depth)
+  expect sides_with_pointer(tab) == [side] and dots_at_bottom(tab) == (depth == 352, false)
+}
+
+test "either way, a press leaves its cross on the side where the pointer was" {
+  set_time_limit(120s)
+  (choice, side, right) = each(("Clockwise", "right", 1.0), ("Counterclockwise", "left", -1.0))
+  tab = diving_at_lightning_point(choice)
+  run_to(tab, 336)
+  expect sides_with_pointer(tab) == [side]
+  tab.click("Carry on")
+  tab.press("space")
+  run_for(tab, 6)
+
+  // Six ticks of zoom and five of gliding bring the cross in from 0.5 to 0.342.
+  for arm in [0.314, 0.37] {
+    expect is_white(tab, right * arm, 0.0) and not is_white(tab, -right * arm, 0.0)
+  }
 }

@@ -5,10 +5,10 @@ h1 em { color: var(--sand) }
 .how li { display: grid; grid-template-columns: 1.25rem 1fr; gap: 0.7rem; margin: 0 }
 .how :global(svg) { width: 1.25rem; height: 1.25rem; margin-top: 0.1rem; color: var(--lagoon) }
 
-.sites { display: grid; grid-template-columns: 1fr 1fr; gap: 0.5rem; margin: 0; padding: 0; border: 0 }
-.sites legend { margin-bottom: 0.5rem; padding: 0 }
+.choices { display: grid; grid-template-columns: 1fr 1fr; gap: 0.5rem; margin: 0; padding: 0; border: 0 }
+.choices legend { margin-bottom: 0.5rem; padding: 0 }
 
-.sites label {
+.choices label {
   position: relative;
   display: flex;
   flex-direction: column;
@@ -19,13 +19,17 @@ h1 em { color: var(--sand) }
   border-radius: 0.7rem;
 }
 
-.sites label:hover { background: rgb(255 255 255 / 0.05) }
-.sites label:has(:checked) { border-color: var(--sand); background: rgb(255 217 138 / 0.1) }
-.sites label:has(:focus-visible) { outline: 2px solid var(--foam); outline-offset: 2px }
-.sites input { position: absolute; inset: 0; width: 100%; height: 100%; margin: 0; opacity: 0; cursor: pointer }
-.sites input { scroll-margin-bottom: 3.5rem } /* The keyboard's choice stops clear of Dive. */
-.sites small { color: var(--mist); font-size: 0.8rem; font-weight: 400; line-height: 1.3 }
-.sites .best { color: var(--sand); font-weight: 600 }
+.choices label:hover { background: rgb(255 255 255 / 0.05) }
+.choices label:has(:checked) { border-color: var(--sand); background: rgb(255 217 138 / 0.1) }
+.choices label:has(:focus-visible) { outline: 2px solid var(--foam); outline-offset: 2px }
+.choices input { position: absolute; inset: 0; width: 100%; height: 100%; margin: 0; opacity: 0; cursor: pointer }
+.choices input { scroll-margin-bottom: 3.5rem } /* The keyboard's choice stops clear of Dive. */
+.choices small { color: var(--mist); font-size: 0.8rem; font-weight: 400; line-height: 1.3 }
+.choices .best { color: var(--sand); font-weight: 600 }
+
+/* In a narrow panel, Counterclockwise needs more than half of a row. */
+.directions { display: flex; flex-wrap: wrap }
+.directions label { flex: 1; min-width: max-content }
 
 /* On a small screen the panel scrolls, and Dive stays within reach, above the sign that says so. */
 .dock {

@@ -1,6 +1,7 @@
 // The first screen: how to play, and where to dive.
 import icons { Icon }
 import widgets/shortcuts { KeyCaps }
+import ../rules/camera { Direction }
 import ../rules/sites { Site }
 import ./bests
 import ./game
@@ -29,9 +30,13 @@ pub view Title() {
         </span>
       </li>
     </ul>
-    <fieldset class="sites">
+    <fieldset class="choices">
       <legend class="caption">"Dive site"</legend>
       for site in Site.all { <SiteChoice site={site}/> }
+    </fieldset>
+    <fieldset class="choices directions">
+      <legend class="caption">"Pointer"</legend>
+      for direction in Direction.all { <DirectionChoice direction={direction}/> }
     </fieldset>
     <div class="dock">
       <button class="primary large" autofocus on.click={game.start()}>"Dive"</button>
@@ -55,5 +60,17 @@ view SiteChoice(site: Site) {
     if bests.at(site) is some(best) {
       <small class="best">"Best {best.score.with_commas()}"</small>
     }
+  </label>
+}
+
+view DirectionChoice(direction: Direction) {
+  <label>
+    <input
+      type="radio"
+      name="pointer"
+      checked={game.chosen_direction == direction}
+      on.change={game.choose_direction(direction)}
+    />
+    <strong>{direction.title}</strong>
   </label>
 }

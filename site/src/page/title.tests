@@ -1,5 +1,5 @@
 import test_tabs { BrowserTab, css, role, wait }
-import ../helpers { open_game }
+import ../helpers { open_game, text_of }
 
 with test_tabs
 
@@ -50,4 +50,58 @@ test "the sign doesn't cover the reason why a link was refused" {
   tab.visit("/?dive=W113Dn01")
   wait(200ms)
   expect is_in_view(tab, css("#pasted")) and is_in_view(tab, role(:alert))
+}
+
+fn chosen(tab: BrowserTab) -> Text { text_of(tab, "label:has(:checked) strong") }
+
+test "the pointer is chosen by mouse, finger or keyboard, and outlasts a reload and another site" {
+  hand = each(0..3)
+  tab = open_game(has_touch: hand == 1)
+  expect tab.count(role(:group, "Pointer")) == 1 and chosen(tab) == "The Island | Clockwise"
+  match hand {
+    0 => tab.click("Counterclockwise")
+    1 => tab.tap("Counterclockwise")
+    else => {
+      tab.press("shift+tab")
+      tab.press("right")
+    }
+  }
+
+  tab.reload()
+  expect chosen(tab) == "The Island | Counterclockwise"
+  tab.click("Lightning Point")
+  expect chosen(tab) == "Lightning Point | Counterclockwise"
+  tab.click("Clockwise")
+  tab.reload()
+  expect chosen(tab) == "The Island | Clockwise"
+}
+
+test "a saved choice that can't be read counts as Clockwise, and can be replaced" {
+  tab = open_game()
+  tab.click("Counterclockwise")
+  expect tab.stored(:local, "pointer") == `"counterclockwise"`
+  tab.store(:local, "pointer", each("", "\{", "null", "true", "1", `"sideways"`))
+  if each(true, false) { tab.reload() }
+  expect chosen(tab) == "The Island | Clockwise" and tab.texts(role(:alert)) == []
+  tab.click("Counterclockwise")
+  expect chosen(tab) == "The Island | Counterclockwise"
+  tab.reload()
+  expect chosen(tab) == "The Island | Counterclockwise"
+}
+
+test "on a phone, the pointer's choice can be scrolled to, and Dive stays in view" {
+  set_time_limit(120s)
+  tab = with_a_best(each(true, false))
+  for (width, height) in [(320, 568), (375, 667), (568, 320), (800, 380)] {
+    tab.resize(width, height)
+    tab.scroll_by(css(".panel"), 0.0, -2000.0)
+    for _ in 0..20 {
+      expect is_in_view(tab, "Dive")
+      if is_in_view(tab, "Counterclockwise") { break }
+      tab.scroll_by("Dive", 0.0, 40.0)
+    }
+
+    expect is_in_view(tab, "Clockwise") and is_in_view(tab, "Counterclockwise")
+    expect not tab.overflows_horizontally(css(".directions label:last-child"))
+  }
 }

@@ -1,4 +1,5 @@
 // How the view moves: it zooms steadily, and glides toward the spot that the last press chose.
+import json { Json }
 import math { tau }
 import ./plane { Coordinate, Point, View }
 
@@ -15,6 +16,8 @@ pub table Direction | title: Str         | mirror: F64 {
   clockwise         | "Clockwise"        | 1.0
   counterclockwise  | "Counterclockwise" | -1.0
 }
+
+pub Direction is Json
 
 pub data Camera { view: View, target: Point, direction: Direction }
 
