@@ -25,22 +25,22 @@ pub fn racing(code: Str, has_touch: Bool = false) -> BrowserTab {
   tab
 }
 
-// Returns the player's score, what's said of the rival, its score and the lead.
-pub fn standings(tab: BrowserTab) -> Text { text_of(tab, "#score, .rival > *") }
+// Returns the player's score, whose lead it is, the lead, what's said of the rival and its score.
+pub fn standings(tab: BrowserTab) -> Text { text_of(tab, "#score, .race .gauge > *") }
 
 // Returns the score on the results, what's said of the best, who won and the rival's score.
 pub fn verdict(tab: BrowserTab) -> Text { text_of(tab, ".score dd:not(.verdict), .verdict > *") }
 
 // Follows a dive with no presses from its start, and stops just past depths 340, 380, 390 and 410.
-pub fn expect_leads_over_short_dive(tab: BrowserTab) {
+pub fn expect_leads_over_short_dive(tab: BrowserTab, owner: Str = "You") {
   wait(450ms)
-  expect standings(tab) == "43 | Rival | 43 | Tied"
+  expect standings(tab) == "43 | {owner}: | Tied | Rival | 43"
   wait(1300ms)
-  expect standings(tab) == "270 | Rival | 259 | Ahead by 11"
+  expect standings(tab) == "270 | {owner}: | Ahead by 11 | Rival | 259"
   wait(400ms)
   expect text_of(tab, "#lead") == "Behind by 5"
   wait(600ms)
-  expect standings(tab) == "524 | Rival surfaced | 481 | Ahead by 43"
+  expect standings(tab) == "524 | {owner}: | Ahead by 43 | Rival surfaced | 481"
 }
 
 pub fn copied_link(tab: BrowserTab) -> Text {

@@ -34,7 +34,7 @@ test "the rival is the whole recorded dive, wherever Try to beat it is pressed" 
   }
 
   tab.click("Try to beat it")
-  expect standings(tab) == "0 | Rival | 0 | Tied" and tab.address() == "/"
+  expect standings(tab) == "0 | You: | Tied | Rival | 0" and tab.address() == "/"
   expect_leads_over_short_dive(tab)
 }
 
@@ -59,7 +59,7 @@ test "the rival pauses with the player, and its whole dive counts if the player 
   wait(4450ms)
   tab.press("p")
   for _ in 0..2 {
-    expect standings(tab) == "259 | Rival | 208 | Ahead by 51"
+    expect standings(tab) == "259 | You: | Ahead by 51 | Rival | 208"
     wait(10s)
   }
 
@@ -68,7 +68,7 @@ test "the rival pauses with the player, and its whole dive counts if the player 
   expect tab.stored(:local, "logbook") is not none
   wait(30ms)
   expect text_of(tab, "#advice") == "Playing out the rival's dive…"
-  expect standings(tab) == "259 | Rival | 208 | Ahead by 51"
+  expect standings(tab) == "259 | You: | Ahead by 51 | Rival | 208"
   wait(1s)
   expect verdict(tab) == "259 | New best | Lost by 143,739 | Rival 143,998"
   tab.click("Dive sites")
@@ -84,7 +84,7 @@ test "the same dive is tied all the way, and the plain Dive button has no rival"
     wait(200ms)
   }
 
-  expect standings(tab) == "7 | Rival was swallowed | 7 | Tied"
+  expect standings(tab) == "7 | You: | Tied | Rival was swallowed | 7"
   wait(2s)
   expect verdict(tab) == "7 | New best | Tied | Rival 7"
   tab.click("Dive sites")
@@ -102,7 +102,19 @@ fn covers_circle(box: BoundingBox, stage: BoundingBox) -> Bool {
   dx.hypot(dy) < 0.46 * min(stage.width, stage.height)
 }
 
-test "on a phone, the rival's gauge covers neither the circle nor another gauge" {
+fn expect_gauges_in_the_clear(tab: BrowserTab) {
+  for (width, height) in [(375, 667), (390, 800), (800, 380), (1280, 800)] {
+    tab.resize(width, height)
+    gauges = tab.bounding_boxes(css(".race .gauge"))
+    expect gauges.size == 2
+    for gauge in gauges {
+      expect not covers_circle(gauge, tab.bounding_box(css("#stage")))
+      expect tab.bounding_boxes(css(".gauge, .corner")).count(box => box.overlaps(gauge)) == 1
+    }
+  }
+}
+
+test "a race's gauges cover neither the circle nor another gauge" {
   set_time_limit(120s)
   (code, time, news) = each(
     (short_dive, 1s, "Rival"),
@@ -113,11 +125,31 @@ test "on a phone, the rival's gauge covers neither the circle nor another gauge"
   tab.set_frame_rate(5)
   wait(time)
   expect text_of(tab, "#rival-news") == news
-  for (width, height) in [(375, 667), (390, 800), (800, 380)] {
+  expect_gauges_in_the_clear(tab)
+}
+
+test "a race's gauges are still clear with six figures, and at the sea floor" {
+  set_time_limit(180s)
+  (rival, news) =
+    each(("HN106I00", "Rival was swallowed"), (replay_code.example, "Rival reached the sea floor"))
+  tab = open_game("/?dive={replay_code.example}&rival={rival}", has_touch: true)
+  tab.resize(60, 60)
+  tab.set_frame_rate(4)
+  wait(99s)
+  expect text_of(tab, "#score, #rival-news") == "143,998 | {news}"
+  expect_gauges_in_the_clear(tab)
+}
+
+test "the lead is on a line with its owner, between the player's score and the rival's" {
+  tab = racing(short_dive)
+  wait(1750ms)
+  expect standings(tab) == "270 | You: | Ahead by 11 | Rival | 259"
+  for (width, height) in [(375, 667), (800, 380), (1280, 800)] {
     tab.resize(width, height)
-    gauge = tab.bounding_box(css(".rival"))
-    expect not covers_circle(gauge, tab.bounding_box(css("#stage")))
-    expect tab.bounding_boxes(css(".gauge, .corner")).count(box => box.overlaps(gauge)) == 1
+    [score, owner, lead, rival] =
+      tab.bounding_boxes(css("#score, #lead-owner, #lead, #rival-score")) else panic("four parts")
+    expect lead.y <= owner.y + owner.height / 2.0 <= lead.y + lead.height
+    expect score.y + score.height <= lead.y and lead.y + lead.height <= rival.y
   }
 }
 

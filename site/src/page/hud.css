@@ -18,22 +18,22 @@
 .score { top: 1rem; left: 1rem; width: 14rem; --fill: var(--lagoon) }
 .depth { top: 1rem; right: 1rem; width: 15rem; --fill: var(--mist) }
 
-/* This hangs from the score. On a small phone there's room for just two lines above the circle. */
-.rival {
-  top: calc(100% + 0.25rem);
-  left: 0;
-  grid-template-columns: 1fr auto;
+/* These hang from the score. On a small phone there's room for just two lines above the circle. */
+.race { position: absolute; top: calc(100% + 2px); left: 0; display: grid; gap: 2px; justify-items: start }
+
+.race .gauge {
+  position: static;
+  display: flex;
   align-items: baseline;
-  gap: 0 0.6rem;
-  min-width: 100%;
-  padding-block: 0.5rem;
+  gap: 0.35em;
+  padding-block: 0.4rem;
   line-height: 1.2;
   white-space: nowrap;
 }
 
-#rival-news { grid-column: 1 / -1 }
-#rival-score { color: var(--rival); font-size: 1.4em }
-#lead { color: var(--foam); font-size: 1.15em }
+.race b { font-size: 1.3em }
+#rival-news, #rival-score { color: var(--rival) }
+#lead-owner, #lead { color: var(--foam) }
 #lead.behind { color: var(--alarm) }
 
 .sonar { bottom: 1rem; left: 1rem; display: flex; align-items: center; gap: 0.9rem }
@@ -68,7 +68,8 @@
 @media (max-width: 700px), (max-height: 520px) {
   .gauge { padding: 0.55rem 0.7rem; font-size: 0.72rem }
   .gauge strong { font-size: 1.25rem }
-  .rival { padding-block: 0.25rem }
+  .race .gauge { padding-block: 0.2rem }
+  .race b { font-size: 1.1em }
   .score, .depth { top: 0.5rem; width: min(11rem, 50% - 0.75rem) }
   .score, .sonar { left: 0.5rem }
   .depth { right: 0.5rem }

@@ -28,7 +28,7 @@ pub view Hud() {
       <strong id="score">{@score.with_commas()}</strong>
       <span id="multiplier">"{tally.multiplier(@level)}× points"</span>
       <Bar name="Air" value={@air} most={tally.full_air}/>
-      <RivalGauge/>
+      <RaceGauges/>
     </div>
     <div class="gauge depth">
       <span class="caption">"Zoom"</span>
@@ -81,16 +81,24 @@ table wording_of(lead: Int) -> Text {
   else => "Behind by {lead.abs().with_commas()}"
 }
 
-view RivalGauge() {
+// The lead has a gauge of its own, so that it isn't read as the rival's.
+view RaceGauges() {
   rival = game.race.rival else return
   lead = game.race.lead() else return
 
-  <div class="gauge rival">
-    <span id="rival-news" role="status">
-      {if rival.is_over() { news_of(rival.dive().ending()) } else { "Rival" }}
-    </span>
-    <b id="rival-score">{rival.dive().tally.score.with_commas()}</b>
-    <b id="lead" class.behind={lead < 0}>{wording_of(lead)}</b>
+  <div class="race">
+    <div class="gauge">
+      <span id="lead-owner">
+        {if game.session.is_replay() { "This dive:" } else { "You:" }}
+      </span>
+      <b id="lead" class.behind={lead < 0}>{wording_of(lead)}</b>
+    </div>
+    <div class="gauge">
+      <span id="rival-news" role="status">
+        {if rival.is_over() { news_of(rival.dive().ending()) } else { "Rival" }}
+      </span>
+      <b id="rival-score">{rival.dive().tally.score.with_commas()}</b>
+    </div>
   </div>
 }
 

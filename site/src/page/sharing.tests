@@ -164,7 +164,7 @@ test "a race's link replays the race, opened or pasted, and sets no best" {
     else => paste_and_watch("rival=IF136S025U5p then W113Dn00")
   }
 
-  expect_leads_over_short_dive(tab)
+  expect_leads_over_short_dive(tab, owner: "This dive")
   expect skipped(tab) == "1,814 | Won by 1,333 | Rival 481"
   expect tab.count(css(".toast")) == 0 and tab.stored(:local, "logbook") is none
   expect text_of(tab, "code") == "W113Dn00" and copied_link(tab) == race_query
@@ -175,7 +175,7 @@ test "Replay plays the race again, and Try to beat it then races the link's own 
   tab = open_game("/?{race_query}")
   _ = skipped(tab)
   tab.click("Replay")
-  expect_leads_over_short_dive(tab)
+  expect_leads_over_short_dive(tab, owner: "This dive")
   tab.set_frame_rate(5)
   wait(17s)
   expect verdict(tab) == "1,814 | Won by 1,333 | Rival 481"
@@ -201,7 +201,7 @@ test "a friend with another screen and frame rate sees the same leads and the sa
   for step in 0..30 {
     if step % 9 == 4 { tab.press("space") }
     wait(100ms)
-    leads[text_of(tab, "#zoom")] = standings(tab)
+    leads[text_of(tab, "#zoom")] = standings(tab).replace("You", "This dive")
   }
 
   tab.press("escape")
@@ -267,5 +267,5 @@ test "a refused link can be mended in the form, and keeps its rival" {
   tab = open_game("/?dive=W113Dn01&rival=IF136S025U5p")
   tab.type("Replay a friend's dive", tab.value("Replay a friend's dive").replace("n01", "n00"))
   tab.click("Watch")
-  expect standings(tab) == "0 | Rival | 0 | Tied"
+  expect standings(tab) == "0 | This dive: | Tied | Rival | 0"
 }
