@@ -266,3 +266,33 @@ test "the choice holds for the visit even if it can't be saved" {
   tab.click("Dive")
   expect surfaced(tab).starts_with("The Island · Counterclockwise")
 }
+
+fn expect_advice_in_the_clear(tab: BrowserTab, words: Str) {
+  expect text_of(tab, "#advice") == words
+  for (width, height) in [
+    (375, 667), (390, 800), (568, 320), (800, 380), (1024, 768), (1280, 800),
+  ] {
+    tab.resize(width, height)
+    advice = tab.bounding_box(css("#advice"))
+    expect not covers_circle(advice, tab.bounding_box(css("#stage")))
+    expect not tab.bounding_boxes(css(".gauge, .corner button")).any(box => box.overlaps(advice))
+    expect 0.0 <= advice.x <= F64(width) - advice.width
+    expect not tab.overflows_horizontally(css("#advice"))
+  }
+}
+
+test "the hints and the Replay label cover neither the circle nor anything else" {
+  set_time_limit(120s)
+  (code, time, words) = each(
+    (short_dive, 1750ms, "Press when the pointer is over bright coast"),
+    ("HN106I00", 9150ms, "The black is closing in"),
+    (short_dive, 16s, "Blank water is closing in"),
+  )
+  tab = open_game("/?dive={code}", has_touch: true)
+  expect_advice_in_the_clear(tab, "Replay")
+  tab.resize(200, 500)
+  tab.set_frame_rate(5)
+  tab.click("Try to beat it")
+  wait(time)
+  expect_advice_in_the_clear(tab, words)
+}

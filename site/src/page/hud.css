@@ -80,3 +80,15 @@
 }
 
 @media (orientation: portrait) { #advice { bottom: 7.5rem } }
+
+/* A wide window has no room below the circle, whose radius is 46% of its height, so this goes beside it. */
+@media (min-aspect-ratio: 4 / 3) {
+  #advice {
+    bottom: 50%;
+    left: calc(50% + 46dvh + 0.5rem);
+    max-width: calc(50% - 46dvh - 1rem);
+    padding-inline: 0.75rem;
+    translate: 0 50%;
+    border-radius: 0.9rem;
+  }
+}
