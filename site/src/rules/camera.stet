@@ -61,6 +61,7 @@ fn toward(from: Coordinate, to: Coordinate) -> Coordinate {
 
 pub fn Camera.after_tick(self, is_pressed: Bool) -> Camera {
   claim result.target == if is_pressed { @pointer() } else { @target }
+  claim result.direction == @direction
   claim result.view.depth == min(@view.depth + 1, plane.sea_floor)
   claim result.view.center.x == toward(@view.center.x, @target.x)
   claim result.view.center.y == toward(@view.center.y, @target.y)

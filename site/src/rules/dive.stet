@@ -17,6 +17,7 @@ pub data Dive { camera: Camera, survey: Survey, tally: Tally, sights: List<Sight
 
 pub fn Dive.new(site: Site, direction: Direction = :clockwise) -> Dive {
   claim result.tally == Tally { score: 0, air: 1000 } and result.depth() == site.depth
+  claim result.camera.direction == direction
 
   view = site.first_view()
   survey = Survey.of(view)

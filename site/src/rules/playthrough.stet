@@ -14,6 +14,8 @@ pub type Playthrough {
 }
   claim recording.is_in_order(@site, @presses, @dive.depth())
   claim @dive == played(@site, @direction, @presses, @dive.depth())
+  // The pointer turns the way that the recording will say.
+  claim @dive.camera.direction == @direction
 
 // The dive that comes of pressing on just these ticks, down to this depth.
 spec fn played(site: Site, direction: Direction, presses: [Depth], depth: Int) -> Dive {
@@ -24,12 +26,15 @@ spec fn played(site: Site, direction: Direction, presses: [Depth], depth: Int) -
 }
 
 pub fn Playthrough.new(site: Site, direction: Direction) -> Playthrough {
+  claim result.site == site and result.direction == direction
+
   Playthrough { site, direction, presses: [], dive: Dive(site, direction: direction) }
 }
 
 pub fn Playthrough.tick(edit self, is_pressed: Bool) {
   require @dive.ending() is none
   claim @site == old @site and @dive.depth() == old @dive.depth() + 1
+  claim @direction == old @direction
   claim @presses == if is_pressed { old @presses + [old @dive.depth()] } else { old @presses }
 
   if is_pressed { @presses.push(@dive.depth()) }

@@ -71,19 +71,22 @@ pub fn Session.surface(edit self) {
 }
 
 // What running any number of ticks does. A press that was waiting lands on the first of them, and
-// the player's dive gets no other. A replay stays a replay of the same script.
+// the player's dive gets no other. A replay stays a replay of the same script, and the pointer
+// never changes direction.
 spec fn Session.has_run_on(self, from: Session) -> Bool {
   (start, presses) = (from.dive().depth(), from.playthrough.presses)
   if @dive().depth() <= start {
     return @playthrough == from.playthrough and @pilot == from.pilot
   }
 
-  @playthrough.site == from.playthrough.site and match from.pilot {
-    :player(true) => @pilot == :player(false) and @playthrough.presses == presses + [start]
-    :player(false) => @pilot == :player(false) and @playthrough.presses == presses
-    :replay(_) => @pilot == from.pilot
-    :surfaced => false
-  }
+  @playthrough.site == from.playthrough.site
+    and @dive().camera.direction == from.dive().camera.direction
+    and match from.pilot {
+      :player(true) => @pilot == :player(false) and @playthrough.presses == presses + [start]
+      :player(false) => @pilot == :player(false) and @playthrough.presses == presses
+      :replay(_) => @pilot == from.pilot
+      :surfaced => false
+    }
 }
 
 pub fn Session.advance(edit self, elapsed_ms: F64) {
