@@ -216,6 +216,7 @@ async function openWithSteppedClock() {
     const rotate = CanvasRenderingContext2D.prototype.rotate;
     CanvasRenderingContext2D.prototype.rotate = function (angle) {
       window.tickShown = Math.floor((angle * 32) / Math.PI + 1e-6);
+      window.isMirrored = this.getTransform().a < 0;
       rotate.call(this, angle);
     };
     await window.runFrames(3, 0);
@@ -247,6 +248,21 @@ async function pressesMade() {
 async function aim() {
   console.log("At any frame rate, a press goes where the pointer is shown, however the dive began.");
   await openWithSteppedClock();
+
+  // Clockwise comes last, since the browser keeps the choice for the other cases.
+  for (const direction of ["Counterclockwise", "Clockwise"]) {
+    await aimTurning(direction);
+    await click("Dive sites");
+  }
+}
+
+async function aimTurning(direction) {
+  await until((wanted) => {
+    const label = [...document.querySelectorAll("label")].find((each) => each.textContent === wanted);
+    label?.click();
+    return label !== undefined;
+  }, direction);
+  const isMirrored = direction === "Counterclockwise";
   for (const start of ["Dive", "Dive again"]) {
     await click(start);
     const shown = [];
@@ -257,6 +273,8 @@ async function aim() {
       shown.push(await pressAfterFrames(milliseconds));
     }
     assert.deepEqual(await pressesMade(), shown);
+    assert.equal(await run(() => window.isMirrored), isMirrored);
+    assert.equal((await texts("header .caption"))[0].includes("Counterclockwise"), isMirrored);
   }
 }
 
