@@ -58,12 +58,13 @@ to end a lost dive while it still has a score.
 - Try to beat it starts a dive with the whole of the watched dive as its *rival*. It's offered
   during a replay, in its pause menu and on its results. Race your best here races your best, and
   the plain Dive button has no rival.
-- The rival runs tick for tick with you. A gauge has a line for your lead, which is labeled "You",
-  or "This dive" in a replay, and a line for the rival's score at your depth. A green diamond marks
-  the center of its view while that's inside the circle. Once its dive has ended, the mark goes, the
-  gauge says how it ended, and its score stays.
+- The rival runs tick for tick with you. One gauge has your lead, which is labeled "You", or "This
+  dive" in a replay. Another has the rival's score at your depth. A green diamond marks the center of
+  its view while that's inside the circle. Once its dive has ended, the mark goes, its gauge says how
+  it ended, and its score stays.
 - The hints and the Replay label keep clear of the circle, so that they don't hide the mark. They're
-  below it on an upright phone, and beside it in a wide window.
+  below it on an upright phone, and beside it in a window that's 4:3 or wider. In a squarer window,
+  or on a phone as short as 320×568, they can still lie over it.
 - The higher final score wins. If your dive ends first, the rest of the rival's is worked out before
   the results show, which can take a second or two. The results have a chart of both scores.
 - Race again has the same rival. After Race your best here, it has the best as it then stands. Your
@@ -78,9 +79,10 @@ to end a lost dive while it still has a score.
 ## The rules that it keeps
 
 **Screen size and rendering speed never affect the score.** It's proved that a dive's view, score
-and air are always just what its site and the ticks of its presses give, and that the score and air
-change only by a survey of the view on every fifth tick. Where the grid's cells lie, how the survey
-tells shore from water, and that the clock gives 30 ticks a second are only tested.
+and air are always just what its site, its pointer's direction and the ticks of its presses give,
+and that the score and air change only by a survey of the view on every fifth tick. Where the grid's
+cells lie, how the survey tells shore from water, and that the clock gives 30 ticks a second are
+only tested.
 
 **Rich detail feeds the score, and anything less drains it.** That's proved, with the exact points
 that are won or lost, and so is that more shore in a view never leaves you with less score or air.
@@ -93,6 +95,15 @@ to the pointer's spot and nothing else moves the target, and that each tick take
 of the way there. That a key, the mouse or a finger makes one press, as it goes down, is only
 tested. So are where the pointer's spot is, and that the stage is showing that very tick. Below 30
 frames a second, some ticks are never on screen, so there are fewer headings to choose from.
+
+**A press heads for the spot under the pointer, whichever way it's turning.** The proofs above hold
+for both directions. It's only tested that one pointer is the other's mirror image, at every depth,
+and that the stage draws the pointer and its dots there.
+
+**The pointer never changes direction during a dive.** It's proved that a dive starts with the
+direction that it's given, that no press, frame, skip or surfacing changes it, and that its code and
+its replay have that direction too. That each button gives it your choice, that the choice is saved,
+and that a choice in another tab leaves a dive alone are only tested.
 
 **The dive pauses when you leave it.** That's only tested, for a hidden tab and for another window.
 The second test sends the page a `blur` event, and doesn't open a real window. It's also tested that
@@ -125,8 +136,9 @@ wrong character or a missing end, are about the text once any rival's code has b
 
 **The rival's score is what its own replay shows.** It's proved that the rival is always at your
 depth unless it has ended, that its view and score are then just those of its own replay, or of its
-end, and that the lead is your score less that one. The gauge, where the mark is drawn, and that the
-gauge stays clear of the circle on a phone are only tested.
+end, and that the lead is your score less that one. The gauges and where the mark is drawn are only
+tested. So is that a race's gauges and the hints stay clear of the circle, at 375×667, 390×800,
+800×380 and 1280×800.
 
 **A rival never changes your dive.** It's proved that a press, a frame, surfacing and skipping each
 leave your dive exactly as they would with no rival.
