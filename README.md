@@ -78,119 +78,141 @@ to end a lost dive while it still has a score.
 
 ## The rules that it keeps
 
-**Screen size and rendering speed never affect the score.** It's proved that a dive's view, score
-and air are always just what its site, its pointer's direction and the ticks of its presses give,
-and that the score and air change only by a survey of the view on every fifth tick. Where the grid's
-cells lie, how the survey tells shore from water, and that the clock gives 30 ticks a second are
-only tested.
+Under each rule is what's proved, and what's only tested. Three gaps are common to them all:
 
-**Rich detail feeds the score, and anything less drains it.** That's proved, with the exact points
-that are won or lost, and so is that more shore in a view never leaves you with less score or air.
-How much air comes and goes is only tested. It's also proved that a dive ends just when the air is
-gone or at level 40, unless you surface.
+- All that the page draws, says and saves is only tested, and so is what each button and key does.
+- The proofs are about the Stet code, and not the JavaScript and Wasm that it's turned into.
+- Most proofs say nothing about a call that panics. An index or a range that the compiler can't
+  prove safe is checked at run time.
 
-**A press lands on the tick that's on screen when the button goes down.** It's proved that a press
-is recorded on the next tick to run, that no other press is recorded, that a press sets the target
-to the pointer's spot and nothing else moves the target, and that each tick takes the view a twelfth
-of the way there. That a key, the mouse or a finger makes one press, as it goes down, is only
-tested. So are where the pointer's spot is, and that the stage is showing that very tick. Below 30
-frames a second, some ticks are never on screen, so there are fewer headings to choose from.
+### Diving
 
-**A press heads for the spot under the pointer, whichever way it's turning.** The proofs above hold
-for both directions. It's only tested that one pointer is the other's mirror image, at every depth,
-and that the stage draws the pointer and its dots there.
+**Screen size and rendering speed never affect the score.**
+- Proved: a dive's view, score and air depend only on its site, its pointer's direction and the
+  ticks of its presses. The score and air change only when the view is sampled, on every fifth tick.
+- Only tested: where the samples lie, how shore is told from water, that the view zooms steadily,
+  and that there are 30 ticks to a second.
 
-**The pointer never changes direction during a dive.** It's proved that a dive starts with the
-direction that it's given, that no press, frame, skip or surfacing changes it, and that its code and
-its replay have that direction too. That each button gives it your choice, that the choice is saved,
-and that a choice in another tab leaves a dive alone are only tested.
+**Rich detail feeds the score, and anything less drains it.**
+- Proved: the exact points that are won or lost, and that more shore in a view never leaves you with
+  less score or air. A dive ends just when the air is gone or at level 40, unless you surface.
+- Only tested: how much air comes and goes.
 
-**The dive pauses when you leave it.** That's only tested, for a hidden tab and for another window.
-The second test sends the page a `blur` event, and doesn't open a real window. It's also tested that
-a key that's still held down doesn't end a pause, and that a fresh Escape or P does.
+**A press lands on the tick that's on screen when the button goes down, and heads for the spot under
+the pointer, whichever way it's turning.** Below 30 frames a second, some ticks are never on screen,
+so there are fewer headings to choose from.
+- Proved: a press is recorded on the next tick to run, and no other press is recorded. It sets the
+  target to the pointer's spot, and nothing else moves the target. Each tick takes the view a
+  twelfth of the way there.
+- Only tested: that a key, a click or a tap makes one press, as it goes down. So are where the
+  pointer's spot is, that one pointer mirrors the other, and that the screen shows that very spot.
 
-**No tick runs while the page says that the picture can't be loaded.** A dive or a replay pauses
-then, and one that's started waits at its first tick. The pause menu says why. Only the player
-carries it on, and only once the picture is back. Surface now and Skip to the end still work, and a
-picture that's merely slow pauses nothing, even if only one worker could be loaded. It's proved that
-the stage's clock runs no tick while the painter is known to be missing. The rest is only tested, by
-withholding the painter's files. A request for the picture that hangs and never fails counts as
-slow, so it raises no notice, and the dive goes on over blank water. The postcards and Skip to the
-end can then wait for as long as it does.
+**The pointer never changes direction during a dive.**
+- Proved: a dive keeps the direction that it starts with, and so do its code and its replay.
+- Only tested: that it starts with your choice, and that a choice in another tab leaves it alone.
 
-**A replay code reproduces the same presses on the same ticks.** It's proved that every code reads
-back as the recording that was written, and that a replay of a recording ends with the original's
-presses, view, score and air, however its frames fall and whatever is pressed meanwhile. It's proved
-that a code with one wrong ASCII character or a missing end is refused, and that no text makes the
-reader panic. It's only tested that such a code is refused in a sentence too, that another edition's
-is refused, and that a whole dive scores the same in Chromium as outside a browser.
+**The dive pauses when you leave it.** A key that's still held down doesn't end the pause, and a
+fresh Escape or P does.
+- Only tested, for a hidden tab and for another window. The other window is just a `blur` event.
 
-**A code can be pasted with a sentence round it.** Text that's just a code, or has a link with the
-code at its end or before an `&`, plays even if spaces have got into the code. Failing that, the
-first unbroken run of ASCII letters and digits that's a good code plays. If there's none, but a run
-is another edition's code, that's the reason given. So a code that's both split by spaces and
-surrounded by words may be refused. That order is proved, for any text. Taking the code out of a
-link, closing its spaces and which characters end a run are only tested. So is that the page reads
-both what's pasted and the `dive=` of its own address in this way. These proofs, and those about a
-wrong character or a missing end, are about the text once any rival's code has been taken out.
+**A dive or a replay waits while the page says that the picture can't be loaded.** It pauses, at its
+first tick if need be, and the pause menu says why. Only you can carry it on, and only once the
+picture is back. Surface now and Skip to the end still work. A picture that's merely slow pauses
+nothing, even if only one worker could be loaded. A request that hangs and never fails counts as
+slow. So the dive goes on over blank water with no notice, and the postcards and Skip to the end can
+wait for as long as it hangs.
+- Proved: the clock runs no tick while the page knows that the picture can't be loaded.
+- Only tested: all the rest, by withholding the files that paint the picture.
 
-**The rival's score is what its own replay shows.** It's proved that the rival is always at your
-depth unless it has ended, that its view and score are then just those of its own replay, or of its
-end, and that the lead is your score less that one. The gauges and where the mark is drawn are only
-tested. So is that a race's gauges and the hints stay clear of the circle, at 375×667, 390×800,
-800×380 and 1280×800.
-
-**A rival never changes your dive.** It's proved that a press, a frame, surfacing and skipping each
-leave your dive exactly as they would with no rival.
-
-**The rival's whole dive counts.** It's proved that there's no winner until both dives have ended,
-and that the margin is your final score less that of the rival's whole dive. The wording, the chart,
-which dive each button takes as the rival, and that a rival never sets a best are only tested.
-
-**Whoever opens a race's link sees the same race.** It's proved that a replay of a race has the same
-lead at every depth and the same final margin, however the frames of either fell, and that the
-`?dive=MINE&rival=THEIRS` that's written reads back as both dives. It's proved for any text that the
-rival is the run after the first `rival=`, that the dive is looked for as if that run weren't there,
-and that a rival is accepted just when it's a good code at the same site. Taking `dive=` out of the
-page's own address, a race's link inside a sentence and the notice's reason are only tested.
+**A new dive never lowers your best score at any site.**
+- Proved, for the bests that the page has read. If what was saved can't be read, every site starts
+  again with no best.
 
 **The results show the score and the link without scrolling.** The heading, the score, Copy link,
-the main button and a postcard are in view at once, and "More below" shows until the rest has been
-scrolled to. That's only tested, in thirteen windows from 320×568 and 568×320 up. It's also tested
-that if the browser refuses to copy, the whole code is left selected, and nothing else. After a
-race, who won and the rival's score are beside the score, which is tested in the same windows. The
-first screen has "More below" too, with Dive still in view, and that's tested in five.
+the main button and a postcard are in view at once, and so are a race's winner and the rival's
+score. "More below" shows until the rest has been scrolled to. The first screen has that sign too,
+with Dive still in view. If the browser refuses to copy, just the code is left selected.
+- Only tested: the results in thirteen windows from 320×568 and 568×320 up, and the first screen in
+  five.
 
-**The same points are black in the picture and in the score.** It's proved that a pixel of a tile or
-a postcard is pure black, and a survey's cell is black, just when its point hasn't escaped within
-that level's steps. That covers the painter's fast loop, which follows four points at once. The next
-level's tiles fade in early, as previews, and it's proved that those are black by the present
-level's steps. It's also proved that the palette doesn't dim a point for taking many steps. That its
-colors are bright enough to see is only tested, and so is the formula from which both sides take the
-set's heart and largest bulb. The proof stops at the tile, so that the stage draws the right image
-of each is only tested too. The stage smooths its pixels, and while a tile is still being painted,
-the level above or open water stands in for it.
+### Codes
 
-**The dive ends before the picture turns into blocks.** It's proved that a dive goes no deeper than
-level 40, that every tile and postcard down to there has a valid grid of pixels at its own place and
-level, and that no two rows or columns of such a grid round to the same number. Rounding inside an
-orbit isn't covered. For that, a test paints the sea floor and looks for repeated rows and columns.
-Which tiles are painted and drawn is only tested: the example is played to the sea floor, and the
-stage is compared with a plain model at six depths.
+**A replay code reproduces the same presses on the same ticks.**
+- Proved: every code reads back as the dive that it was written for. A replay ends with the
+  original's presses, view, score and air, at any frame rate and whatever is pressed meanwhile.
+- Only tested: that a whole dive scores the same in Chromium as outside a browser.
 
-**During a dive, tiles are asked for ahead of where the view is gliding,** so that a slow device has
-them in time. That's only tested. The built site stops painting just after a press, and the layer
-that first shows 40 ticks later has to be whole.
+**A damaged code is refused.**
+- Proved: a code that's pasted by itself is refused if it has one wrong ASCII character or a missing
+  end. No pasted text makes the reader panic.
+- Only tested: both of those for a link that's opened, that such a code is refused inside a pasted
+  link or sentence, and that another edition's code is refused.
 
-It's also proved that recording a dive in the logbook never lowers a best score. All that the page
-draws, says and saves is only tested. `test/built-site.mjs` plays the built site from a subfolder
-with real workers and frames. It checks the link, the saved postcards, muting, where a press lands,
-a refused copy, a race and its link, that tiles are painted ahead and old ones freed, and what the
-page does when its painter can't be loaded.
+**A code can be pasted with a sentence round it.** Once any rival's code has been taken out, the
+page tries these in turn, both on what's pasted and on the `dive=` of its own address:
+1. The whole text as a code, or a link's code up to its end or an `&`. Spaces in it are ignored.
+2. The first unbroken run of ASCII letters and digits that's a good code.
 
-The proofs are about the Stet code, and not the JavaScript and Wasm that it's turned into. Most say
-nothing about a call that panics: an index or a range that the compiler can't prove safe is checked
-at run time.
+If nothing plays, but a run is another edition's code, that's the reason given. A code that's both
+split by spaces and surrounded by words may be refused.
+- Proved: that order, for any text.
+- Only tested: taking the code out of a link, closing its spaces, and which characters end a run.
+
+### Races
+
+**The rival's score is what its own replay shows.**
+- Proved: the rival is always at your depth, unless it has ended. Its view and score are those of
+  its own replay at that depth, or at its end. The lead is your score less the rival's.
+- Only tested: the gauges and the mark. That the gauges and hints stay clear of the circle is tested
+  at 375×667, 390×800, 800×380 and 1280×800.
+
+**A rival never changes your dive.**
+- Proved: a press, a frame, surfacing and skipping each leave your dive just as they would with no
+  rival.
+
+**The rival's whole dive counts.**
+- Proved: no winner is named until both dives have ended, and the margin is your final score less
+  that of the rival's whole dive.
+- Only tested: that every race does get a result, which dive each button takes as the rival, and
+  that a rival never sets a best.
+
+**Whoever opens a race's link sees the same race.**
+- Proved: given the same two dives, a replay has the same lead at every depth and the same final
+  margin, at any frame rate. The link's ending, `?dive=MINE&rival=THEIRS`, reads back as both dives
+  if it's pasted by itself. In any pasted text, the rival is found as "How a race is run" says, and
+  it's accepted just when it's a good code at the same site.
+- Only tested: that the whole link gives both dives, whether it's opened or pasted.
+
+### The picture
+
+The picture is made of square *tiles*, with a layer of them for each level.
+
+**The same points are black in the picture and in the score.** The screen smooths a tile's pixels,
+and while a tile is being painted, the level above or open water stands in for it.
+- Proved: a pixel of a tile or a postcard is pure black, and a sample counts as black, just when its
+  point hasn't escaped within that level's steps. The next level's tiles fade in early, and until
+  their level comes they're black by the present level's steps. No point is dimmed for taking many
+  steps.
+- Only tested: that the other colors are bright enough to see, and the formula that stands in for
+  the steps in the set's heart and largest bulb.
+
+**The dive ends before the picture turns into blocks.**
+- Proved: a dive goes no deeper than level 40. Down to there, every tile and postcard has its own
+  grid of pixels, in which no two rows or columns round to the same number.
+- Only tested: that rounding during a point's steps makes no blocks, by painting the sea floor and
+  looking for repeated rows and columns. So is which tiles are painted and drawn, by comparing the
+  example dive with a plain model at six depths.
+
+**Tiles are asked for ahead of where the view is gliding,** so that a slow device has them in time.
+- Only tested: painting is stopped just after a press, and the layer that first shows 40 ticks later
+  has to be whole.
+
+### Other checks
+
+`test/built-site.mjs` plays the built site from a subfolder with real workers and frames. It checks
+the link, the saved postcards, muting, where a press lands, a refused copy, a race and its link,
+that tiles are painted ahead and old ones freed, and what the page does when the picture can't be
+loaded.
 
 Nothing checks how soft the picture gets on a slow device, since a page test's tiles are painted at
 once. The choice of notes is tested, but nobody has listened to them.
