@@ -3,130 +3,9 @@
 // at the top of a site, have no workers or real frames, and can't hear notes or look inside a saved
 // picture.
 import assert from "node:assert/strict";
-import { spawn } from "node:child_process";
-import { once } from "node:events";
-import { mkdtempSync, readFileSync, writeFileSync } from "node:fs";
-import { rm } from "node:fs/promises";
-import { createServer } from "node:http";
-import { tmpdir } from "node:os";
-import { extname, join } from "node:path";
-import { setTimeout as sleep } from "node:timers/promises";
-
-const { SITE, SKIP_FILE, CHROME, CHROME_PATH } = process.env;
-const folder = "/games/shore/";
-const types = {
-  ".css": "text/css",
-  ".html": "text/html",
-  ".js": "text/javascript",
-  ".mjs": "text/javascript",
-  ".svg": "image/svg+xml",
-  ".wasm": "application/wasm",
-};
-
-const served = [];
-const missing = [];
-let withheld;
-const server = createServer((request, response) => {
-  const path = new URL(request.url, home).pathname;
-  if (withheld?.test(path)) return response.writeHead(503).end();
-  try {
-    assert(path.startsWith(folder));
-    const file = path.slice(folder.length) || "index.html";
-    const body = readFileSync(join(SITE, file));
-    served.push(file);
-    response.writeHead(200, { "content-type": types[extname(file)] ?? "text/plain" }).end(body);
-  } catch {
-    missing.push(path);
-    response.writeHead(404).end();
-  }
-}).listen(0, "127.0.0.1");
-
-await once(server, "listening");
-const home = `http://127.0.0.1:${server.address().port}${folder}`;
-
-// Chromium takes commands on one pipe and answers on another, and quits if they're closed.
-const profile = mkdtempSync(join(tmpdir(), "shore-"));
-const flags = [
-  "--headless",
-  "--mute-audio",
-  "--no-sandbox",
-  "--disable-background-networking",
-  "--remote-debugging-pipe",
-  "--window-size=640,480",
-  `--user-data-dir=${profile}`,
-];
-const chromium = spawn(CHROME_PATH ?? CHROME ?? "chromium", flags, {
-  stdio: ["ignore", "ignore", "ignore", "pipe", "pipe"],
-});
-
-const waiting = new Map();
-const errors = [];
-let unread = "";
-chromium.stdio[4].setEncoding("utf8").on("data", (text) => {
-  const messages = (unread + text).split("\0");
-  unread = messages.pop();
-  for (const message of messages.map((each) => JSON.parse(each))) {
-    if (message.method === "Runtime.exceptionThrown") errors.push(message.params.exceptionDetails);
-    waiting.get(message.id)?.(message);
-  }
-});
-
-let sessionId;
-async function send(method, params = {}) {
-  const id = waiting.size + 1;
-  chromium.stdio[3].write(`${JSON.stringify({ id, sessionId, method, params })}\0`);
-  const { result, error } = await new Promise((resolve) => waiting.set(id, resolve));
-  assert.equal(error ?? result.exceptionDetails, undefined);
-  return result;
-}
-
-// Runs a function in the page.
-async function run(code, ...values) {
-  const expression = `(${code})(...${JSON.stringify(values)})`;
-  const options = { awaitPromise: true, returnByValue: true, userGesture: true };
-  return (await send("Runtime.evaluate", { expression, ...options })).result.value;
-}
-
-async function until(code, ...values) {
-  const deadline = Date.now() + 90_000;
-  while (!(await run(code, ...values))) {
-    assert(Date.now() < deadline, `this never came true: ${code} ${values}`);
-    await sleep(100);
-  }
-}
-
-// Waits for the button to be there and enabled, and clicks it.
-function click(label) {
-  return until((wanted) => {
-    const button = [...document.querySelectorAll("button:enabled")].find(
-      (each) => (each.ariaLabel ?? each.textContent) === wanted,
-    );
-    button?.click();
-    return button !== undefined;
-  }, label);
-}
-
-const keys = {
-  Enter: { code: "Enter", windowsVirtualKeyCode: 13, text: "\r" },
-  Escape: { code: "Escape", windowsVirtualKeyCode: 27 },
-  p: { code: "KeyP", windowsVirtualKeyCode: 80, text: "p" },
-};
-
-async function press(key) {
-  for (const type of ["keyDown", "keyUp"]) await send("Input.dispatchKeyEvent", { type, key, ...keys[key] });
-}
-
-function texts(selector) {
-  return run((css) => [...document.querySelectorAll(css)].map((each) => each.textContent), selector);
-}
-
-async function openTab() {
-  const { targetId } = await send("Target.createTarget", { url: "about:blank" });
-  ({ sessionId } = await send("Target.attachToTarget", { targetId, flatten: true }));
-  await send("Runtime.enable");
-  await send("Emulation.setFocusEmulationEnabled", { enabled: true });
-  await send("Page.setDownloadBehavior", { behavior: "deny" });
-}
+import {
+  click, home, openWithSteppedClock, press, run, runCases, send, served, texts, until, untilIdle, withhold,
+} from "./support/chromium.mjs";
 
 async function play() {
   await send("Page.navigate", { url: home });
@@ -191,36 +70,6 @@ async function play() {
   assert.equal(await run(() => location.href), home);
 
   assert(served.some((file) => file.endsWith(".wasm")), "the painter should run as Wasm");
-}
-
-// Opens the page with a clock that stands still, except that `runFrames` gives some of the browser's
-// real frames a length. It returns between two frames, as a person's press would come.
-async function openWithSteppedClock() {
-  await send("Page.navigate", { url: home });
-  await until(() => document.querySelector("#pasted") !== null);
-  await run(async () => {
-    const request = requestAnimationFrame;
-    let [real, now, lengths] = [0, performance.now(), []];
-    window.requestAnimationFrame = (callback) =>
-      request((time) => {
-        if (time !== real) [real, now] = [time, now + (lengths.pop() ?? 0)];
-        callback(now);
-      });
-    window.runFrames = async (count, milliseconds) => {
-      lengths = Array(count).fill(milliseconds);
-      while (lengths.length > 0) await new Promise(request);
-      await new Promise((resolve) => setTimeout(resolve));
-    };
-
-    // The pointer is all that's drawn turned, and it goes round once in 64 ticks.
-    const rotate = CanvasRenderingContext2D.prototype.rotate;
-    CanvasRenderingContext2D.prototype.rotate = function (angle) {
-      window.tickShown = Math.floor((angle * 32) / Math.PI + 1e-6);
-      window.isMirrored = this.getTransform().a < 0;
-      rotate.call(this, angle);
-    };
-    await window.runFrames(3, 0);
-  });
 }
 
 // Presses after a few frames, and returns the tick that the stage was showing.
@@ -358,10 +207,10 @@ function untilIslandShows() {
 async function loseThePainter() {
   console.log("The page says so while any part of the painter is missing, and recovers by itself.");
   for (const part of [/\.wasm$/, /worker.*\.js$/]) {
-    withheld = part;
+    withhold(part);
     await send("Page.navigate", { url: home });
     await until(() => document.querySelector("[role=alert]")?.textContent.includes("picture"));
-    withheld = undefined;
+    withhold(undefined);
     await until(() => document.querySelector("[role=alert]") === null);
     await untilIslandShows();
   }
@@ -382,7 +231,7 @@ async function expectWaiting() {
 
 async function diveBlind() {
   console.log("Without the picture a dive waits at its first tick, and then for its player.");
-  withheld = /\.wasm$/;
+  withhold(/\.wasm$/);
   await openWithSteppedClock();
   await untilNotice(true);
   await click("Dive");
@@ -393,7 +242,7 @@ async function diveBlind() {
   await click("Carry on");
   for (const key of ["Escape", "Escape", "Escape", "p", "Enter"]) await press(key);
   await expectWaiting();
-  withheld = undefined;
+  withhold(undefined);
   await untilNotice(false);
   await expectWaiting();
   await click("Carry on");
@@ -402,7 +251,7 @@ async function diveBlind() {
   assert.deepEqual(await texts("h1, .score dd:not(.standing), code"), ["Swallowed by the black", "7", "HN106I00"]);
 
   console.log("A replay pauses too, and can be skipped to its end.");
-  withheld = /\.wasm$/;
+  withhold(/\.wasm$/);
   await send("Page.navigate", { url: `${home}?dive=IF136S025U5p` });
   await untilNotice(true);
   assert.deepEqual(await texts("dialog[open] h2"), ["Paused"]);
@@ -413,17 +262,7 @@ async function diveBlind() {
   // The friend's code leaves the address as the player's own dive starts, even though that waits.
   await click("Try to beat it");
   await until(() => location.search === "" && document.querySelector("dialog[open]") !== null);
-  withheld = undefined;
-}
-
-// Waits until nothing has been painted for a second.
-function untilIdle() {
-  return run(async () => {
-    const create = createImageBitmap;
-    let last = performance.now();
-    window.createImageBitmap = (pixels) => ((last = performance.now()), create(pixels));
-    while (performance.now() < last + 1000) await new Promise((resolve) => setTimeout(resolve, 50));
-  });
+  withhold(undefined);
 }
 
 // Keeps the workers from getting any more jobs.
@@ -449,7 +288,7 @@ async function diveWithNoWorker() {
   await holdPainters();
   await click("Surface now");
   await until(() => window.held > 0);
-  withheld = /worker.*\.js$/;
+  withhold(/worker.*\.js$/);
   await click("Dive again");
   await run(() => window.stopHolding());
 }
@@ -464,7 +303,7 @@ async function goBlind() {
   const tick = await run(() => window.runFrames(2, 0).then(() => window.tickShown));
   assert(tick > 50);
   await run(() => window.runFrames(10, 250));
-  withheld = undefined;
+  withhold(undefined);
   await untilNotice(false);
   await run(() => window.runFrames(10, 250));
   assert.equal(await run(() => window.tickShown), tick);
@@ -481,7 +320,7 @@ async function goBlind() {
     for (const label of start) await click(label);
     await expectWaiting();
   }
-  withheld = undefined;
+  withhold(undefined);
   await untilNotice(false);
   await expectWaiting();
 }
@@ -490,7 +329,7 @@ async function paintSlowly() {
   console.log("A dive goes on for as long as one worker paints, though no other can be loaded.");
   await send("Emulation.setHardwareConcurrencyOverride", { hardwareConcurrency: 4 });
   let workers = 0;
-  withheld = { test: (path) => /worker.*\.js$/.test(path) && (workers += 1) > 1 };
+  withhold({ test: (path) => /worker.*\.js$/.test(path) && (workers += 1) > 1 });
   await openWithSteppedClock();
   await click("Dive");
   await until(async () => {
@@ -499,7 +338,7 @@ async function paintSlowly() {
   });
   assert.deepEqual(await texts("dialog, [role=alert]"), []);
   assert(workers > 3, "the page should have tried for more workers");
-  withheld = undefined;
+  withhold(undefined);
 }
 
 async function refuseToCopy() {
@@ -568,32 +407,4 @@ async function paintAhead() {
   await send("Emulation.clearDeviceMetricsOverride");
 }
 
-try {
-  await once(chromium, "spawn");
-  await openTab();
-  await play();
-  await refuseToCopy();
-  await aim();
-  await race();
-  await freeTiles();
-  await paintAhead();
-  await loseThePainter();
-  await diveBlind();
-  await goBlind();
-  await paintSlowly();
-  assert.deepEqual({ missing, errors }, { missing: [], errors: [] });
-} catch (error) {
-  if (error.code === "ENOENT") writeFileSync(SKIP_FILE, "Chromium wasn't found.");
-  else {
-    console.error(error, { missing, errors });
-    process.exitCode = 1;
-  }
-} finally {
-  for (const pipe of chromium.stdio) pipe?.destroy();
-  if (chromium.pid && chromium.exitCode === null) await once(chromium, "exit");
-  server.close();
-
-  // Chromium's helpers can go on writing to the profile for a moment.
-  await rm(profile, { recursive: true, force: true, maxRetries: 20 });
-  process.exit();
-}
+await runCases(play, refuseToCopy, aim, race, freeTiles, paintAhead, loseThePainter, diveBlind, goBlind, paintSlowly);

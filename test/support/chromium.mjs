@@ -1,0 +1,196 @@
+// Serves the built site from a subfolder, and drives a real Chromium for the scripts in test/.
+import assert from "node:assert/strict";
+import { spawn } from "node:child_process";
+import { once } from "node:events";
+import { mkdtempSync, readFileSync, writeFileSync } from "node:fs";
+import { rm } from "node:fs/promises";
+import { createServer } from "node:http";
+import { tmpdir } from "node:os";
+import { extname, join } from "node:path";
+import { setTimeout as sleep } from "node:timers/promises";
+
+const { SITE, SKIP_FILE, CHROME, CHROME_PATH } = process.env;
+const folder = "/games/shore/";
+const types = {
+  ".css": "text/css",
+  ".html": "text/html",
+  ".js": "text/javascript",
+  ".mjs": "text/javascript",
+  ".svg": "image/svg+xml",
+  ".wasm": "application/wasm",
+};
+
+export const served = [];
+const missing = [];
+let withheld;
+
+// Refuses each path that passes the pattern's test, or none if there's no pattern.
+export function withhold(pattern) {
+  withheld = pattern;
+}
+
+const server = createServer((request, response) => {
+  const path = new URL(request.url, home).pathname;
+  if (withheld?.test(path)) return response.writeHead(503).end();
+  try {
+    assert(path.startsWith(folder));
+    const file = path.slice(folder.length) || "index.html";
+    const body = readFileSync(join(SITE, file));
+    served.push(file);
+    response.writeHead(200, { "content-type": types[extname(file)] ?? "text/plain" }).end(body);
+  } catch {
+    missing.push(path);
+    response.writeHead(404).end();
+  }
+}).listen(0, "127.0.0.1");
+
+await once(server, "listening");
+export const home = `http://127.0.0.1:${server.address().port}${folder}`;
+
+// Chromium takes commands on one pipe and answers on another, and quits if they're closed.
+const profile = mkdtempSync(join(tmpdir(), "shore-"));
+const flags = [
+  "--headless",
+  "--mute-audio",
+  "--no-sandbox",
+  "--disable-background-networking",
+  "--remote-debugging-pipe",
+  "--window-size=640,480",
+  `--user-data-dir=${profile}`,
+];
+const chromium = spawn(CHROME_PATH ?? CHROME ?? "chromium", flags, {
+  stdio: ["ignore", "ignore", "ignore", "pipe", "pipe"],
+});
+
+const waiting = new Map();
+const errors = [];
+let unread = "";
+chromium.stdio[4].setEncoding("utf8").on("data", (text) => {
+  const messages = (unread + text).split("\0");
+  unread = messages.pop();
+  for (const message of messages.map((each) => JSON.parse(each))) {
+    if (message.method === "Runtime.exceptionThrown") errors.push(message.params.exceptionDetails);
+    waiting.get(message.id)?.(message);
+  }
+});
+
+let sessionId;
+export async function send(method, params = {}) {
+  const id = waiting.size + 1;
+  chromium.stdio[3].write(`${JSON.stringify({ id, sessionId, method, params })}\0`);
+  const { result, error } = await new Promise((resolve) => waiting.set(id, resolve));
+  assert.equal(error ?? result.exceptionDetails, undefined);
+  return result;
+}
+
+// Runs a function in the page.
+export async function run(code, ...values) {
+  const expression = `(${code})(...${JSON.stringify(values)})`;
+  const options = { awaitPromise: true, returnByValue: true, userGesture: true };
+  return (await send("Runtime.evaluate", { expression, ...options })).result.value;
+}
+
+export async function until(code, ...values) {
+  const deadline = Date.now() + 90_000;
+  while (!(await run(code, ...values))) {
+    assert(Date.now() < deadline, `this never came true: ${code} ${values}`);
+    await sleep(100);
+  }
+}
+
+// Waits for the button to be there and enabled, and clicks it.
+export function click(label) {
+  return until((wanted) => {
+    const button = [...document.querySelectorAll("button:enabled")].find(
+      (each) => (each.ariaLabel ?? each.textContent) === wanted,
+    );
+    button?.click();
+    return button !== undefined;
+  }, label);
+}
+
+const keys = {
+  Enter: { code: "Enter", windowsVirtualKeyCode: 13, text: "\r" },
+  Escape: { code: "Escape", windowsVirtualKeyCode: 27 },
+  p: { code: "KeyP", windowsVirtualKeyCode: 80, text: "p" },
+};
+
+export async function press(key) {
+  for (const type of ["keyDown", "keyUp"]) await send("Input.dispatchKeyEvent", { type, key, ...keys[key] });
+}
+
+export function texts(selector) {
+  return run((css) => [...document.querySelectorAll(css)].map((each) => each.textContent), selector);
+}
+
+async function openTab() {
+  const { targetId } = await send("Target.createTarget", { url: "about:blank" });
+  ({ sessionId } = await send("Target.attachToTarget", { targetId, flatten: true }));
+  await send("Runtime.enable");
+  await send("Emulation.setFocusEmulationEnabled", { enabled: true });
+  await send("Page.setDownloadBehavior", { behavior: "deny" });
+}
+
+// Opens the page with a clock that stands still, except that `runFrames` gives some of the browser's
+// real frames a length. It returns between two frames, as a person's press would come.
+export async function openWithSteppedClock() {
+  await send("Page.navigate", { url: home });
+  await until(() => document.querySelector("#pasted") !== null);
+  await run(async () => {
+    const request = requestAnimationFrame;
+    let [real, now, lengths] = [0, performance.now(), []];
+    window.requestAnimationFrame = (callback) =>
+      request((time) => {
+        if (time !== real) [real, now] = [time, now + (lengths.pop() ?? 0)];
+        callback(now);
+      });
+    window.runFrames = async (count, milliseconds) => {
+      lengths = Array(count).fill(milliseconds);
+      while (lengths.length > 0) await new Promise(request);
+      await new Promise((resolve) => setTimeout(resolve));
+    };
+
+    // The pointer is all that's drawn turned, and it goes round once in 64 ticks.
+    const rotate = CanvasRenderingContext2D.prototype.rotate;
+    CanvasRenderingContext2D.prototype.rotate = function (angle) {
+      window.tickShown = Math.floor((angle * 32) / Math.PI + 1e-6);
+      window.isMirrored = this.getTransform().a < 0;
+      rotate.call(this, angle);
+    };
+    await window.runFrames(3, 0);
+  });
+}
+
+// Waits until nothing has been painted for a second.
+export function untilIdle() {
+  return run(async () => {
+    const create = createImageBitmap;
+    let last = performance.now();
+    window.createImageBitmap = (pixels) => ((last = performance.now()), create(pixels));
+    while (performance.now() < last + 1000) await new Promise((resolve) => setTimeout(resolve, 50));
+  });
+}
+
+// Runs the cases in turn, and ends the script.
+export async function runCases(...cases) {
+  try {
+    await once(chromium, "spawn");
+    await openTab();
+    for (const each of cases) await each();
+    assert.deepEqual({ missing, errors }, { missing: [], errors: [] });
+  } catch (error) {
+    if (error.code === "ENOENT") writeFileSync(SKIP_FILE, "Chromium wasn't found.");
+    else {
+      console.error(error, { missing, errors });
+      process.exitCode = 1;
+    }
+  } finally {
+    for (const pipe of chromium.stdio) pipe?.destroy();
+    if (chromium.pid && chromium.exitCode === null) await once(chromium, "exit");
+    server.close();
+
+    // Chromium's helpers can go on writing to the profile for a moment.
+    await rm(profile, { recursive: true, force: true, maxRetries: 20 });
+    process.exit();
+  }
+}
