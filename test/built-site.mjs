@@ -4,7 +4,7 @@
 // picture.
 import assert from "node:assert/strict";
 import {
-  click, home, openWithSteppedClock, press, run, runCases, send, served, texts, until, untilIdle, withhold,
+  choose, click, home, openWithSteppedClock, press, resize, run, runCases, send, served, texts, until, untilIdle, withhold,
 } from "./support/chromium.mjs";
 
 async function play() {
@@ -106,11 +106,7 @@ async function aim() {
 }
 
 async function aimTurning(direction) {
-  await until((wanted) => {
-    const label = [...document.querySelectorAll("label")].find((each) => each.textContent === wanted);
-    label?.click();
-    return label !== undefined;
-  }, direction);
+  await choose(direction);
   const isMirrored = direction === "Counterclockwise";
   for (const start of ["Dive", "Dive again"]) {
     await click(start);
@@ -374,7 +370,7 @@ async function refuseToCopy() {
 
 async function paintAhead() {
   console.log("Tiles are painted ahead of a gliding view, so a slow device has them in time.");
-  await send("Emulation.setDeviceMetricsOverride", { width: 1280, height: 800, deviceScaleFactor: 1, mobile: false });
+  await resize(1280, 800);
   await openWithSteppedClock();
   await run((code) => {
     const field = document.querySelector("#pasted");

@@ -109,6 +109,15 @@ export function click(label) {
   }, label);
 }
 
+// Chooses a site or a direction on the first screen.
+export function choose(name) {
+  return until((wanted) => {
+    const label = [...document.querySelectorAll("label strong")].find((each) => each.textContent === wanted);
+    label?.click();
+    return label !== undefined;
+  }, name);
+}
+
 const keys = {
   Enter: { code: "Enter", windowsVirtualKeyCode: 13, text: "\r" },
   Escape: { code: "Escape", windowsVirtualKeyCode: 27 },
@@ -121,6 +130,10 @@ export async function press(key) {
 
 export function texts(selector) {
   return run((css) => [...document.querySelectorAll(css)].map((each) => each.textContent), selector);
+}
+
+export function resize(width, height, { mobile = false } = {}) {
+  return send("Emulation.setDeviceMetricsOverride", { width, height, deviceScaleFactor: 1, mobile });
 }
 
 async function openTab() {

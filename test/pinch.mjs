@@ -1,0 +1,113 @@
+#!/usr/bin/env node
+// Pinches the built site on an emulated phone. A page test has no way to zoom.
+import assert from "node:assert/strict";
+import { choose, click, openWithSteppedClock, resize, run, runCases, send, texts, until } from "./support/chromium.mjs";
+
+async function openPhone(width, height) {
+  await resize(width, height, { mobile: true });
+  await send("Emulation.setTouchEmulationEnabled", { enabled: true });
+  await openWithSteppedClock();
+}
+
+function touch(type, ...points) {
+  return send("Input.dispatchTouchEvent", { type, touchPoints: points.map(([x, y], id) => ({ x, y, id })) });
+}
+
+// Moves two fingers in the middle of the screen from one gap to another, as parts of its width.
+async function pinch(from, to) {
+  const { width, height } = await run(() => ({ width: visualViewport.width, height: visualViewport.height }));
+  const fingers = (gap) => [-0.5, 0.5].map((side) => [width * (0.5 + side * gap), height / 2]);
+  await touch("touchStart", ...fingers(from));
+  for (let step = 1; step <= 8; step += 1) {
+    const shrunk = (await run(() => visualViewport.width)) / width;
+    const points = fingers(from + ((to - from) * step) / 8);
+    await touch("touchMove", ...points.map(([x, y]) => [x * shrunk, y * shrunk]));
+    await run(() => window.runFrames(1, 0));
+  }
+  await touch("touchEnd");
+  await run(() => window.runFrames(2, 0));
+}
+
+async function zoomIn() {
+  await pinch(0.4, 0.8);
+  assert((await run(() => visualViewport.scale)) > 1.3, "a pinch should zoom in");
+}
+
+async function zoomOut() {
+  await pinch(0.9, 0.2);
+  assert.equal(await run(() => visualViewport.scale), 1, "a pinch should zoom out");
+}
+
+async function tapAt(tick) {
+  await runTo(tick);
+  await touch("touchStart", [100, 300]);
+  await touch("touchEnd");
+}
+
+async function runTo(tick) {
+  const shown = await run(() => window.runFrames(2, 0).then(() => window.tickShown));
+  await run((count) => window.runFrames(count, 1000.001 / 30), tick - shown);
+  assert.equal(await run(() => window.tickShown), tick);
+}
+
+// The dive stays at this tick until the player has pinched out and carried on.
+async function waitAt(tick) {
+  await run(() => window.runFrames(4, 250));
+  assert.equal(await run(() => window.tickShown), tick);
+  assert.match((await texts("dialog[open] [role=alert]")).join(), /Pinch out/);
+  await zoomOut();
+  await run(() => window.runFrames(4, 250));
+  assert.equal(await run(() => window.tickShown), tick);
+  assert.deepEqual(await texts("[role=alert]"), []);
+  await click("Carry on");
+}
+
+async function outcome() {
+  await until(() => document.querySelector("code") !== null);
+  return texts("h1, .score dd:not(.standing), code");
+}
+
+async function zoomTheFirstScreen() {
+  console.log("A dive from a first screen that's zoomed in waits, and pinching out doesn't steer it.");
+  await openPhone(375, 667);
+  await zoomIn();
+  await click("Dive");
+  await waitAt(50);
+  await run(() => window.runFrames(60, 250));
+  assert.deepEqual(await outcome(), ["Swallowed by the black", "7", "HN106I00"]);
+
+  console.log("The results and the first screen can still be pinched in and out.");
+  await zoomIn();
+  await zoomOut();
+  await click("Dive sites");
+  await zoomIn();
+  await zoomOut();
+}
+
+async function zoomTheMenuAndTheResults() {
+  console.log("A dive waits if the pause menu or the results were zoomed in, and scores the same.");
+  await openPhone(375, 667);
+  await choose("Lightning Point");
+  await click("Dive");
+  await diveWithAZoomedPause();
+  await zoomIn();
+  await click("Dive again");
+  await waitAt(330);
+  await diveWithAZoomedPause();
+}
+
+async function diveWithAZoomedPause() {
+  await tapAt(340);
+  await runTo(350);
+  await click("Pause");
+  await zoomIn();
+  await click("Carry on");
+  await waitAt(350);
+  await tapAt(361);
+  await runTo(400);
+  await click("Pause");
+  await click("Surface now");
+  assert.deepEqual(await outcome(), ["Back at the surface", "481", "IF136S025U5p"]);
+}
+
+await runCases(zoomTheFirstScreen, zoomTheMenuAndTheResults);
