@@ -110,4 +110,79 @@ async function diveWithAZoomedPause() {
   assert.deepEqual(await outcome(), ["Back at the surface", "481", "IF136S025U5p"]);
 }
 
-await runCases(zoomTheFirstScreen, zoomTheMenuAndTheResults);
+// Names whichever of these isn't wholly on screen. The stage stands for its circle.
+function offScreen(...selectors) {
+  return run((wanted) => {
+    const { offsetLeft, offsetTop, width, height } = visualViewport;
+    return wanted.filter((selector) => {
+      let box = document.querySelector(selector).getBoundingClientRect();
+      if (selector === "#stage") {
+        const radius = 0.46 * Math.min(box.width, box.height);
+        box = new DOMRect(box.width / 2 - radius, box.height / 2 - radius, 2 * radius, 2 * radius);
+      }
+      const [right, bottom] = [offsetLeft + width, offsetTop + height];
+      return box.left < offsetLeft || box.top < offsetTop || box.right > right || box.bottom > bottom;
+    });
+  }, selectors);
+}
+
+// Each of these has the clicks that lead to a screen, and the button there that gets a dive going.
+const surfacing = ["Pause", "Surface now"];
+const waysIn = [
+  [[], "Dive"],
+  [["Dive"], undefined],
+  [["Dive", "Pause"], "Carry on"],
+  [["Dive", ...surfacing], "Dive again"],
+  [["Watch your best here"], "Try to beat it"],
+  [["Watch your best here", "Pause"], "Try to beat it"],
+  [["Watch your best here", "Pause", "Skip to the end"], "Try to beat it"],
+  [[], "Race your best here"],
+  [["Race your best here", ...surfacing], "Race again"],
+];
+
+async function zoomEveryWayIn() {
+  console.log("However a dive is zoomed, it runs with all in view, or says on screen why it's waiting.");
+  const windows = [[375, 667], [320, 568], [800, 380], [414, 628]];
+  const scales = [1.7, 1.03, 5, 1.002, 2.5];
+  let turn = 0;
+  await openPhone(375, 667);
+  await choose("Lightning Point");
+  for (const [clicks, button] of [...waysIn, ...waysIn]) {
+    turn += 1;
+    const [size, scale] = [windows[turn % windows.length], scales[turn % scales.length]];
+    const place = `${size} at ${scale} times, after ${[...clicks, button]}`;
+    await resize(...size, { mobile: true });
+    for (const label of clicks) await click(label);
+    await run(() => window.runFrames(2, 0));
+    await send("Emulation.setPageScaleFactor", { pageScaleFactor: scale });
+    if (button) await click(button);
+    await run(() => window.runFrames(3, 100));
+    if ((await run(() => window.tickShown)) === 330) {
+      for (const corner of ["start", "end"]) {
+        await run((side) => document.querySelector("main").scrollIntoView({ block: side, inline: side }), corner);
+        await until(() => document.getAnimations().length === 0);
+        await run(() => window.runFrames(2, 0));
+        assert.deepEqual(await offScreen("dialog[open] [role=alert]"), [], place);
+      }
+      await send("Emulation.setPageScaleFactor", { pageScaleFactor: 1 });
+      await until(() => document.querySelector("[role=alert]") === null);
+      await click("Carry on");
+      await runTo(333);
+    }
+    assert.deepEqual(await offScreen("#stage", "#score", "[aria-label=Air]", "[aria-label=Pause]"), [], place);
+    await send("Emulation.setPageScaleFactor", { pageScaleFactor: 1 });
+    for (const label of [...surfacing, "Dive sites"]) await click(label);
+  }
+}
+
+async function zoomAReplay() {
+  console.log("A replay has nobody to steer it, so it plays on while it's zoomed in.");
+  await openPhone(375, 667);
+  await zoomIn();
+  await click("Watch an example");
+  await runTo(60);
+  await zoomOut();
+  await runTo(70);
+}
+
+await runCases(zoomTheFirstScreen, zoomTheMenuAndTheResults, zoomEveryWayIn, zoomAReplay);

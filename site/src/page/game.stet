@@ -13,6 +13,7 @@ import ../rules/session { Session }
 import ../rules/sites { Site }
 import ./atlas
 import ./bests
+import ./pinch
 
 // While a dive is ending, its last view is held for a moment. That soaks up the frantic last taps,
 // which would otherwise land on the buttons of the results. While a race is being judged, the rest
@@ -173,6 +174,9 @@ pub fn advance(elapsed_ms: F64) {
 fn run_ticks(elapsed_ms: F64) {
   // No tick runs while the page says that the picture can't be loaded.
   proved require not atlas.is_stalled
+
+  // No tick of the player's own dive runs while a pinch has left part of the window off the screen.
+  proved require pinch.closeup is none or @race.own.is_replay()
 
   @race.advance(elapsed_ms)
 }

@@ -6,6 +6,7 @@ import ../rules/camera { Camera }
 import ./atlas
 import ./game { Phase }
 import ./instruments
+import ./pinch
 import ./sea
 
 // A larger canvas would cost time on every frame, and the tiles are no sharper than this.
@@ -37,6 +38,7 @@ fn animate(canvas: HTMLCanvasElement) {
   var last_frame = await Window.next_frame()
   loop {
     now = await Window.next_frame()
+    pinch.measure()
     game.advance(now - last_frame)
     last_frame = now
 
