@@ -124,6 +124,13 @@ wait for as long as it hangs.
 - Proved: the clock runs no tick while the page knows that the picture can't be loaded.
 - Only tested: all the rest, by withholding the files that paint the picture.
 
+**Your dive never runs while a pinch has left part of the window off the screen.** It pauses, at its
+first tick if need be, and a notice that stays on screen says why. Pinching out doesn't steer, and
+you then carry on yourself. Every other screen can be zoomed, and a replay plays on while it is.
+Inside another page's frame, the game can't tell that it's zoomed.
+- Proved: the clock runs no tick of your own dive while the page knows that it's zoomed in.
+- Only tested, on an emulated phone: that it knows before each frame, the pause and the notice.
+
 **A new dive never lowers your best score at any site.**
 - Proved, for the bests that the page has read. If what was saved can't be read, every site starts
   again with no best.

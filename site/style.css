@@ -104,5 +104,8 @@ button.large { min-height: 3rem; font-size: 1.1rem; font-weight: 650 }
 .pause-menu p { color: var(--alarm) }
 .pause-menu h2 { font-size: 1.8rem; font-weight: 500 }
 
+/* While the menu rises into place, it would carry off the notice that's fixed to the screen. */
+.pause-menu:has(.pinch-notice) { animation-duration: 0s }
+
 /* At the bottom, a toast would cover the buttons on a phone. */
 .toasts { --toasts-inset: 1rem 1rem auto auto }

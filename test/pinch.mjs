@@ -160,7 +160,6 @@ async function zoomEveryWayIn() {
     if ((await run(() => window.tickShown)) === 330) {
       for (const corner of ["start", "end"]) {
         await run((side) => document.querySelector("main").scrollIntoView({ block: side, inline: side }), corner);
-        await until(() => document.getAnimations().length === 0);
         await run(() => window.runFrames(2, 0));
         assert.deepEqual(await offScreen("dialog[open] [role=alert]"), [], place);
       }

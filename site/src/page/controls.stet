@@ -4,6 +4,7 @@ import widgets/dialog
 import widgets/shortcuts { Command }
 import ./atlas
 import ./game
+import ./pinch { PinchNotice }
 import ./sound
 
 type Key = steer | pause | mute
@@ -84,7 +85,7 @@ pub view PauseMenu() {
 
     // If this were disabled, the focus would go to Surface now, and a late Space would end the
     // dive.
-    <button class="primary" autofocus aria-disabled={atlas.is_stalled} on.click={game.resume()}>
+    <button class="primary" autofocus aria-disabled={game.must_wait} on.click={game.resume()}>
       "Carry on"
     </button>
     if game.session.is_replay() {
@@ -96,5 +97,6 @@ pub view PauseMenu() {
     if atlas.is_stalled {
       <p role="alert">"The picture couldn't be loaded, so the dive has to wait. Still trying…"</p>
     }
+    if game.is_cropped { <PinchNotice/> }
   </dialog.AlertDialog>
 }

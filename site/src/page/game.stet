@@ -102,8 +102,14 @@ pub fn pause() {
   if @phase == :diving { @phase = :paused }
 }
 
+// A replay isn't steered, so whoever is watching it may zoom in.
+pub live is_cropped = pinch.closeup is not none and not @session.is_replay()
+
+// A dive can't run while its player couldn't see what they're doing.
+pub live must_wait = atlas.is_stalled or @is_cropped
+
 pub fn resume() {
-  if @phase == :paused and not atlas.is_stalled { @phase = :diving }
+  if @phase == :paused and not @must_wait { @phase = :diving }
 }
 
 pub fn surface() {
@@ -163,7 +169,7 @@ fn show_results() {
 // The stage calls this just before it draws each frame. A loop of the game's own might get its
 // frame after the stage's, and then a press would land further on than the pointer was shown.
 pub fn advance(elapsed_ms: F64) {
-  if @phase != :diving or atlas.is_stalled { return }
+  if @phase != :diving or @must_wait { return }
   run_ticks(elapsed_ms)
   if @session.is_over() {
     log_dive()
@@ -196,7 +202,7 @@ task pause_when_away {
 }
 
 task pause_when_blind {
-  run while @phase == :diving and atlas.is_stalled
+  run while @phase == :diving and @must_wait
 
   pause()
 }

@@ -20,3 +20,12 @@ pub fn measure() {
     Closeup { left: shown.offset_left, top: shown.offset_top, share: shown.width / whole }
   }
 }
+
+// The rest of the pause menu may be off the screen, so this follows the pinch, and keeps its size.
+pub view PinchNotice() {
+  Closeup { left, top, share } = @closeup else return
+
+  <p class="pinch-notice" role="alert" style.translate="{left}px {top}px" style.scale={share}>
+    "The zoom hides part of the dive, so it has to wait. Pinch out, and then carry on."
+  </p>
+}

@@ -1,0 +1,10 @@
+.pinch-notice {
+  position: fixed;
+  inset: 0 0 auto;
+  padding: 0.75rem 1.25rem;
+  transform-origin: 0 0;
+  border-bottom: 1px solid;
+  background: var(--night);
+  font-size: 1.05rem;
+  font-weight: 600;
+}
