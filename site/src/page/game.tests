@@ -296,3 +296,27 @@ test "the hints and the Replay label cover neither the circle nor anything else"
   wait(time)
   expect_advice_in_the_clear(tab, words)
 }
+
+test "on a phone with its browser's bars showing, nothing lies over the rival's mark" {
+  set_time_limit(120s)
+  tab = racing("dY1384015g", has_touch: true)
+  tab.set_frame_rate(30)
+  wait(2870ms)
+  tab.resize(414, 628)
+  tab.press("p")
+  wait(100ms)
+
+  // At depth 416 the diamond is near the bottom of the circle, with its name below it.
+  middle = tab.color_at(css("#stage"), 207.0, 486.0)
+  expect (middle.r, middle.g, middle.b) == (109, 255, 92)
+  mark = BoundingBox { x: 191.0, y: 473.0, width: 32.0, height: 39.0 }
+  expect text_of(tab, "#advice") == "Press when the pointer is over bright coast"
+  expect not tab.bounding_boxes(css(".gauge, #advice")).any(box => box.overlaps(mark))
+
+  tab.resize(200, 500)
+  tab.set_frame_rate(5)
+  tab.click("Carry on")
+  wait(17s)
+  expect verdict(tab) == "1,814 | New best | Lost by 99 | Rival 1,913"
+  expect replay_code.read(text_of(tab, "code")).end == 855
+}
