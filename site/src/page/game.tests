@@ -155,7 +155,7 @@ test "the lead is on a line with its owner, between the player's score and the r
 
 test "on a phone, Try to beat it covers neither the circle nor anything else in a replay" {
   tab = open_game("/?dive={short_dive}", has_touch: true)
-  for (width, height) in [(320, 568), (375, 667), (390, 800), (800, 380)] {
+  for (width, height) in [(320, 568), (360, 522), (375, 667), (390, 800), (440, 638), (800, 380)] {
     tab.resize(width, height)
     button = tab.bounding_box("Try to beat it")
     expect not covers_circle(button, tab.bounding_box(css("#stage")))
@@ -267,34 +267,57 @@ test "the choice holds for the visit even if it can't be saved" {
   expect surfaced(tab).starts_with("The Island · Counterclockwise")
 }
 
-fn expect_advice_in_the_clear(tab: BrowserTab, words: Str) {
-  expect text_of(tab, "#advice") == words
-  for (width, height) in [
-    (375, 667), (390, 800), (568, 320), (800, 380), (1024, 768), (1280, 800),
-  ] {
-    tab.resize(width, height)
-    advice = tab.bounding_box(css("#advice"))
-    expect not covers_circle(advice, tab.bounding_box(css("#stage")))
-    expect not tab.bounding_boxes(css(".gauge, .corner button")).any(box => box.overlaps(advice))
-    expect 0.0 <= advice.x <= F64(width) - advice.width
-    expect not tab.overflows_horizontally(css("#advice"))
+// Some real screens, and then upright phones from the shortest that's promised to a tall one.
+fn windows_with_room_for_advice() -> List<(Int, Int)> {
+  var windows: List<(Int, Int)> = [
+    (375, 667), (390, 800), (568, 320), (800, 380), (1024, 768), (1280, 800), (360, 560),
+    (375, 553), (390, 664), (393, 659), (412, 660), (414, 628),
+  ]
+
+  for width in 360..=440 by 40 {
+    for height in (145 * width).ceil_div(100)..=740 by 12 { windows.push((width, height)) }
   }
+
+  windows
 }
 
-test "the hints and the Replay label cover neither the circle nor anything else" {
+fn is_advice_in_the_clear(tab: BrowserTab, width: Int, height: Int) -> Bool {
+  tab.resize(width, height)
+  [stage, advice] = tab.bounding_boxes(css("#stage, #advice")) else panic("two parts")
+  not covers_circle(advice, stage)
+    and not tab.bounding_boxes(css(".gauge, .corner button")).any(box => box.overlaps(advice))
+    and 0.0 <= advice.x <= F64(width) - advice.width
+    and 0.0 <= advice.y <= F64(height) - advice.height
+    and not tab.overflows_horizontally(css("#advice"))
+}
+
+fn expect_advice_in_the_clear(tab: BrowserTab, words: Str) {
+  expect text_of(tab, "#advice") == words
+  windows = windows_with_room_for_advice()
+  expect windows.filter(((width, height)) => not is_advice_in_the_clear(tab, width, height)) == []
+}
+
+test "the hints cover neither the circle nor anything else" {
   set_time_limit(120s)
   (code, time, words) = each(
     (short_dive, 1750ms, "Press when the pointer is over bright coast"),
     ("HN106I00", 9150ms, "The black is closing in"),
     (short_dive, 16s, "Blank water is closing in"),
   )
-  tab = open_game("/?dive={code}", has_touch: true)
-  expect_advice_in_the_clear(tab, "Replay")
-  tab.resize(200, 500)
+  tab = racing(code, has_touch: true)
   tab.set_frame_rate(5)
-  tab.click("Try to beat it")
   wait(time)
   expect_advice_in_the_clear(tab, words)
+}
+
+test "the labels of a replay, and of a race that's being judged, are in the clear too" {
+  set_time_limit(120s)
+  tab = open_game("/?dive={replay_code.example}", has_touch: true)
+  expect_advice_in_the_clear(tab, "Replay")
+  tab.click("Try to beat it")
+  tab.click("Pause")
+  tab.click("Surface now")
+  expect_advice_in_the_clear(tab, "Playing out the rival's dive…")
 }
 
 test "on a phone with its browser's bars showing, nothing lies over the rival's mark" {
