@@ -63,8 +63,9 @@ to end a lost dive while it still has a score.
   its view while that's inside the circle. Once its dive has ended, the mark goes, its gauge says how
   it ended, and its score stays.
 - The hints and the Replay label keep clear of the circle, so that they don't hide the mark. They're
-  below it on an upright phone, and beside it in a window that's 4:3 or wider. In a squarer window,
-  or on a phone as short as 320×568, they can still lie over it.
+  below it in any window from 360 to 440 pixels wide that's at least 1.45 times as tall, and beside
+  it in one that's 4:3 or wider. In a squarer window, or on a phone as small as 320×568, they can
+  still lie over it. On a short phone, the gauges reach into the top of the circle.
 - The higher final score wins. If your dive ends first, the rest of the rival's is worked out before
   the results show, which can take a second or two. The results have a chart of both scores.
 - Race again has the same rival. After Race your best here, it has the best as it then stands. Your
@@ -170,8 +171,9 @@ split by spaces and surrounded by words may be refused.
 **The rival's score is what its own replay shows.**
 - Proved: the rival is always at your depth, unless it has ended. Its view and score are those of
   its own replay at that depth, or at its end. The lead is your score less the rival's.
-- Only tested: the gauges and the mark. That the gauges and hints stay clear of the circle is tested
-  at 375×667, 390×800, 800×380 and 1280×800.
+- Only tested: the gauges and the mark. That the gauges stay clear of the circle is tested at
+  375×667, 390×800, 800×380 and 1280×800. The hints and the Replay label are tested there too, and
+  across the range of upright phones, though only in one font.
 
 **A rival never changes your dive.**
 - Proved: a press, a frame, surfacing and skipping each leave your dive just as they would with no

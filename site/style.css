@@ -99,6 +99,11 @@ button.large { min-height: 3rem; font-size: 1.1rem; font-weight: 650 }
   .corner button:not(.challenge) { width: 2.75rem; height: 2.75rem }
 }
 
+/* On the shortest phones, Try to beat it would touch the circle. */
+@media (22.5rem <= width <= 700px) and (max-aspect-ratio: 3 / 4) and (max-height: calc(92vw + 13rem)) {
+  .corner .challenge { bottom: calc(100% + 0.25rem); min-height: 2.5rem }
+}
+
 .pause-menu[open] { display: grid; gap: 0.6rem; width: min(18rem, 90vw); background: var(--night); text-align: center }
 .pause-menu > * { margin: 0 }
 .pause-menu p { color: var(--alarm) }

@@ -81,6 +81,23 @@
 
 @media (orientation: portrait) { #advice { bottom: 7.5rem } }
 
+/* That takes 10rem below the circle, whose radius is 46% of the width. A phone that has less has room
+   for two lines between the sonar and the right edge, above the buttons. */
+@media (22.5rem <= width <= 700px) and (max-aspect-ratio: 3 / 4) and (max-height: calc(92vw + 20rem)) {
+  #advice {
+    bottom: 3.5rem;
+    left: 11rem;
+    max-width: calc(100% - 11.5rem);
+    padding: 0.15rem 0.45rem;
+    translate: none;
+    border-radius: 0.6rem;
+    line-height: 1.15;
+  }
+
+  /* In a replay, Try to beat it has that place. */
+  #advice.replay { bottom: 5.9rem; left: 0.5rem }
+}
+
 /* A wide window has no room below the circle, whose radius is 46% of its height, so this goes beside it. */
 @media (min-aspect-ratio: 4 / 3) {
   #advice {

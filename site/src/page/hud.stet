@@ -50,16 +50,18 @@ pub view Hud() {
         <span id="mark">"Need {tally.mark(@level)}%"</span>
       </div>
     </div>
-    <p id="advice" role="status">{@advice}</p>
+    <p id="advice" class.replay={@advice == replay_label} role="status">{@advice}</p>
   </div>
 }
+
+const replay_label = "Replay"
 
 live advice = if game.phase == :skipping {
   "Skipping to the end…"
 } else if game.phase == :judging {
   "Playing out the rival's dive…"
 } else if game.session.is_replay() {
-  "Replay"
+  replay_label
 } else if @air < tally.full_air * 3 / 4 and not @is_rich {
   if @is_in_black { "The black is closing in" } else { "Blank water is closing in" }
 } else if not @has_pressed {
