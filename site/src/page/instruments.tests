@@ -1,5 +1,6 @@
-import test_tabs { BrowserTab, css, wait }
-import ../helpers { mirrored_dive, open_game, racing, short_dive }
+import math { tau }
+import test_tabs { BoundingBox, BrowserTab, css, wait }
+import ../helpers { mirrored_dive, open_game, racing, short_dive, text_of }
 import ../rules/plane { View }
 import ../rules/replay_code
 
@@ -78,7 +79,9 @@ fn run_for(tab: BrowserTab, ticks: Int) {
 
 // A thin white line is smoothed to a little under 255. The place is given in radii.
 fn is_white(tab: BrowserTab, right: F64, down: F64) -> Bool {
-  color = tab.color_at(css("#stage"), 200.5 + 184.46 * right, 200.5 + 184.46 * down)
+  BoundingBox { width, height, .. } = tab.bounding_box(css("#stage"))
+  radius = 0.46 * min(width, height)
+  color = tab.color_at(css("#stage"), width / 2.0 + radius * right, height / 2.0 + radius * down)
   min(color.r, min(color.g, color.b)) > 225
 }
 
@@ -142,4 +145,34 @@ test "either way, a press leaves its cross on the side where the pointer was" {
   for arm in [0.314, 0.37] {
     expect is_white(tab, right * arm, 0.0) and not is_white(tab, -right * arm, 0.0)
   }
+}
+
+test "on a short phone, each tap heads for the spot that was drawn under the pointer" {
+  set_time_limit(120s)
+  tab = diving_at_lightning_point("Clockwise")
+  tab.resize(375, 553, pixel_ratio: 2.0)
+  tab.set_frame_rate(30)
+  for (depth, ticks) in [(340, 10), (361, 15)] {
+    run_for(tab, ticks)
+    heading = tau * F64(depth) / 64.0
+    (right, down) = (heading.sin(), -heading.cos())
+    expect [0.44, 0.56].all(rim => is_white(tab, right * rim, down * rim))
+    tab.click("Carry on")
+    tab.finger_down(css(".stage"), 60.0, 150.0)
+    tab.finger_up()
+    run_for(tab, 6)
+
+    // The cross is thin, and glides between ticks. A press one tick out would move it by 0.034.
+    (x, y, sides) = (0.342 * right, 0.342 * down, [-0.004, -0.002, 0.0, 0.002, 0.004])
+    for arm in [-0.028, 0.028] {
+      expect sides.any(side => is_white(tab, x + arm, y + side))
+      expect sides.any(side => is_white(tab, x + side, y + arm))
+    }
+
+    tab.click("Carry on")
+  }
+
+  run_for(tab, 33)
+  tab.click("Surface now")
+  expect text_of(tab, ".score dd:not(.standing), code") == "481 | {short_dive}"
 }
