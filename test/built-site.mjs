@@ -4,7 +4,8 @@
 // picture.
 import assert from "node:assert/strict";
 import {
-  choose, click, home, openWithSteppedClock, press, resize, run, runCases, send, served, texts, until, untilIdle, withhold,
+  choose, click, home, openWithSteppedClock, press, resize, run, runCases, send, served, texts, until, untilIdle, watch,
+  withhold,
 } from "./support/chromium.mjs";
 
 async function play() {
@@ -372,12 +373,7 @@ async function paintAhead() {
   console.log("Tiles are painted ahead of a gliding view, so a slow device has them in time.");
   await resize(1280, 800);
   await openWithSteppedClock();
-  await run((code) => {
-    const field = document.querySelector("#pasted");
-    field.value = code;
-    field.dispatchEvent(new InputEvent("input", { bubbles: true }));
-  }, "RG11L80J9iAdBkCiCmE3EOFAFPGJGuH3ICIGJ6JCJPJjKO");
-  await click("Watch");
+  await watch("RG11L80J9iAdBkCiCmE3EOFAFPGJGuH3ICIGJ6JCJPJjKO");
 
   // The dive goes from depth 600 to 1310, with its last press at 1264. Nothing is painted after 1266.
   await run(() => window.runFrames(111, 200.001));

@@ -132,6 +132,32 @@ export function texts(selector) {
   return run((css) => [...document.querySelectorAll(css)].map((each) => each.textContent), selector);
 }
 
+// Puts a code or a link in the first screen's form, and watches it.
+export async function watch(text) {
+  await run((pasted) => {
+    const field = document.querySelector("#pasted");
+    field.value = pasted;
+    field.dispatchEvent(new InputEvent("input", { bubbles: true }));
+  }, text);
+  await click("Watch");
+}
+
+// Returns the colors that are on the screen where this element is, in rows of [red, green, blue].
+export async function photograph(selector, index = 0) {
+  const { data } = await send("Page.captureScreenshot", { optimizeForSpeed: true });
+  const [width, bytes] = await run(async (png, css, at) => {
+    const box = document.querySelectorAll(css)[at].getBoundingClientRect();
+    const picture = await createImageBitmap(new Blob([Uint8Array.from(atob(png), (each) => each.charCodeAt(0))]));
+    const sheet = new OffscreenCanvas(Math.max(box.width, 1), Math.max(box.height, 1));
+    const pen = sheet.getContext("2d", { willReadFrequently: true });
+    pen.drawImage(picture, -Math.round(box.x), -Math.round(box.y));
+    return [sheet.width, pen.getImageData(0, 0, sheet.width, sheet.height).data.join()];
+  }, data, selector, index);
+  const values = bytes.split(",").map(Number);
+  const colors = Array.from({ length: values.length / 4 }, (_, i) => values.slice(4 * i, 4 * i + 3));
+  return Array.from({ length: colors.length / width }, (_, y) => colors.slice(y * width, (y + 1) * width));
+}
+
 export function resize(width, height, { mobile = false } = {}) {
   return send("Emulation.setDeviceMetricsOverride", { width, height, deviceScaleFactor: 1, mobile });
 }
