@@ -88,5 +88,68 @@ async function drawTheChart(theme) {
   }
 }
 
-const cases = [markTheChoices, fillTheBars, drawTheChart];
+// These are all that's drawn without words, and the words inside a drawing.
+const drawings = "svg:not([role=img]), svg[role=img] :not(g), main :is(div, span):empty";
+
+// Describes each drawing on the screen that's hard to see.
+async function faintDrawings() {
+  const faint = [];
+  const parts = await run((css) => [...document.querySelectorAll(css)].map((each) => {
+    const { width, height } = each.getBoundingClientRect();
+    return width * height > 0 && each.outerHTML.slice(0, 60);
+  }), drawings);
+  assert(parts.some(Boolean));
+  for (const [i, part] of parts.entries()) {
+    if (part && (await strengthOf(drawings, i)) < 3) faint.push(part);
+  }
+  return faint;
+}
+
+async function drawEverything(theme) {
+  console.log(`In a ${theme} theme, every drawing on every screen stands out from what's behind it.`);
+  await open(theme);
+  const first = await faintDrawings();
+  await runShortOfAir();
+  const dive = await faintDrawings();
+  await click("Mute");
+  dive.push(...(await faintDrawings()));
+  await click("Mute");
+
+  // The sonar is a picture, whose colors need the dark ground that they were chosen for.
+  const sonar = await photograph("#sonar");
+  await send("Emulation.setEmulatedMedia", { features: [] });
+  assert.deepEqual(sonar[48].slice(8, -8), (await photograph("#sonar"))[48].slice(8, -8));
+  await open(theme);
+  await showTheChart();
+  assert.deepEqual({ first, dive, results: await faintDrawings() }, { first: [], dive: [], results: [] });
+}
+
+async function markEveryState(theme) {
+  console.log(`In a ${theme} theme, every control that can be on or off shows which it is.`);
+  const controls = "label:has([type=radio]), [aria-pressed]";
+  for (const reach of [undefined, runShortOfAir, showTheChart]) {
+    await open(theme);
+    await reach?.();
+    const count = await run((css) => document.querySelectorAll(css).length, controls);
+    assert(count > 0);
+    for (let i = 0; i < count; i += 1) {
+      const [on, off] = [await lookAt(controls, i, true), await lookAt(controls, i, false)];
+      const changed = on.filter((color, at) => off[at] && contrast(color, off[at]) >= 3);
+      assert(changed.length > on.length / 20, `control ${i} of ${count} changes ${changed.length} pixels`);
+    }
+  }
+}
+
+// Turns a control on or off in the page's markup alone, so that nothing else on the screen changes.
+async function lookAt(selector, index, isOn) {
+  await run((css, at, state) => {
+    const control = document.querySelectorAll(css)[at];
+    if (control.ariaPressed === null) control.control.checked = state;
+    else control.ariaPressed = String(state);
+    for (const animation of document.getAnimations()) animation.finish();
+  }, selector, index, isOn);
+  return (await photograph(selector, index)).flat();
+}
+
+const cases = [markTheChoices, fillTheBars, drawTheChart, drawEverything, markEveryState];
 await runCases(...["light", "dark"].flatMap((theme) => cases.map((each) => () => each(theme))));
