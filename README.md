@@ -143,6 +143,10 @@ with Dive still in view. If the browser refuses to copy, just the code is left s
 - Only tested: the results in thirteen windows from 320×568 and 568×320 up, and the first screen in
   five.
 
+**With forced colors, what's chosen is marked, and the bars and the chart are easy to read.** They
+take the theme's own colors. The pictures and the sonar keep theirs.
+- Only tested, in Chromium's emulation of a light theme and a dark one.
+
 ### Codes
 
 **A replay code reproduces the same presses on the same ticks.**

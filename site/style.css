@@ -104,6 +104,9 @@ button.large { min-height: 3rem; font-size: 1.1rem; font-weight: 650 }
   .corner .challenge { bottom: calc(100% + 0.25rem); min-height: 2.5rem }
 }
 
+/* With forced colors, the look gives a pressed button an icon that's meant for this background. */
+@media (forced-colors: active) { .corner button[aria-pressed="true"] { background: Highlight } }
+
 .pause-menu[open] { display: grid; gap: 0.6rem; width: min(18rem, 90vw); background: var(--night); text-align: center }
 .pause-menu > * { margin: 0 }
 .pause-menu p { color: var(--alarm) }

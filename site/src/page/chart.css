@@ -21,3 +21,11 @@ path { fill: none; stroke: rgb(255 255 255 / 0.2) }
 text { fill: var(--mist); font-size: 11px }
 polyline { fill: none; stroke: currentColor; stroke-width: 2; stroke-linejoin: round }
 circle { fill: currentColor }
+
+/* Forced colors change the page behind a drawing, and leave the drawing alone. */
+@media (forced-colors: active) {
+  .own { color: CanvasText }
+  .rival { color: LinkText }
+  path { stroke: CanvasText; stroke-width: 0.5 }
+  text { fill: CanvasText }
+}

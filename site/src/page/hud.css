@@ -109,3 +109,11 @@
     border-radius: 0.9rem;
   }
 }
+
+/* Forced colors would give every background here the page's own color. */
+@media (forced-colors: active) {
+  .gauge { background: Canvas }
+  .sonar canvas { forced-color-adjust: none }
+  .bar > div { border: 1px solid; background: Canvas }
+  .bar > div > div { background: CanvasText }
+}

@@ -44,3 +44,17 @@ h1 em { color: var(--sand) }
 
 /* Once Dive is in its own place, the form goes over the room that's kept for the sign. */
 .dock + :global(form) { position: relative }
+
+@media (forced-colors: active) {
+  .how :global(svg) { color: inherit }
+
+  .choices label:has(:checked) {
+    forced-color-adjust: none;
+    border-color: Highlight;
+    outline-color: CanvasText;
+    background: Highlight;
+    color: HighlightText;
+  }
+
+  .choices label:has(:checked) small { color: inherit }
+}
