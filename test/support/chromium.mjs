@@ -54,6 +54,7 @@ const flags = [
   "--mute-audio",
   "--no-sandbox",
   "--disable-background-networking",
+  "--disable-gpu-process-crash-limit",
   "--remote-debugging-pipe",
   "--window-size=640,480",
   `--user-data-dir=${profile}`,

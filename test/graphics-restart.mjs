@@ -1,0 +1,69 @@
+#!/usr/bin/env node
+// Restarts Chromium's graphics process under the built site, which wipes its canvases. Only
+// screenshots are compared, since reading a canvas back can move it out of that process.
+import assert from "node:assert/strict";
+import {
+  click, openWithSteppedClock, resize, run, runCases, send, texts, until, untilIdle,
+} from "./support/chromium.mjs";
+
+async function screenshot() {
+  return (await send("Page.captureScreenshot", { optimizeForSpeed: true })).data;
+}
+
+async function restartGraphics() {
+  await run(() => {
+    window.isLost = false;
+    document.addEventListener("contextlost", () => (window.isLost = true), { capture: true });
+  });
+  await send("Browser.crashGpuProcess");
+  await until(() => window.isLost);
+}
+
+async function expectScreen(wanted) {
+  const deadline = Date.now() + 10_000;
+  while ((await screenshot()) !== wanted) assert(Date.now() < deadline, "the screen should come back as it was");
+}
+
+// Restarts the graphics under a screen that has settled, and touches nothing.
+async function expectRecovery() {
+  await untilIdle();
+  const before = await screenshot();
+  await restartGraphics();
+  await expectScreen(before);
+}
+
+function untilDeveloped() {
+  return until(() => [...document.querySelectorAll("button:enabled")].some((each) => each.textContent === "Save postcards"));
+}
+
+async function firstScreen() {
+  console.log("The first screen's picture comes back.");
+  await resize(1100, 500);
+  await openWithSteppedClock();
+  await expectRecovery();
+}
+
+async function pausedDive() {
+  console.log("A paused dive's picture and sonar come back, and it carries on from the same tick.");
+  await click("Dive");
+  await run(() => window.runFrames(4, 250.1));
+  await click("Pause");
+  await expectRecovery();
+  await run(() => window.runFrames(4, 250));
+  assert.deepEqual(await texts("dialog[open] h2"), ["Paused"]);
+  await click("Carry on");
+  await run(() => window.runFrames(1, 100));
+  assert.equal(await run(() => window.tickShown), 83);
+}
+
+async function results() {
+  console.log("The example's five postcards and its big picture come back.");
+  await openWithSteppedClock();
+  await click("Watch an example");
+  await click("Skip to the end");
+  await untilDeveloped();
+  await expectRecovery();
+  assert.deepEqual(await texts(".score dd:not(.standing)"), ["143,998"]);
+}
+
+await runCases(firstScreen, pausedDive, results);
