@@ -3,7 +3,7 @@
 // screenshots are compared, since reading a canvas back can move it out of that process.
 import assert from "node:assert/strict";
 import {
-  click, openWithSteppedClock, resize, run, runCases, send, texts, until, untilIdle,
+  click, openWithSteppedClock, resize, run, runCases, send, texts, until, untilIdle, watch,
 } from "./support/chromium.mjs";
 
 async function screenshot() {
@@ -66,4 +66,39 @@ async function results() {
   assert.deepEqual(await texts(".score dd:not(.standing)"), ["143,998"]);
 }
 
-await runCases(firstScreen, pausedDive, results);
+const race = "?dive=IF136S025U5p&rival=pUW36S025U5p";
+
+// Each step changes what some canvas shows. On a phone, the last postcard is scrolled out of sight.
+const tour = [
+  async () => {},
+  () => watch(race),
+  () => click("Pause"),
+  () => click("Skip to the end"),
+  () => run(() => document.querySelector(".strip").scrollTo(999, 0)),
+  () => run(() => document.querySelector(".strip button").click()),
+  () => click("Dive sites"),
+];
+
+async function atAnyMoment() {
+  console.log("A restart at any step of a visit, with painting under way, changes nothing that's seen.");
+  await resize(320, 568);
+  await openWithSteppedClock();
+  const screens = [];
+  for (const step of tour) {
+    await step();
+    await untilIdle();
+    screens.push(await screenshot());
+  }
+
+  await openWithSteppedClock();
+  for (const [i, step] of tour.entries()) {
+    await step();
+    await restartGraphics();
+    await expectScreen(screens[i]);
+
+    // Both visits have to paint the same tiles, or a later screen could be sharper in one of them.
+    await untilIdle();
+  }
+}
+
+await runCases(firstScreen, pausedDive, results, atAnyMoment);

@@ -55,6 +55,7 @@ const flags = [
   "--no-sandbox",
   "--disable-background-networking",
   "--disable-gpu-process-crash-limit",
+  "--disable-partial-raster", // Otherwise the same screen can differ by a few edge pixels.
   "--remote-debugging-pipe",
   "--window-size=640,480",
   `--user-data-dir=${profile}`,
