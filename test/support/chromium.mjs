@@ -205,6 +205,8 @@ export async function openWithSteppedClock() {
 // Waits until nothing has been painted for a second.
 export function untilIdle() {
   return run(async () => {
+    // It takes a frame for the stage to ask for tiles, and on a busy machine that can be slow.
+    await window.runFrames(3, 0);
     const create = createImageBitmap;
     let last = performance.now();
     window.createImageBitmap = (pixels) => ((last = performance.now()), create(pixels));
