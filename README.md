@@ -216,6 +216,10 @@ and while a tile is being painted, the level above or open water stands in for i
   looking for repeated rows and columns. So is which tiles are painted and drawn, by comparing the
   example dive with a plain model at six depths.
 
+**The pictures come back by themselves after the browser's graphics restart.** A paused dive stays
+paused.
+- Only tested, by crashing Chromium's graphics process at each step of a visit.
+
 **Tiles are asked for ahead of where the view is gliding,** so that a slow device has them in time.
 - Only tested: painting is stopped just after a press, and the layer that first shows 40 ticks later
   has to be whole.

@@ -7,6 +7,7 @@ import ../rules/scale
 import ../rules/survey { Survey, Terrain }
 import ../rules/tally
 import ./game
+import ./graphics
 
 live level = game.session.dive().level()
 live score = game.session.dive().tally.score
@@ -125,6 +126,7 @@ fn plot(canvas: HTMLCanvasElement) {
   half_cell = F64(canvas.width) / F64(2 * survey.cells_across)
   loop {
     latest: Survey = game.session.dive().survey
+    wipes = graphics.wipes
     pen.clear_rect(0, 0, canvas.width, canvas.height)
     for i, cell in survey.cells {
       (x, y) = (cell.x + survey.cells_across, cell.y + survey.cells_across)
@@ -134,6 +136,6 @@ fn plot(canvas: HTMLCanvasElement) {
       pen.fill()
     }
 
-    await until game.session.dive().survey != latest
+    await until game.session.dive().survey != latest or graphics.wipes != wipes
   }
 }

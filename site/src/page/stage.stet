@@ -5,6 +5,7 @@ import ../picture/tiles
 import ../rules/camera { Camera }
 import ./atlas
 import ./game { Phase }
+import ./graphics
 import ./instruments
 import ./pinch
 import ./sea
@@ -27,7 +28,7 @@ pub view Stage() {
 }
 
 // All that a frame depends on. While it stays the same, nothing is drawn.
-data Scene { lens: Lens, rival: Lens?, phase: Phase, revision: Int }
+data Scene { lens: Lens, rival: Lens?, phase: Phase, revision: Int, wipes: Int }
 
 // All that the choice of tiles depends on.
 data Outlook { screen: Screen, camera: Camera, is_moving: Bool }
@@ -54,7 +55,14 @@ fn animate(canvas: HTMLCanvasElement) {
     progress = game.session.progress()
     lens = Lens(screen, camera, progress: progress)
     rival = game.race.rival_camera().map(other => Lens(screen, other, progress: progress))
-    scene = Scene { lens, rival, phase: game.phase, revision: atlas.revision }
+    scene = Scene {
+      lens,
+      rival,
+      phase: game.phase,
+      revision: atlas.revision,
+      wipes: graphics.wipes,
+    }
+
     if drawn != scene { draw(pen, scene) }
     drawn = scene
   }

@@ -6,6 +6,7 @@ import ../rules/plane { View }
 import ../rules/scale
 import ./atlas
 import ./game
+import ./graphics
 
 pub view Strip() {
   <ul class="strip" aria-label="Postcards">
@@ -40,8 +41,12 @@ fn develop(canvas: HTMLCanvasElement, view: View) {
   @pictures.retain((shown, _) => game.cards.any(card => card.view == shown))
   painting = await atlas.paint(Patch.postcard(view))
   picture = await atlas.to_image(painting.rgba, painting.width)
-  pen.draw_image(picture, 0, 0)
   @pictures[view] = picture
+  loop {
+    wipes = graphics.wipes
+    pen.draw_image(picture, 0, 0)
+    await until graphics.wipes != wipes
+  }
 }
 
 const margin = 30
