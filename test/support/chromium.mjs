@@ -10,7 +10,7 @@ import { extname, join } from "node:path";
 import { setTimeout as sleep } from "node:timers/promises";
 
 const { SITE, SKIP_FILE, CHROME, CHROME_PATH } = process.env;
-const folder = "/games/shore/";
+let folder = "/games/shore/";
 const types = {
   ".css": "text/css",
   ".html": "text/html",
@@ -29,8 +29,13 @@ export function withhold(pattern) {
   withheld = pattern;
 }
 
+export function serveFrom(path) {
+  folder = path;
+}
+
 const server = createServer((request, response) => {
-  const path = new URL(request.url, home).pathname;
+  // Like many servers, this one takes a run of slashes as one.
+  const path = request.url.split("?")[0].replace(/\/+/g, "/");
   if (withheld?.test(path)) return response.writeHead(503).end();
   try {
     assert(path.startsWith(folder));
@@ -172,11 +177,15 @@ async function openTab() {
   await send("Page.setDownloadBehavior", { behavior: "deny" });
 }
 
-// Opens the page with a clock that stands still, except that `runFrames` gives some of the browser's
-// real frames a length. It returns between two frames, as a person's press would come.
 export async function openWithSteppedClock() {
   await send("Page.navigate", { url: home });
   await until(() => document.querySelector("#pasted") !== null);
+  await stepTheClock();
+}
+
+// Makes the page's clock stand still, except that `runFrames` gives some of the browser's real frames
+// a length. That returns between two frames, as a person's press would come.
+export async function stepTheClock() {
   await run(async () => {
     const request = requestAnimationFrame;
     let [real, now, lengths] = [0, performance.now(), []];
