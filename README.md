@@ -170,6 +170,10 @@ split by spaces and surrounded by words may be refused.
 - Proved: that order, for any text.
 - Only tested: taking the code out of a link, closing its spaces, and which characters end a run.
 
+**A friend's code leaves the address when your own dive starts.** The site and the path stay as they
+were, doubled slashes included, and Copy link uses them too.
+- Only tested, at the top of a site and in a folder.
+
 ### Races
 
 **The rival's score is what its own replay shows.**

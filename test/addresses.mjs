@@ -30,4 +30,5 @@ async function raceFrom(page, folder) {
 await runCases(
   () => raceFrom("//", "/"),
   () => raceFrom("//games/shore/", "/games/shore/"),
+  () => raceFrom("///games//shore/index.html", "/games/shore/"),
 );

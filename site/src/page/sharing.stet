@@ -76,7 +76,12 @@ task follow_link {
 
   // A friend's code shouldn't stay in the address during a dive of the player's own.
   await until game.phase is :diving | :paused and not game.session.is_replay()
-  window.history.replace_state(window.history.state, "", window.location.pathname)
+
+  // The path alone won't do, since one that starts with two slashes would be read as a host.
+  address = URL(document.url)
+  address.search = ""
+  address.hash = ""
+  window.history.replace_state(window.history.state, "", address)
 }
 
 pub view ReplayForm() {
