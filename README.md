@@ -77,6 +77,14 @@ to end a lost dive while it still has a score.
   copy of the rival's code in a message can still play. If the rival is empty, damaged, another
   edition's or from another site, the dive plays alone, and a notice says why for ten seconds.
 
+## Limits
+
+- Paste one link at a time. With two, one's dive can meet the other's rival.
+- A race's link that an app has escaped keeps its rival only if it's opened, and not if it's pasted.
+- In a very small window, the hint or a gauge can cover the pointer.
+- A dive needs a real tap, click or key, and a browser that can run the painter, which is Wasm in a
+  worker.
+
 ## The rules that it keeps
 
 Under each rule is what's proved, and what's only tested. Three gaps are common to them all:
@@ -233,7 +241,8 @@ paused.
 `test/built-site.mjs` plays the built site from a subfolder with real workers and frames. It checks
 the link, the saved postcards, muting, where a press lands, a refused copy, a race and its link,
 that tiles are painted ahead and old ones freed, and what the page does when the picture can't be
-loaded.
+loaded. The other scripts in `test/` pinch it, force its colors, restart the browser's graphics under
+it, and open it at odd addresses.
 
 Nothing checks how soft the picture gets on a slow device, since a page test's tiles are painted at
 once. The choice of notes is tested, but nobody has listened to them.
