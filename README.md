@@ -84,6 +84,7 @@ to end a lost dive while it still has a score.
 - In a very small window, the hint or a gauge can cover the pointer.
 - A dive needs a real tap, click or key, and a browser that can run the painter, which is Wasm in a
   worker.
+- The page doesn't start at an address with `user:password@` in it.
 
 ## The rules that it keeps
 
