@@ -25,6 +25,24 @@ pub fn racing(code: Str, has_touch: Bool = false) -> BrowserTab {
   tab
 }
 
+// Lets the dive run for this long, and then ends it from the pause menu.
+pub fn surface(tab: BrowserTab, after: Duration = 0s) {
+  wait(after)
+  tab.click("Pause")
+  tab.click("Surface now")
+}
+
+// A race's results have to wait for the rest of the rival's dive.
+pub fn surface_from_race(tab: BrowserTab, after: Duration = 0s) {
+  surface(tab, after: after)
+  wait(1s)
+}
+
+pub fn skip_to_end(tab: BrowserTab) {
+  tab.click("Skip to the end")
+  wait(1s)
+}
+
 // Returns the player's score, whose lead it is, the lead, what's said of the rival and its score.
 pub fn standings(tab: BrowserTab) -> Text { text_of(tab, "#score, .race .gauge > *") }
 
