@@ -16,16 +16,16 @@ view Page() {
     <div class="stage">
       <Stage/>
       if game.phase == :diving { <Controls/> }
-      if game.phase is not :choosing | :over { <Hud/> }
+      if game.is_under_way { <Hud/> }
     </div>
     match game.phase {
       :choosing => <Title/>
-      :over => {
-        <Results/>
-        <Strip/>
+      :over(outcome, album) => {
+        <Results outcome={outcome} cards={album.cards}/>
+        <Strip album={album}/>
       }
       :paused => <PauseMenu/>
-      :diving | :skipping | :ending | :judging => {}
+      :diving | :skipping | :ending(_) | :judging(_) => {}
     }
     <ToastList/>
   </main>

@@ -15,24 +15,40 @@ import ./atlas
 import ./bests
 import ./pinch
 
+// How a dive that has ended stands. It has a finish just if it was a race.
+pub data Outcome { is_new_best: Bool, finish: Finish? }
+
+// A dive's postcards, and which of them is on the stage.
+pub data Album { cards: List<Sight>, shown: Int }
+
 // While a dive is ending, its last view is held for a moment. That soaks up the frantic last taps,
 // which would otherwise land on the buttons of the results. While a race is being judged, the rest
 // of the rival's dive is worked out.
-pub type Phase = choosing | diving | paused | skipping | ending | judging | over
+pub type Phase =
+  | choosing
+  | diving
+  | paused
+  | skipping
+  | ending(outcome: Outcome)
+  | judging(outcome: Outcome)
+  | over(outcome: Outcome, album: Album)
 
-pub var phase = Phase.choosing
+// The rival that Race again takes.
+type Rematch = same_rival | latest_best
 
-// While a site is being chosen, this is the dive that's about to begin there.
-pub var race = Race(Session.play(:island))
+// All that's known about one dive or replay. The next replaces it whole, so nothing is left over.
+data Round { race: Race, phase: Phase, rematch: Rematch = :same_rival }
 
+// While a site is being chosen, this has the dive that's about to begin there.
+var round = Round { race: Race(Session.play(:island)), phase: :choosing }
+
+pub live phase = @round.phase
+pub live race = @round.race
 pub live session = @race.own
 pub live site = @session.playthrough.site
 
-pub var cards = List<Sight>()
-pub var shown_card = 0
-pub var is_new_best = false
-pub var finish: Finish? = none
-var is_racing_best = false
+// This holds from a dive's first tick until its results are shown.
+pub live is_under_way = @phase is not :choosing | :over(_, _)
 
 live saved_direction = storage.slot("pointer", Direction.clockwise, from_text: direction_in)
 
@@ -48,37 +64,39 @@ pub fn choose_direction(direction: Direction) { @saved_direction.set(direction) 
 
 // Once a dive is over, the stage shows one of its postcards.
 pub fn camera() -> Camera {
-  if @phase == :over { Camera(@cards[@shown_card].view) } else { @session.dive().camera }
+  match @phase {
+    :over(_, album) => Camera(album.cards[album.shown].view)
+    else => @session.dive().camera
+  }
 }
 
-pub fn show_card(index: Int) { @shown_card = index }
+pub fn show_card(index: Int) {
+  if edit @round.phase is :over(_, album) { album.shown = index }
+}
 
 pub fn choose(site: Site) {
-  @race = Race(Session.play(site))
-  @phase = :choosing
+  @round = Round { race: Race(Session.play(site)), phase: :choosing }
 }
 
 pub fn start() {
-  @race = Race(Session.play(@site, direction: @chosen_direction))
-  @phase = :diving
+  @round = Round { race: Race(Session.play(@site, direction: @chosen_direction)), phase: :diving }
 }
 
-fn start_race(rival: Recording, is_best: Bool) {
-  @race = Race(Session.play(rival.site, direction: @chosen_direction), rival: rival)
-  @is_racing_best = is_best
-  @phase = :diving
+fn start_race(rival: Recording, rematch: Rematch) {
+  own = Session.play(rival.site, direction: @chosen_direction)
+  @round = Round { race: Race(own, rival: rival), phase: :diving, rematch }
 }
 
 pub fn race_the_replay() {
-  if @session.script() is some(script) { start_race(script, false) }
+  if @session.script() is some(script) { start_race(script, :same_rival) }
 }
 
 // This fails if the saved code can't be read.
-pub fn race_best(best: Entry) { start_race(replay_code.read(best.code), true) }
+pub fn race_best(best: Entry) { start_race(replay_code.read(best.code), :latest_best) }
 
 pub fn race_again() {
   // If another tab has cleared or spoiled the best meanwhile, the rival stays the same.
-  if @is_racing_best and bests.at(@site) is some(best) {
+  if @round.rematch == :latest_best and bests.at(@site) is some(best) {
     race_best(best) catch _ { race_same_rival() }
   } else {
     race_same_rival()
@@ -86,20 +104,19 @@ pub fn race_again() {
 }
 
 fn race_same_rival() {
-  if @race.rival_script() is some(script) { start_race(script, @is_racing_best) }
+  if @race.rival_script() is some(script) { start_race(script, @round.rematch) }
 }
 
 pub fn watch(recording: Recording, rival: Recording?) {
-  @race = Race(Session.replay(recording), rival: rival)
-  @phase = :diving
+  @round = Round { race: Race(Session.replay(recording), rival: rival), phase: :diving }
 }
 
 pub fn press() {
-  if @phase == :diving { @race.press() }
+  if @phase == :diving { @round.race.press() }
 }
 
 pub fn pause() {
-  if @phase == :diving { @phase = :paused }
+  if @phase == :diving { @round.phase = :paused }
 }
 
 // A replay isn't steered, so whoever is watching it may zoom in.
@@ -109,61 +126,58 @@ pub live is_cropped = pinch.closeup is not none and not @session.is_replay()
 pub live must_wait = atlas.is_stalled or @is_cropped
 
 pub fn resume() {
-  if @phase == :paused and not @must_wait { @phase = :diving }
+  if @phase == :paused and not @must_wait { @round.phase = :diving }
 }
 
 pub fn surface() {
-  @race.surface()
-  log_dive()
-  wind_up()
+  @round.race.surface()
+  wind_up(log_dive())
 }
 
-pub fn skip() { @phase = :skipping }
+pub fn skip() { @round.phase = :skipping }
 
 // The rest of a long replay takes a second or two to work out, so a worker does it if there is one.
 task skip_to_end {
   run while @phase == :skipping
 
   replay = @race
-  @race = (await worker.run(() => finished(replay))) else finished(replay)
-  log_dive()
-  wind_up()
+  @round.race = (await worker.run(() => skipped(replay))) else skipped(replay)
+  wind_up(log_dive())
 }
 
-fn finished(take replay: Race) -> Race {
+fn skipped(take replay: Race) -> Race {
   var rest = replay
   rest.skip_to_end()
   rest
 }
 
 // This is done the moment that a dive ends, since the player may not stay for the results.
-fn log_dive() {
-  @is_new_best = not @session.is_replay() and bests.record(@session.playthrough)
+fn log_dive() -> Outcome {
+  is_new_best = not @session.is_replay() and bests.record(@session.playthrough)
+  Outcome { is_new_best, finish: @race.finish() }
 }
 
-fn wind_up() {
-  @finish = @race.finish()
-  if is_undecided() { @phase = :judging } else { show_results() }
+// Goes on to the results, unless there's a race whose winner isn't known yet.
+fn wind_up(take outcome: Outcome) {
+  if outcome.finish is some(finish) and finish.margin() is none {
+    @round.phase = :judging(outcome)
+  } else {
+    cards = postcards.choose(@session.dive().sights)
+    @round.phase = :over(outcome, Album { cards, shown: cards.size - 1 })
+  }
 }
-
-fn is_undecided() -> Bool { @finish is some(finish) and finish.margin() is none }
 
 // This needs no worker, so that Surface now never waits on one that's busy or won't load.
 task judge {
-  run while @phase == :judging
+  run while @phase is :judging(_)
 
-  while is_undecided() {
+  loop {
     await sleep(1ms)
-    if edit @finish is some(finish) { finish.play_on() }
+    :judging(Outcome { is_new_best, finish: some(so_far) }) = @phase else return
+    var finish = so_far
+    finish.play_on()
+    wind_up(Outcome { is_new_best, finish })
   }
-
-  show_results()
-}
-
-fn show_results() {
-  @cards = postcards.choose(@session.dive().sights)
-  @shown_card = @cards.size - 1
-  @phase = :over
 }
 
 // The stage calls this just before it draws each frame. A loop of the game's own might get its
@@ -171,10 +185,7 @@ fn show_results() {
 pub fn advance(elapsed_ms: F64) {
   if @phase != :diving or @must_wait { return }
   run_ticks(elapsed_ms)
-  if @session.is_over() {
-    log_dive()
-    @phase = :ending
-  }
+  if @session.is_over() { @round.phase = :ending(log_dive()) }
 }
 
 fn run_ticks(elapsed_ms: F64) {
@@ -184,14 +195,14 @@ fn run_ticks(elapsed_ms: F64) {
   // No tick of the player's own dive runs while a pinch has left part of the window off the screen.
   proved require pinch.closeup is none or @race.own.is_replay()
 
-  @race.advance(elapsed_ms)
+  @round.race.advance(elapsed_ms)
 }
 
 task linger {
-  run while @phase == :ending
+  run while @phase is :ending(_)
 
   await sleep(1200ms)
-  wind_up()
+  if @phase is :ending(outcome) { wind_up(outcome) }
 }
 
 task pause_when_away {

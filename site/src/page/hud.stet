@@ -59,7 +59,7 @@ const replay_label = "Replay"
 
 live advice = if game.phase == :skipping {
   "Skipping to the end…"
-} else if game.phase == :judging {
+} else if game.phase is :judging(_) {
   "Playing out the rival's dive…"
 } else if game.session.is_replay() {
   replay_label

@@ -1,11 +1,12 @@
 // The last screen: how the dive ended, and what it came to.
 import icons { Icon }
-import ../rules/dive { Ending }
+import ../rules/dive { Ending, Sight }
 import ../rules/plane
+import ../rules/race { Finish }
 import ../rules/scale
 import ./bests
 import ./chart { Chart }
-import ./game
+import ./game { Outcome }
 import ./more_below { MoreBelow }
 import ./sharing { ShareCode }
 import ./strip
@@ -25,7 +26,7 @@ table story(ending: Ending?) -> Str {
   none               => "The dive ended early, with air to spare."
 }
 
-pub view Results() {
+pub view Results(outcome: Outcome, cards: [Sight]) {
   dive = game.session.dive()
   seconds = (dive.depth() - game.site.depth) / plane.ticks_per_second
   is_counterclockwise = dive.camera.direction == :counterclockwise
@@ -44,8 +45,8 @@ pub view Results() {
     <dl class="figures">
       <div class="score">
         <dt class="caption">"Score"</dt><dd>{dive.tally.score.with_commas()}</dd>
-        <Standing/>
-        <Verdict/>
+        <Standing is_new_best={outcome.is_new_best}/>
+        if outcome.finish is some(finish) { <Verdict finish={finish}/> }
       </div>
       <div><dt class="caption">"Zoom"</dt><dd>{scale.magnification(dive.depth())}</dd></div>
       <div><dt class="caption">"Time"</dt><dd>"{seconds} s"</dd></div>
@@ -56,28 +57,31 @@ pub view Results() {
         "If the whole set were the Earth, the last view would hold {scale.likeness(dive.level())}."
       </p>
     }
-    <ShareCode/>
+    <ShareCode
+      recording={game.session.playthrough.recording()}
+      rival={outcome.finish?.rival.script()}
+    />
     <div class="buttons">
       if game.session.is_replay() {
         <button class="primary large" on.click={game.race_the_replay()}>"Try to beat it"</button>
-      } else if game.finish is not none {
+      } else if outcome.finish is not none {
         <button class="primary large" on.click={game.race_again()}>"Race again"</button>
       } else {
         <button class="primary large" on.click={game.start()}>"Dive again"</button>
       }
-      <button disabled={not strip.is_developed} on.click={await strip.save()}>
+      <button disabled={not strip.is_developed(cards)} on.click={await strip.save(cards)}>
         <Icon name={icons.download}/>
         "Save postcards"
       </button>
       <button on.click={game.choose(game.site)}><Icon name={icons.map}/>"Dive sites"</button>
     </div>
-    if game.finish is some(finish) { <Chart finish={finish}/> }
+    if outcome.finish is some(finish) { <Chart finish={finish}/> }
     <MoreBelow/>
   </section>
 }
 
-view Standing() {
-  if game.is_new_best {
+view Standing(is_new_best: Bool) {
+  if is_new_best {
     <dd class="standing new">"New best"</dd>
   } else if bests.at(game.site) is some(best) {
     <dd class="standing">"Your best is {best.score.with_commas()}"</dd>
@@ -90,8 +94,7 @@ table verdict_on(margin: Int) -> Text {
   else => "Lost by {margin.abs().with_commas()}"
 }
 
-view Verdict() {
-  finish = game.finish else return
+view Verdict(finish: Finish) {
   margin = finish.margin() else return
 
   <dd class="verdict">

@@ -119,21 +119,20 @@ pub view ReplayForm() {
   </form>
 }
 
-pub view ShareCode() {
-  live recording = game.session.playthrough.recording()
-  live code = replay_code.write(@recording)
+pub view ShareCode(recording: Recording, rival: Recording?) {
+  live code = replay_code.write(recording)
 
   <div class="share">
     <span class="caption">"Replay code"</span>
     <code id="code">{@code}</code>
     <div class="line">
-      <button on.click={await copy_text(link_to(@recording), "Link")}>
+      <button on.click={await copy_text(link_to(recording, rival), "Link")}>
         <Icon name={icons.link}/>"Copy link"
       </button>
       <button on.click={await copy_text(@code, "Code")}>
         <Icon name={icons.clipboard}/>"Copy code"
       </button>
-      <button on.click={game.watch(@recording, game.race.rival_script())}>
+      <button on.click={game.watch(recording, rival)}>
         <Icon name={icons.play}/>
         "Replay"
       </button>
@@ -141,8 +140,8 @@ pub view ShareCode() {
   </div>
 }
 
-fn link_to(recording: Recording) -> Text {
-  query = link.query_for(recording, game.race.rival_script())
+fn link_to(recording: Recording, rival: Recording?) -> Text {
+  query = link.query_for(recording, rival)
   "{window.location.origin}{window.location.pathname}{query}"
 }
 

@@ -71,7 +71,7 @@ task play_presses {
 }
 
 task play_ending {
-  run while game.phase == :ending
+  run while game.phase is :ending(_)
 
   pitches = if game.session.dive().tally.air > 0 { [3, 10, 15, 19] } else { [7, 3, 0, -5] }
   for i, pitch in pitches {

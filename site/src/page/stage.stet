@@ -4,7 +4,7 @@ import ../picture/lens { Lens, Screen }
 import ../picture/tiles
 import ../rules/camera { Camera }
 import ./atlas
-import ./game { Phase }
+import ./game
 import ./graphics
 import ./instruments
 import ./pinch
@@ -28,7 +28,14 @@ pub view Stage() {
 }
 
 // All that a frame depends on. While it stays the same, nothing is drawn.
-data Scene { lens: Lens, rival: Lens?, phase: Phase, revision: Int, wipes: Int }
+data Scene {
+  camera: Camera,
+  lens: Lens,
+  rival: Lens?,
+  has_instruments: Bool,
+  revision: Int,
+  wipes: Int,
+}
 
 // All that the choice of tiles depends on.
 data Outlook { screen: Screen, camera: Camera, is_moving: Bool }
@@ -56,9 +63,10 @@ fn animate(canvas: HTMLCanvasElement) {
     lens = Lens(screen, camera, progress: progress)
     rival = game.race.rival_camera().map(other => Lens(screen, other, progress: progress))
     scene = Scene {
+      camera,
       lens,
       rival,
-      phase: game.phase,
+      has_instruments: game.is_under_way,
       revision: atlas.revision,
       wipes: graphics.wipes,
     }
@@ -70,7 +78,7 @@ fn animate(canvas: HTMLCanvasElement) {
 
 fn draw(pen: CanvasRenderingContext2D, scene: Scene) {
   sea.draw(pen, scene.lens)
-  if scene.phase is not :choosing | :over {
+  if scene.has_instruments {
     instruments.draw(pen, scene.lens, game.session.dive(), scene.rival)
   }
 }

@@ -5,19 +5,19 @@ import ../rules/dive { Sight }
 import ../rules/plane { View }
 import ../rules/scale
 import ./atlas
-import ./game
+import ./game { Album }
 import ./graphics
 
-pub view Strip() {
+pub view Strip(album: Album) {
   <ul class="strip" aria-label="Postcards">
-    for i, card in game.cards key card.view.depth {
+    for i, card in album.cards key card.view.depth {
       <li>
-        <button class="plain" aria-pressed={game.shown_card == i} on.click={game.show_card(i)}>
+        <button class="plain" aria-pressed={album.shown == i} on.click={game.show_card(i)}>
           <canvas
             width={patch.card_width}
             height={patch.card_height}
             aria-hidden="true"
-            on.mount={await develop(element, card.view)}
+            on.mount={await develop(element, card.view, album.cards)}
           ></canvas>
           <strong>{zoom_of(card)}</strong>
           <small>{caption_of(card)}</small>
@@ -34,11 +34,11 @@ fn caption_of(card: Sight) -> Text { "Size of {scale.likeness(plane.level_at(car
 // These are the cards' pictures that are ready, by the view that each shows.
 var pictures = Map<View, ImageBitmap>()
 
-pub live is_developed = game.cards.all(card => @pictures.has(card.view))
+pub fn is_developed(cards: [Sight]) -> Bool { cards.all(card => @pictures.has(card.view)) }
 
-fn develop(canvas: HTMLCanvasElement, view: View) {
+fn develop(canvas: HTMLCanvasElement, view: View, cards: [Sight]) {
   pen = canvas.get_context("2d") else return
-  @pictures.retain((shown, _) => game.cards.any(card => card.view == shown))
+  @pictures.retain((shown, _) => cards.any(card => card.view == shown))
   painting = await atlas.paint(Patch.postcard(view))
   picture = await atlas.to_image(painting.rgba, painting.width)
   @pictures[view] = picture
@@ -54,15 +54,15 @@ const caption_height = 90
 const footer_height = 70
 
 // Downloads the whole strip as one picture.
-pub fn save() {
-  width = margin + game.cards.size * (patch.card_width + margin)
+pub fn save(cards: [Sight]) {
+  width = margin + cards.size * (patch.card_width + margin)
   height = margin + patch.card_height + caption_height + footer_height
   sheet = OffscreenCanvas(width, height)
   pen = sheet.get_context("2d") else return
   pen.fill_style = "#fbf5e6"
   pen.fill_rect(0, 0, width, height)
   pen.fill_style = "#14233a"
-  for i, card in game.cards {
+  for i, card in cards {
     left = margin + i * (patch.card_width + margin)
     if @pictures.get(card.view) is some(picture) { pen.draw_image(picture, left, margin) }
     pen.font = "bold 34px Georgia, serif"
