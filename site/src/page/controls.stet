@@ -97,6 +97,6 @@ pub view PauseMenu() {
     if atlas.is_stalled {
       <p role="alert">"The picture couldn't be loaded, so the dive has to wait. Still trying…"</p>
     }
-    if game.is_cropped { <PinchNotice/> }
+    if game.waits_for_pinch { <PinchNotice/> }
   </dialog.AlertDialog>
 }

@@ -120,10 +120,10 @@ pub fn pause() {
 }
 
 // A replay isn't steered, so whoever is watching it may zoom in.
-pub live is_cropped = pinch.closeup is not none and not @session.is_replay()
+pub live waits_for_pinch = pinch.current is not none and not @session.is_replay()
 
 // A dive can't run while its player couldn't see what they're doing.
-pub live must_wait = atlas.is_stalled or @is_cropped
+pub live must_wait = atlas.is_stalled or @waits_for_pinch
 
 pub fn resume() {
   if @phase == :paused and not @must_wait { @round.phase = :diving }
@@ -193,7 +193,7 @@ fn run_ticks(elapsed_ms: F64) {
   proved require not atlas.is_stalled
 
   // No tick of the player's own dive runs while a pinch has left part of the window off the screen.
-  proved require pinch.closeup is none or @race.own.is_replay()
+  proved require pinch.current is none or @race.own.is_replay()
 
   @round.race.advance(elapsed_ms)
 }
@@ -212,7 +212,7 @@ task pause_when_away {
   pause()
 }
 
-task pause_when_blind {
+task pause_when_it_must_wait {
   run while @phase == :diving and @must_wait
 
   pause()

@@ -2,10 +2,10 @@
 import browser
 
 // Where that part starts, and how much of the window's width it has, from 0 to 1.
-pub data Closeup { left: F64, top: F64, share: F64 }
+pub data Pinch { left: F64, top: F64, share: F64 }
 
 // This is none while the whole window is on screen.
-pub var closeup: Closeup? = none
+pub var current: Pinch? = none
 
 // This goes by the width, since a keyboard changes the height, and a phone that's asked for the
 // desktop site has a scale of less than 1 even when it's zoomed in.
@@ -14,16 +14,16 @@ pub fn measure() {
   whole = F64(document.document_element.client_width)
 
   // The window's width is rounded to a whole pixel.
-  @closeup = if shown.width > whole - 1.0 {
+  @current = if shown.width > whole - 1.0 {
     none
   } else {
-    Closeup { left: shown.offset_left, top: shown.offset_top, share: shown.width / whole }
+    Pinch { left: shown.offset_left, top: shown.offset_top, share: shown.width / whole }
   }
 }
 
 // The rest of the pause menu may be off the screen, so this follows the pinch, and keeps its size.
 pub view PinchNotice() {
-  Closeup { left, top, share } = @closeup else return
+  Pinch { left, top, share } = @current else return
 
   <p class="pinch-notice" role="alert" style.translate="{left}px {top}px" style.scale={share}>
     "The zoom hides part of the dive, so it has to wait. Pinch out, and then carry on."
