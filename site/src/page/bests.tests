@@ -49,7 +49,7 @@ fn drifting_in_the_valley() -> BrowserTab {
 }
 
 fn score_for_drifting() -> Int {
-  var session = Session.play(:seahorses)
+  var session = Session.play(:seahorses, :clockwise)
   session.skip_to_end()
   session.dive().tally.score
 }
@@ -100,7 +100,9 @@ test "each site keeps its own best, and its link plays that dive" {
 }
 
 test "a friend's dive doesn't become the player's best" {
-  tab = open_game("/?dive={replay_code.write(Recording { site: :island, presses: [], end: 80 })}")
+  tab = open_game(
+    "/?dive={replay_code.write(Recording { site: :island, direction: :clockwise, presses: [], end: 80 })}"
+  )
   wait(3s)
   expect text_of(tab, ".score dd") == "60"
   tab.click("Dive sites")

@@ -48,6 +48,9 @@ test "the chart has room for a score that rose and then fell" {
 }
 
 test "two dives that end where they began still have a chart" {
-  tab = surfaced(replay_code.write(Recording { site: :island, presses: [], end: 50 }), 0s)
+  tab = surfaced(
+    replay_code.write(Recording { site: :island, direction: :clockwise, presses: [], end: 50 }),
+    0s,
+  )
   expect (line_of(tab, "own") + line_of(tab, "rival")).all(point => point == "0.0,110.0")
 }

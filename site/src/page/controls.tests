@@ -218,7 +218,7 @@ test "going to another window pauses the dive, each time, and no tick passes mea
 }
 
 test "a replay pauses too, when it's hidden or its window is left" {
-  script = Recording { site: :island, presses: [], end: 100 }
+  script = Recording { site: :island, direction: :clockwise, presses: [], end: 100 }
   tab = open_game("/?dive={replay_code.write(script)}")
   wait(500ms)
   expect not tab.is_visible("Paused")

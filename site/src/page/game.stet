@@ -1,8 +1,6 @@
 // The state of the game, and all that the player can do to it.
-import json
-import storage
 import worker
-import ../rules/camera { Camera, Direction }
+import ../rules/camera { Camera }
 import ../rules/dive { Sight }
 import ../rules/logbook { Entry }
 import ../rules/postcards
@@ -14,6 +12,7 @@ import ../rules/sites { Site }
 import ./atlas
 import ./bests
 import ./pinch
+import ./pointer
 
 // How a dive that has ended stands. It has a finish just if it was a race.
 pub data Outcome { is_new_best: Bool, finish: Finish? }
@@ -39,8 +38,8 @@ type Rematch = same_rival | latest_best
 // All that's known about one dive or replay. The next replaces it whole, so nothing is left over.
 data Round { race: Race, phase: Phase, rematch: Rematch = :same_rival }
 
-// While a site is being chosen, this has the dive that's about to begin there.
-var round = Round { race: Race(Session.play(:island)), phase: :choosing }
+// While a site is being chosen, this has a dive there that never runs, for the stage to show.
+var round = Round { race: Race(own_dive(:island)), phase: :choosing }
 
 pub live phase = @round.phase
 pub live race = @round.race
@@ -50,24 +49,14 @@ pub live site = @session.playthrough.site
 // This holds from a dive's first tick until its results are shown.
 pub live is_under_way = @phase is not :choosing | :over(_, _)
 
-live saved_direction = storage.slot("pointer", Direction.clockwise, from_text: direction_in)
-
-// Without this, a slot would keep its last value if it were spoiled while the page is open.
-fn direction_in(saved: Str) -> Direction? {
-  json.try_decode<Direction>(saved) else Direction.clockwise
-}
-
-// A dive takes this as it starts, so another tab can't turn round one that's under way.
-pub live chosen_direction = @saved_direction.value
-
-pub fn choose_direction(direction: Direction) { @saved_direction.set(direction) }
+// A dive takes the choice as it starts, so another tab can't turn round one that's under way.
+fn own_dive(site: Site) -> Session { Session.play(site, pointer.choice) }
 
 // Once a dive is over, the stage shows one of its postcards.
 pub fn camera() -> Camera {
-  match @phase {
-    :over(_, album) => Camera(album.cards[album.shown].view)
-    else => @session.dive().camera
-  }
+  latest = @session.dive().camera
+  :over(_, album) = @phase else return latest
+  Camera(album.cards[album.shown].view, latest.direction)
 }
 
 pub fn show_card(index: Int) {
@@ -75,16 +64,15 @@ pub fn show_card(index: Int) {
 }
 
 pub fn choose(site: Site) {
-  @round = Round { race: Race(Session.play(site)), phase: :choosing }
+  @round = Round { race: Race(own_dive(site)), phase: :choosing }
 }
 
 pub fn start() {
-  @round = Round { race: Race(Session.play(@site, direction: @chosen_direction)), phase: :diving }
+  @round = Round { race: Race(own_dive(@site)), phase: :diving }
 }
 
 fn start_race(rival: Recording, rematch: Rematch) {
-  own = Session.play(rival.site, direction: @chosen_direction)
-  @round = Round { race: Race(own, rival: rival), phase: :diving, rematch }
+  @round = Round { race: Race(own_dive(rival.site), rival: rival), phase: :diving, rematch }
 }
 
 pub fn race_the_replay() {

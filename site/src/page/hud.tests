@@ -5,7 +5,7 @@ import ../rules/dive { Dive }
 with test_tabs
 
 fn drifted(ticks: Int) -> Dive {
-  var dive = Dive(:island)
+  var dive = Dive(:island, :clockwise)
   for _ in 0..ticks { dive = dive.after_tick(false) }
   dive
 }

@@ -28,7 +28,7 @@ fn is_marked(tab: BrowserTab, right: F64, down: F64) -> List<Bool> {
 // A plain model of where the code's view is, from that of a dive that has had no press.
 fn place_of(code: Str, depth: Int) -> (F64, F64) {
   script = replay_code.read(code)
-  var dive = Dive(script.site, direction: script.direction)
+  var dive = Dive(script.site, script.direction)
   for tick in script.site.depth..min(depth, script.end) {
     dive = dive.after_tick(script.presses.has(tick))
   }

@@ -10,7 +10,7 @@ import ../rules/session { Session }
 with test_tabs
 
 fn drifted_from_the_valley() -> Session {
-  var session = Session.play(:seahorses)
+  var session = Session.play(:seahorses, :clockwise)
   session.skip_to_end()
   session
 }
@@ -176,7 +176,13 @@ test "in any window, the results begin with what matters most, and it's plain if
   set_time_limit(180s)
 
   // Between them, these have a very long code, the longest heading and a six-figure score.
-  frantic = Recording { site: :island, presses: List.filled_by(2950, i => 50 + i), end: 3000 }
+  frantic = Recording {
+    site: :island,
+    direction: :clockwise,
+    presses: List.filled_by(2950, i => 50 + i),
+    end: 3000,
+  }
+
   code = each(replay_code.write(frantic), "HN106I00", replay_code.example)
 
   // A touch screen has larger buttons.

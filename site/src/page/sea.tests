@@ -103,6 +103,7 @@ test "the stage has the screen's own pixels, up to two to a point and 1,300 on i
 // no murk comes inside the circle.
 const dense_dive = Recording {
   site: :seahorses,
+  direction: :clockwise,
   presses: [
     602, 659, 728, 788, 792, 871, 892, 940, 955, 1011, 1048, 1057, 1128, 1132, 1184, 1190, 1203,
     1223, 1264,
@@ -120,7 +121,7 @@ fn pause_dense_dive(frames: Int) -> (BrowserTab, View) {
   tab.press("p")
   tab.resize(300, 300)
   wait(1s)
-  var camera = Camera(dense_dive.site.first_view())
+  var camera = Camera(dense_dive.site.first_view(), dense_dive.direction)
   for _ in 0..6 * frames {
     camera = camera.after_tick(dense_dive.presses.has(camera.view.depth))
   }

@@ -6,7 +6,12 @@ import ../rules/recording { Recording }
 
 with test_tabs
 
-const short_code = replay_code.write(Recording { site: :lightning, presses: [340, 361], end: 400 })
+const short_code = replay_code.write(Recording {
+  site: :lightning,
+  direction: :clockwise,
+  presses: [340, 361],
+  end: 400,
+})
 
 fn outcome(tab: BrowserTab) -> Text { text_of(tab, "h1, dd:not(.standing), code, .strip strong") }
 

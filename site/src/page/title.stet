@@ -6,6 +6,7 @@ import ../rules/sites { Site }
 import ./bests
 import ./game
 import ./more_below { MoreBelow }
+import ./pointer
 import ./sharing { ReplayForm }
 
 pub view Title() {
@@ -68,8 +69,8 @@ view DirectionChoice(direction: Direction) {
     <input
       type="radio"
       name="pointer"
-      checked={game.chosen_direction == direction}
-      on.change={game.choose_direction(direction)}
+      checked={pointer.choice == direction}
+      on.change={pointer.choose(direction)}
     />
     <strong>{direction.title}</strong>
   </label>

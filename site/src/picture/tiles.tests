@@ -4,7 +4,7 @@ import ../rules/replay_code
 const laptop = Screen { width: 1280, height: 800 }
 
 fn camera_at(x: Int, y: Int, depth: Depth) -> Camera {
-  Camera(View { center: Point { x, y }, depth })
+  Camera(View { center: Point { x, y }, depth }, :clockwise)
 }
 
 test "the scored circle is 368 pixels in radius on a laptop, at any depth" (depth: Depth) {
@@ -15,7 +15,7 @@ test "the scored circle is 368 pixels in radius on a laptop, at any depth" (dept
 }
 
 test "the visible tiles cover the screen, with none to spare" (center: Point, depth: Depth) {
-  lens = Lens(laptop, Camera(View { center, depth }))
+  lens = Lens(laptop, Camera(View { center, depth }, :clockwise))
   (tiles, side) = (visible(lens, lens.level()), side_at(lens.level()))
   (first, last) = (tiles[0], tiles[tiles.size - 1])
   expect lens.screen_x(first.column * side) <= 0.1
@@ -69,7 +69,7 @@ fn asks_for(jobs: [Job], camera: Camera, level: Level) -> Bool {
 
 test "just after a press, tiles are asked for two levels down, where the view is gliding" {
   script = replay_code.read("Kc11Ky0J9iAdBkCiCmE3EOFAFPGJGuH3ICIGJ6JCJPJjKO")
-  var camera = Camera(script.site.first_view())
+  var camera = Camera(script.site.first_view(), script.direction)
   while camera.view.depth < 1266 {
     camera = camera.after_tick(script.presses.has(camera.view.depth))
   }
@@ -82,7 +82,7 @@ test "after a press at any depth, both layers to come are asked for as each will
   center: Point,
   depth: Depth,
 ) {
-  camera = Camera(View { center, depth }).after_tick(true)
+  camera = Camera(View { center, depth }, :clockwise).after_tick(true)
   jobs = wish_list(laptop, camera, true)
   level = camera.view.depth / 75
 
@@ -102,7 +102,7 @@ test "every job can be painted, wherever the dive is" (
   depth: Depth,
   is_moving: Bool,
 ) {
-  for job in wish_list(laptop, Camera(View { center, depth }), is_moving) {
+  for job in wish_list(laptop, Camera(View { center, depth }, :clockwise), is_moving) {
     expect job.tile.patch(job.grade).across.pitch >= patch.finest_pitch
   }
 }

@@ -21,7 +21,7 @@ pub Direction is Json
 
 pub data Camera { view: View, target: Point, direction: Direction }
 
-pub fn Camera.new(view: View, direction: Direction = :clockwise) -> Camera {
+pub fn Camera.new(view: View, direction: Direction) -> Camera {
   Camera { view, target: view.center, direction }
 }
 

@@ -15,14 +15,14 @@ pub data Sight { view: View, shore: Percent, score: Score }
 
 pub data Dive { camera: Camera, survey: Survey, tally: Tally, sights: List<Sight> }
 
-pub fn Dive.new(site: Site, direction: Direction = :clockwise) -> Dive {
+pub fn Dive.new(site: Site, direction: Direction) -> Dive {
   claim result.tally == Tally { score: 0, air: 1000 } and result.depth() == site.depth
   claim result.camera.direction == direction
 
   view = site.first_view()
   survey = Survey.of(view)
   Dive {
-    camera: Camera(view, direction: direction),
+    camera: Camera(view, direction),
     survey,
     tally: Tally {},
     sights: [Sight { view, shore: survey.share(:shore), score: 0 }],

@@ -2,7 +2,10 @@ import ./plane { Point }
 
 // Returns a dive with full air that has got to this place.
 fn dive_at(x: Int, y: Int, depth: Int) -> Dive {
-  Dive { ..Dive(:island), camera: Camera(View { center: Point { x, y }, depth }) }
+  Dive {
+    ..Dive(:island, :clockwise),
+    camera: Camera(View { center: Point { x, y }, depth }, :clockwise),
+  }
 }
 
 fn drift(take start: Dive) -> Dive {
@@ -12,12 +15,12 @@ fn drift(take start: Dive) -> Dive {
 }
 
 test "every site starts on a rich view" {
-  dive = Dive(each(Site.all))
+  dive = Dive(each(Site.all), :clockwise)
   expect tally.is_rich(dive.survey.share(:shore), dive.level())
 }
 
 test "nobody reaches the sea floor without steering" {
-  expect drift(Dive(each(Site.all))).ending() != :sea_floor
+  expect drift(Dive(each(Site.all), :clockwise)).ending() != :sea_floor
 }
 
 test "blank water empties the air in 28 surveys" {
@@ -36,7 +39,7 @@ test "a dive with air left ends at the sea floor" {
 }
 
 test "the score changes on every fifth tick, by what that tick's view holds" {
-  var dive = Dive(:seahorses)
+  var dive = Dive(:seahorses, :clockwise)
   for _ in 0..4 { dive = dive.after_tick(false) }
   expect dive.tally.score == 0
   dive = dive.after_tick(false)

@@ -2,8 +2,8 @@ import ./camera { Direction }
 import ./plane { Depth }
 import ./sites { Site }
 
-const mine = Recording { site: :lightning, presses: [], end: 855 }
-const theirs = Recording { site: :lightning, presses: [340, 361], end: 400 }
+const mine = Recording { site: :lightning, direction: :clockwise, presses: [], end: 855 }
+const theirs = Recording { site: :lightning, direction: :clockwise, presses: [340, 361], end: 400 }
 
 expect query_for(mine, theirs) == "?dive=W113Dn00&rival=IF136S025U5p"
 expect query_for(mine, none) == "?dive=W113Dn00"

@@ -8,33 +8,30 @@ import ./sites { Site }
 
 pub type Playthrough {
   pub readonly site: Site,
-  pub readonly direction: Direction,
   pub readonly presses: List<Depth>,
   pub readonly dive: Dive,
 }
   claim recording.is_in_order(@site, @presses, @dive.depth())
-  claim @dive == played(@site, @direction, @presses, @dive.depth())
-  // The pointer turns the way that the recording will say.
-  claim @dive.camera.direction == @direction
+  claim @dive == played(@site, @dive.camera.direction, @presses, @dive.depth())
 
 // The dive that comes of pressing on just these ticks, down to this depth.
 spec fn played(site: Site, direction: Direction, presses: [Depth], depth: Int) -> Dive {
   decreases max(depth, 0)
 
-  if depth <= site.depth { return Dive(site, direction: direction) }
+  if depth <= site.depth { return Dive(site, direction) }
   played(site, direction, presses, depth - 1).after_tick(presses.any(press => press == depth - 1))
 }
 
 pub fn Playthrough.new(site: Site, direction: Direction) -> Playthrough {
-  claim result.site == site and result.direction == direction
+  claim result.site == site and result.dive.camera.direction == direction
 
-  Playthrough { site, direction, presses: [], dive: Dive(site, direction: direction) }
+  Playthrough { site, presses: [], dive: Dive(site, direction) }
 }
 
 pub fn Playthrough.tick(edit self, is_pressed: Bool) {
   require @dive.ending() is none
   claim @site == old @site and @dive.depth() == old @dive.depth() + 1
-  claim @direction == old @direction
+  claim @dive.camera.direction == old @dive.camera.direction
   claim @presses == if is_pressed { old @presses + [old @dive.depth()] } else { old @presses }
 
   if is_pressed { @presses.push(@dive.depth()) }
@@ -42,13 +39,21 @@ pub fn Playthrough.tick(edit self, is_pressed: Bool) {
 }
 
 pub fn Playthrough.recording(self) -> Recording {
-  Recording { site: @site, direction: @direction, presses: @presses, end: @dive.depth() }
+  // The recording says the way that the pointer turns.
+  claim result.direction == @dive.camera.direction
+
+  Recording {
+    site: @site,
+    direction: @dive.camera.direction,
+    presses: @presses,
+    end: @dive.depth(),
+  }
 }
 
 // Whether this is the start of the recorded dive, or the whole of it, with no press missed.
 pub spec fn Playthrough.follows(self, script: Recording) -> Bool {
   @site == script.site
-    and @direction == script.direction
+    and @dive.camera.direction == script.direction
     and @dive.depth() <= script.end
     and @presses.is_prefix_of(script.presses)
     and every i in @presses.size..script.presses.size { script.presses[i] >= @dive.depth() }
@@ -60,7 +65,7 @@ pub proof fn replays_exactly(original: Playthrough, replay: Playthrough) {
   require replay.dive.depth() == original.dive.depth() or replay.dive.ending() is not none
   claim replay == original
 
-  (site, direction) = (original.site, original.direction)
+  (site, direction) = (original.site, original.dive.camera.direction)
   later_presses_change_nothing(
     site,
     direction,

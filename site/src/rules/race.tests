@@ -3,9 +3,16 @@ import ./dive { Dive }
 import ./replay_code
 
 // This is at Lightning Point, and surfaces at depth 400 with 481 points.
-const short_dive = Recording { site: :lightning, presses: [340, 361], end: 400 }
+const short_dive = Recording {
+  site: :lightning,
+  direction: :clockwise,
+  presses: [340, 361],
+  end: 400,
+}
 
-fn race_against(rival: Recording) -> Race { Race(Session.play(rival.site), rival: rival) }
+fn race_against(rival: Recording) -> Race {
+  Race(Session.play(rival.site, :clockwise), rival: rival)
+}
 
 fn drift_to(edit race: Race, depth: Int) {
   while race.own.dive().depth() < depth { race.advance(20.0) }
@@ -29,7 +36,7 @@ test "the same presses are tied at every depth" {
   }
 }
 
-expect Race(Session.play(:island)).lead() is none
+expect Race(Session.play(:island, :clockwise)).lead() is none
 
 fn final_margin(race: Race) -> Int? {
   var finish = try race.finish()
@@ -53,14 +60,15 @@ test "a rival that ends on a lower score than it once had is judged by its last"
 }
 
 test "a rival's code that goes on after its air ran out ends there" {
-  var race = race_against(Recording { site: :island, presses: [], end: 3000 })
+  var race =
+    race_against(Recording { site: :island, direction: :clockwise, presses: [], end: 3000 })
   race.surface()
   expect final_margin(race) == -7
 }
 
 // A plain model of a replay, which stops at this depth or at its own end.
 fn replayed_to(script: Recording, depth: Int) -> Dive {
-  var dive = Dive(script.site, direction: script.direction)
+  var dive = Dive(script.site, script.direction)
   for tick in script.site.depth..min(depth, script.end) {
     dive = dive.after_tick(script.presses.has(tick))
   }
@@ -71,9 +79,9 @@ fn replayed_to(script: Recording, depth: Int) -> Dive {
 type Event = frame(ms: u8) | press | surface
 type Tick = Int where 0 <= it <= 60
 
-fn at_the_island(ticks: [Tick], length: Tick) -> Recording {
+fn at_the_island(direction: Direction, ticks: [Tick], length: Tick) -> Recording {
   presses = Set.of(ticks).keys().filter(tick => tick < length).sorted()
-  Recording { site: :island, presses: presses.map(tick => 50 + tick), end: 50 + length }
+  Recording { site: :island, direction, presses: presses.map(tick => 50 + tick), end: 50 + length }
 }
 
 test "each side of a race is just what it would be alone" (
@@ -83,8 +91,8 @@ test "each side of a race is just what it would be alone" (
   own_direction: Direction,
   rival_direction: Direction,
 ) {
-  script = Recording { ..at_the_island(ticks, length), direction: rival_direction }
-  var alone = Session.play(:island, direction: own_direction)
+  script = at_the_island(rival_direction, ticks, length)
+  var alone = Session.play(:island, own_direction)
   var race = Race(alone, rival: script)
   for event in events {
     match event {

@@ -4,12 +4,8 @@ import ./plane { Depth }
 import ./sites { Site }
 
 // A tick is known by the depth that it starts from, so each press is a depth.
-pub data Recording {
-  site: Site,
-  direction: Direction = :clockwise,
-  presses: List<Depth>,
-  end: Depth,
-} where is_in_order(site, presses, end)
+pub data Recording { site: Site, direction: Direction, presses: List<Depth>, end: Depth }
+  where is_in_order(site, presses, end)
 
 // The presses come one after another, between the start of the dive and its end.
 pub fn is_in_order(site: Site, presses: [Depth], end: Depth) -> Bool {

@@ -1,4 +1,9 @@
-const sample = Recording { site: :seahorses, presses: [600, 601, 1234, 2999], end: 3000 }
+const sample = Recording {
+  site: :seahorses,
+  direction: :clockwise,
+  presses: [600, 601, 1234, 2999],
+  end: 3000,
+}
 
 fn is_refused(code: Str) -> Bool {
   _ = read(code) catch _ { return true }
@@ -10,12 +15,13 @@ fn signed(body: List<Word>) -> Text { spell([check_of(body)] + body) }
 // The body is 62, 124, 1 and 61, and ((62 × 101 + 124) × 101 + 1) × 101 + 61 leaves 1913.
 test "a code is spelled as it always has been" {
   expect spell([63, 62, 1, 61, 3843]) == "1110010zzz"
-  expect write(Recording { site: :island, presses: [61], end: 124 }) == "Ur1020010z"
+  expect write(Recording { site: :island, direction: :clockwise, presses: [61], end: 124 })
+    == "Ur1020010z"
 }
 
 // The body is 32 × 62 + 3, 400, 2, 340 and 361.
 test "a counterclockwise code differs only in its check and its edition's digit" {
-  dive = Recording { site: :lightning, presses: [340, 361], end: 400 }
+  dive = Recording { site: :lightning, direction: :clockwise, presses: [340, 361], end: 400 }
   expect write(dive) == "IF136S025U5p"
   expect write(Recording { ..dive, direction: :counterclockwise }) == "pUW36S025U5p"
 }
@@ -28,7 +34,7 @@ test "a code reads back as it was written" (site: Site, direction: Direction, de
 
 test "a dive with a press on every tick has a code" {
   presses: List<Depth> = List.filled_by(2950, i => 50 + i)
-  recording = Recording { site: :island, presses, end: 3000 }
+  recording = Recording { site: :island, direction: :clockwise, presses, end: 3000 }
   expect read(write(recording)) == recording
 }
 

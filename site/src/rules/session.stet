@@ -18,7 +18,7 @@ pub type Session { pub readonly playthrough: Playthrough, pilot: Pilot, spare_ms
   // A replay has made just the presses that its script has, so far.
   claim if @pilot is :replay(script) { @playthrough.follows(script) }
 
-pub fn Session.play(site: Site, direction: Direction = :clockwise) -> Session {
+pub fn Session.play(site: Site, direction: Direction) -> Session {
   claim result.playthrough == Playthrough(site, direction) and result.pilot == :player(false)
 
   Session { playthrough: Playthrough(site, direction), pilot: :player(false) }

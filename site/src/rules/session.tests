@@ -10,19 +10,19 @@ fn finished(script: Recording) -> Session {
 
 test "a second is thirty ticks at any frame rate" {
   frames = each(5, 24, 60, 144)
-  var session = Session.play(:island)
+  var session = Session.play(:island, :clockwise)
   for _ in 0..frames { session.advance(1001.0 / F64(frames)) }
   expect session.dive().depth() == 80
 }
 
 test "a stalled frame moves the dive on by a quarter of a second" {
-  var session = Session.play(:island)
+  var session = Session.play(:island, :clockwise)
   session.advance(60_000.0)
   expect session.dive().depth() == 57
 }
 
 test "a clock that steps back neither moves the dive nor holds it up" {
-  var session = Session.play(:island)
+  var session = Session.play(:island, :clockwise)
   session.advance(-5000.0)
   expect session.dive().depth() == 50 and session.progress() == 0.0
   session.advance(110.0)
@@ -30,7 +30,7 @@ test "a clock that steps back neither moves the dive nor holds it up" {
 }
 
 test "two presses in one tick count once, and none is lost between ticks" {
-  var session = Session.play(:island)
+  var session = Session.play(:island, :clockwise)
   session.advance(110.0)
   session.press()
   session.press()
@@ -40,17 +40,18 @@ test "two presses in one tick count once, and none is lost between ticks" {
 }
 
 test "surfacing ends the dive, and leaves out a press that hasn't landed" {
-  var session = Session.play(:island)
+  var session = Session.play(:island, :clockwise)
   session.advance(110.0)
   session.press()
   session.surface()
   session.advance(200.0)
   expect session.is_over()
-  expect session.playthrough.recording() == Recording { site: :island, presses: [], end: 53 }
+  expect session.playthrough.recording()
+    == Recording { site: :island, direction: :clockwise, presses: [], end: 53 }
 }
 
 test "a replay can't be steered or surfaced" {
-  script = Recording { site: :island, presses: [52], end: 57 }
+  script = Recording { site: :island, direction: :clockwise, presses: [52], end: 57 }
   var session = Session.replay(script)
   session.press()
   session.surface()
@@ -59,7 +60,9 @@ test "a replay can't be steered or surfaced" {
 }
 
 test "a replay that claims to go on after the air ran out stops there" {
-  expect finished(Recording { site: :island, presses: [], end: 3000 }).dive().tally.air == 0
+  expect finished(Recording { site: :island, direction: :clockwise, presses: [], end: 3000 })
+      .dive().tally.air
+    == 0
 }
 
 test "a code replays the same dive, at another frame rate" (
@@ -67,7 +70,7 @@ test "a code replays the same dive, at another frame rate" (
   events: List<Event>,
   frame_ms: u8,
 ) {
-  var original = Session.play(:island, direction: direction)
+  var original = Session.play(:island, direction)
   for event in events {
     match event {
       :frame(ms) => original.advance(F64(ms))
