@@ -25,6 +25,13 @@ pub fn racing(code: Str, has_touch: Bool = false) -> BrowserTab {
   tab
 }
 
+pub fn paste_and_watch(text: Str) -> BrowserTab {
+  tab = open_game()
+  tab.paste("Replay a friend's dive", text)
+  tab.click("Watch")
+  tab
+}
+
 // Lets the dive run for this long, and then ends it from the pause menu.
 pub fn surface(tab: BrowserTab, after: Duration = 0s) {
   wait(after)

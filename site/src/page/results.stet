@@ -8,7 +8,7 @@ import ./bests
 import ./chart { Chart }
 import ./game { Outcome }
 import ./more_below { MoreBelow }
-import ./sharing { ShareCode }
+import ./share_code { ShareCode }
 import ./strip
 
 // A dive that has no ending of its own was cut short by its player.

@@ -7,7 +7,8 @@ import ./bests
 import ./game
 import ./more_below { MoreBelow }
 import ./pointer
-import ./sharing { ReplayForm }
+import ./ready_dives { ReadyDives }
+import ./replay_form { ReplayForm }
 
 pub view Title() {
   <section class="panel">
@@ -42,7 +43,7 @@ pub view Title() {
     <div class="dock">
       <button class="primary large" autofocus on.click={game.start()}>"Dive"</button>
     </div>
-    <ReplayForm/>
+    <ReplayForm><ReadyDives/></ReplayForm>
     <MoreBelow/>
   </section>
 }

@@ -1,11 +1,7 @@
-form, .share { display: grid; gap: 0.5rem; width: 100%; max-width: none; margin: 0 }
+.share { display: grid; gap: 0.5rem; width: 100% }
 
 .line { display: flex; flex-wrap: wrap; gap: 0.5rem }
-.line input { flex: 1; width: 0 }
 .share button { flex: 1 }
-.others { display: flex; flex-wrap: wrap; gap: 0.25rem 1.25rem }
-
-[role="alert"] { margin: 0; color: var(--alarm); font-size: 0.85rem }
 
 code {
   max-height: 5.5rem;

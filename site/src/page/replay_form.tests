@@ -1,73 +1,24 @@
-import test_tabs { BrowserTab, becomes_true, css, role, wait }
+import test_tabs { BrowserTab, css, role, wait }
 import ../helpers {
-  copied_link, expect_leads_over_short_dive, mirrored_dive, open_game, standings, text_of, verdict,
+  copied_link, expect_leads_over_short_dive, mirrored_dive, open_game, paste_and_watch, short_dive,
+  skip_to_end, standings, text_of, verdict,
 }
-import ../rules/recording { Recording }
 
 with test_tabs
 
-const short_code = replay_code.write(Recording {
-  site: :lightning,
-  direction: :clockwise,
-  presses: [340, 361],
-  end: 400,
-})
-
-fn outcome(tab: BrowserTab) -> Text { text_of(tab, "h1, dd:not(.standing), code, .strip strong") }
-
-test "a friend with another screen and frame rate sees the very same dive" {
-  set_time_limit(120s)
-  tab = open_game()
-  tab.click("Elephant Bay")
-  tab.click("Dive")
-  for gap in [510ms, 1200ms, 700ms] {
-    wait(gap)
-    tab.press("space")
-  }
-
-  wait(500ms)
-  tab.press("escape")
-  tab.click("Surface now")
-  tab.click("Copy code")
-  code = tab.copied() else panic("nothing was copied")
-  expect code == text_of(tab, "code") and tab.is_visible("Code copied")
-
-  // The presses came 15, 51 and 72 ticks into the dive.
-  expect replay_code.read(code).presses == [690, 726, 747]
-  tab.click("Copy link")
-  expect (tab.copied() else "").ends_with("/?dive={code}")
-
-  friend = open_game("/?dive={code}", browser: "friend")
-  friend.resize(420, 240, pixel_ratio: 2.0)
-  friend.set_frame_rate(7)
-  wait(5s)
-  expect outcome(friend) == outcome(tab)
-}
-
-test "the example reaches the sea floor with the score that it has outside a browser" {
-  set_time_limit(120s)
-  tab = open_game()
-  tab.click("Watch an example")
-  wait(1s)
-  tab.click("Skip to the end")
-  expect becomes_true(1s, () => tab.is_visible("The sea floor"))
-  expect text_of(tab, "dd") == "143,998 | ×1.1 trillion | 98 s | 37"
-  expect text_of(tab, "code") == replay_code.example
-}
-
 test "a pasted link plays, and presses don't disturb it" {
   tab = open_game()
-  tab.paste("Replay a friend's dive", " https://example.com/?dive={short_code} ")
+  tab.paste("Replay a friend's dive", " https://example.com/?dive={short_dive} ")
   tab.press("enter")
   wait(1s)
   expect text_of(tab, "#advice") == "Replay"
   tab.press("space")
   wait(3s)
-  expect text_of(tab, "code") == short_code
+  expect text_of(tab, "code") == short_dive
 }
 
 test "after a friend's replay, the player can dive at the same site" {
-  tab = open_game("/?dive={short_code}")
+  tab = open_game("/?dive={short_dive}")
   tab.press("escape")
   tab.click("Skip to the end")
   wait(1s)
@@ -87,19 +38,12 @@ test "a bad code gets a reason, which goes when the code is changed" {
 }
 
 test "a link that was cut short says so" {
-  tab = open_game("/?dive={short_code[..10]}")
+  tab = open_game("/?dive={short_dive[..10]}")
   expect tab.texts(role(:alert)) == [explanation(:damaged)]
-  expect tab.value("Replay a friend's dive") == short_code[..10]
+  expect tab.value("Replay a friend's dive") == short_dive[..10]
 
   // On a phone the form is below the fold, and the focus brings it into view.
   expect tab.is_focused("Replay a friend's dive")
-}
-
-fn paste_and_watch(text: Str) -> BrowserTab {
-  tab = open_game()
-  tab.paste("Replay a friend's dive", text)
-  tab.click("Watch")
-  tab
 }
 
 // Skips the replay to its end, and returns its site, its score and its number of presses.
@@ -155,12 +99,6 @@ test "a bad code in a sentence gets a reason, and plays nothing" {
 
 const race_query = "dive=W113Dn00&rival=IF136S025U5p"
 
-fn skipped(tab: BrowserTab) -> Text {
-  tab.click("Skip to the end")
-  wait(1s)
-  verdict(tab)
-}
-
 test "a race's link replays the race, opened or pasted, and sets no best" {
   set_time_limit(120s)
   tab = match each(0..3) {
@@ -170,7 +108,8 @@ test "a race's link replays the race, opened or pasted, and sets no best" {
   }
 
   expect_leads_over_short_dive(tab, owner: "This dive")
-  expect skipped(tab) == "1,814 | Won by 1,333 | Rival 481"
+  skip_to_end(tab)
+  expect verdict(tab) == "1,814 | Won by 1,333 | Rival 481"
   expect tab.count(css(".toast")) == 0 and tab.stored(:local, "logbook") is none
   expect text_of(tab, "code") == "W113Dn00" and copied_link(tab) == race_query
 }
@@ -178,7 +117,7 @@ test "a race's link replays the race, opened or pasted, and sets no best" {
 test "Replay plays the race again, and Try to beat it then races the link's own dive" {
   set_time_limit(180s)
   tab = open_game("/?{race_query}")
-  _ = skipped(tab)
+  skip_to_end(tab)
   tab.click("Replay")
   expect_leads_over_short_dive(tab, owner: "This dive")
   tab.set_frame_rate(5)
@@ -196,62 +135,6 @@ test "with the codes swapped, the replay ends with the shorter dive, which loses
   wait(4s)
   expect verdict(tab) == "481 | Lost by 1,333 | Rival 1,814"
   expect text_of(tab, "code") == "IF136S025U5p"
-}
-
-test "a friend with another screen and frame rate sees the same leads and the same winner" {
-  set_time_limit(120s)
-  tab = open_game("/?dive={short_code}")
-  tab.click("Try to beat it")
-  var leads = Map<Text, Text>()
-  for step in 0..30 {
-    if step % 9 == 4 { tab.press("space") }
-    wait(100ms)
-    leads[text_of(tab, "#zoom")] = standings(tab).replace("You", "This dive")
-  }
-
-  tab.press("escape")
-  tab.click("Surface now")
-  friend = open_game("/?{copied_link(tab)}", browser: "friend")
-  friend.resize(420, 240, pixel_ratio: 2.0)
-  friend.set_frame_rate(7)
-  for _ in 0..13 {
-    wait(200ms)
-    expect standings(friend) == leads.get(text_of(friend, "#zoom"))
-  }
-
-  wait(3s)
-  expect text_of(friend, ".verdict, code") == text_of(tab, ".verdict, code")
-  expect tab.has_text(css(".verdict"), " by ")
-}
-
-test "a rival that can't be raced gets a notice, and the dive plays alone" {
-  set_time_limit(120s)
-  (code, reason) = each(
-    ("IF136S025U5q", "is damaged"),
-    ("XH236S025U5p", "another edition"),
-    ("HN106I00", "another site"),
-    ("", "is missing"),
-  )
-  query = "?dive=W113Dn00&rival={code}"
-  tab = if each(true, false) { open_game("/{query}") } else { paste_and_watch(query) }
-  wait(150ms)
-  expect tab.has_text(css(".toast"), reason) and standings(tab) == "0"
-  expect skipped(tab) == "1,814" and tab.count(css("figure")) == 0
-  tab.click("OK")
-  expect copied_link(tab) == "dive=W113Dn00"
-}
-
-test "the notice waits if the link opens in a hidden tab, and goes when the player's dive starts" {
-  tab = open_game()
-  tab.hide()
-  tab.visit("/?dive=W113Dn00&rival=")
-  wait(30s)
-  tab.show()
-  wait(150ms)
-  expect tab.count(css(".toast")) == 1
-  tab.click("Try to beat it")
-  wait(500ms)
-  expect tab.count(css(".toast")) == 0
 }
 
 test "the rival never plays as the dive, even when the refused text is tried again" {
