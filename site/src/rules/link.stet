@@ -11,8 +11,6 @@ pub fn query_for(dive: Recording, rival: Recording?) -> Text {
 // The text that a dive is to be looked for in, and the rival's code if one was named.
 pub data Link { dive: Text, rival: Text? }
 
-const code_characters = ascii_set_where(c => c is '0'..='9' | 'A'..='Z' | 'a'..='z')
-
 // The rival's code is taken out of the text, so that it can't play as the dive.
 pub fn in_message(message: Str) -> Link {
   claim never panics
@@ -24,7 +22,7 @@ pub fn in_message(message: Str) -> Link {
   }
 
   (before, some(after)) = message.cut_text("rival=") else return Link { dive: message, rival: none }
-  end = after.bytes.skip(0, code_characters)
+  end = after.bytes.find_where(replay_code.is_separator) else after.size
   Link { dive: "{before}rival={after[end..]}", rival: after[..end] }
 }
 

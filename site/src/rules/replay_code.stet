@@ -64,7 +64,8 @@ pub fn read_message(message: Str) -> Recording {
   }
 }
 
-fn is_separator(byte: u8) -> Bool { byte is not '0'..='9' | 'A'..='Z' | 'a'..='z' }
+// No code has such a byte in it, so one ends a code in a link or a sentence.
+pub fn is_separator(byte: u8) -> Bool { byte is not '0'..='9' | 'A'..='Z' | 'a'..='z' }
 
 // Takes the code out of a link, and drops any spaces or line breaks that it picked up on the way.
 pub fn find_in(pasted: Str) -> Text {
