@@ -1,14 +1,7 @@
-import test_tabs { BrowserTab, TestColor, css, role, wait }
-import ./helpers { open_game, text_of }
+import test_tabs { TestColor, css, role, wait }
+import ./helpers { color_at, drifting_in_the_valley, open_game, pause_and_surface, text_of }
 
 with test_tabs
-
-// Reads the stage at a place that's given in radii of the scored circle, from its center.
-fn color_at(tab: BrowserTab, x: F64, y: F64) -> TestColor {
-  box = tab.bounding_box(css("#stage"))
-  radius = 0.46 * min(box.width, box.height)
-  tab.color_at(css("#stage"), box.width / 2.0 + x * radius, box.height / 2.0 + y * radius)
-}
 
 fn is_black(color: TestColor) -> Bool { color.r + color.g + color.b == 0 }
 
@@ -97,10 +90,7 @@ test "what's outside the scored circle is dimmed, and nothing inside it" {
 
 test "as the air runs out at sea, dark water closes in from the rim, but not over the pointer" {
   set_time_limit(120s)
-  tab = open_game()
-  tab.set_frame_rate(5)
-  tab.click("Seahorse Valley")
-  tab.click("Dive")
+  tab = drifting_in_the_valley()
   wait(16s)
   expect tab.attribute(role(:progressbar, "Air"), "aria-valuenow") == "0"
 
@@ -122,8 +112,7 @@ test "every screen fits a small phone" {
   expect not tab.bounding_box(css(".score")).overlaps(tab.bounding_box(css(".depth")))
   tab.reload()
   tab.click("Dive")
-  tab.click("Pause")
-  tab.click("Surface now")
+  pause_and_surface(tab)
   expect not tab.overflows_horizontally(css("main"))
   again = tab.bounding_box("Dive again")
   expect again.y + again.height <= 568.0

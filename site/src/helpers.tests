@@ -1,4 +1,8 @@
-import test_tabs { BrowserTab, css, open_blank_tab, wait }
+import test_tabs { BoundingBox, BrowserTab, TestColor, css, open_blank_tab, wait }
+import ./rules/dive { Dive }
+import ./rules/recording { Recording }
+import ./rules/replay_code
+import ./rules/session { Session }
 
 // Tiles are painted on the test's own thread, so a small window and few frames keep it quick.
 pub fn open_game(address: Str = "/", browser: Str = "tab", has_touch: Bool = false) -> BrowserTab {
@@ -18,6 +22,22 @@ pub const short_dive = "IF136S025U5p"
 // The same presses, counterclockwise, give 540 points.
 pub const mirrored_dive = "pUW36S025U5p"
 
+// Starts a dive at Seahorse Valley. With no presses, its air runs out after just under 16 seconds.
+pub fn drifting_in_the_valley() -> BrowserTab {
+  tab = open_game()
+  tab.set_frame_rate(5)
+  tab.click("Seahorse Valley")
+  tab.click("Dive")
+  tab
+}
+
+// Returns that dive at its end, as the rules have it.
+pub fn drifted_from_the_valley() -> Dive {
+  var session = Session.play(:seahorses, :clockwise)
+  session.skip_to_end()
+  session.dive()
+}
+
 // Starts a race against this code.
 pub fn racing(code: Str, has_touch: Bool = false) -> BrowserTab {
   tab = open_game("/?dive={code}", has_touch: has_touch)
@@ -33,7 +53,7 @@ pub fn paste_and_watch(text: Str) -> BrowserTab {
 }
 
 // Lets the dive run for this long, and then ends it from the pause menu.
-pub fn surface(tab: BrowserTab, after: Duration = 0s) {
+pub fn pause_and_surface(tab: BrowserTab, after: Duration = 0s) {
   wait(after)
   tab.click("Pause")
   tab.click("Surface now")
@@ -41,7 +61,7 @@ pub fn surface(tab: BrowserTab, after: Duration = 0s) {
 
 // A race's results have to wait for the rest of the rival's dive.
 pub fn surface_from_race(tab: BrowserTab, after: Duration = 0s) {
-  surface(tab, after: after)
+  pause_and_surface(tab, after: after)
   wait(1s)
 }
 
@@ -71,4 +91,20 @@ pub fn expect_leads_over_short_dive(tab: BrowserTab, owner: Str = "You") {
 pub fn copied_link(tab: BrowserTab) -> Text {
   tab.click("Copy link")
   (tab.copied() else panic("nothing was copied")).cut('?').1 else panic("a link has a query")
+}
+
+// Reads the code on the results.
+pub fn recording_shown(tab: BrowserTab) -> Recording { replay_code.read(text_of(tab, "code")) }
+
+pub fn circle_radius(stage: BoundingBox) -> F64 { 0.46 * min(stage.width, stage.height) }
+
+// Reads the stage at a place that's given in radii of the scored circle, from its center.
+pub fn color_at(tab: BrowserTab, right: F64, down: F64) -> TestColor {
+  stage = tab.bounding_box(css("#stage"))
+  radius = circle_radius(stage)
+  tab.color_at(
+    css("#stage"),
+    stage.width / 2.0 + right * radius,
+    stage.height / 2.0 + down * radius,
+  )
 }

@@ -2,7 +2,8 @@
 // next.
 import test_tabs { BrowserTab, css, role, wait }
 import ./helpers {
-  copied_link, open_game, skip_to_end, standings, surface, surface_from_race, text_of, verdict,
+  copied_link, open_game, pause_and_surface, skip_to_end, standings, surface_from_race, text_of,
+  verdict,
 }
 
 with test_tabs
@@ -70,7 +71,7 @@ test "a refused link gives the next dive no rival, and is still in the form afte
   expect tab.texts(role(:alert)) == [reason]
   tab.click("Dive")
   expect standings(tab) == "0" and tab.address() == "/"
-  surface(tab)
+  pause_and_surface(tab)
   tab.click("Dive sites")
   expect tab.value("Replay a friend's dive") == spoiled and tab.texts(role(:alert)) == [reason]
 }

@@ -1,25 +1,21 @@
 import test_tabs { BrowserTab, role, wait }
-import ../helpers { open_game, racing, short_dive, text_of, verdict }
+import ../helpers {
+  drifted_from_the_valley, drifting_in_the_valley, open_game, pause_and_surface, racing, short_dive,
+  surface_from_race, text_of, verdict,
+}
 import ../rules/recording { Recording }
-import ../rules/session { Session }
 
 with test_tabs
 
-// With no presses, the Island's score is 31 after three surveys, and 60 after six.
-fn surface_after(tab: BrowserTab, time: Duration) {
-  wait(time)
-  tab.press("escape")
-  tab.click("Surface now")
-}
-
+// In these tests the Island's score is 31 after three surveys with no presses, and 60 after six.
 test "the best dive outlasts a worse one and a reload, and can be watched" {
   tab = open_game()
   tab.click("Dive")
-  surface_after(tab, 1050ms)
+  pause_and_surface(tab, after: 1050ms)
   expect text_of(tab, ".score dd") == "60 | New best"
   code = text_of(tab, "code")
   tab.click("Dive again")
-  surface_after(tab, 550ms)
+  pause_and_surface(tab, after: 550ms)
   expect text_of(tab, ".score dd") == "31 | Your best is 60"
 
   tab.reload()
@@ -32,26 +28,11 @@ test "the best dive outlasts a worse one and a reload, and can be watched" {
 test "the replay of a new best isn't called one, whether it's watched or skipped" {
   tab = open_game()
   tab.click("Dive")
-  surface_after(tab, 550ms)
+  pause_and_surface(tab, after: 550ms)
   tab.click("Replay")
   if each(true, false) { tab.click("Skip to the end") }
   wait(3s)
   expect text_of(tab, ".score dd") == "31 | Your best is 31"
-}
-
-// With no presses, the air runs out there after just under 16 seconds.
-fn drifting_in_the_valley() -> BrowserTab {
-  tab = open_game()
-  tab.set_frame_rate(5)
-  tab.click("Seahorse Valley")
-  tab.click("Dive")
-  tab
-}
-
-fn score_for_drifting() -> Int {
-  var session = Session.play(:seahorses, :clockwise)
-  session.skip_to_end()
-  session.dive().tally.score
 }
 
 fn is_out_of_air(tab: BrowserTab) -> Bool {
@@ -64,7 +45,7 @@ test "a best is kept if the page is left while the last view is being held" {
   wait(16500ms)
   expect is_out_of_air(tab)
   tab.reload()
-  expect text_of(tab, ".best") == "Best {score_for_drifting().with_commas()}"
+  expect text_of(tab, ".best") == "Best {drifted_from_the_valley().tally.score.with_commas()}"
 }
 
 test "a dive is saved in the very frame that it ends in, however it ends, and not before" {
@@ -73,7 +54,7 @@ test "a dive is saved in the very frame that it ends in, however it ends, and no
   is_surfacing = each(false, true)
   wait(15s)
   for frame in 0..15 {
-    if is_surfacing and frame == 2 { surface_after(tab, 0s) }
+    if is_surfacing and frame == 2 { pause_and_surface(tab) }
     expect (tab.stored(:local, "logbook") is none) == tab.is_visible("Steer toward the pointer")
     wait(200ms)
   }
@@ -84,12 +65,12 @@ test "a dive is saved in the very frame that it ends in, however it ends, and no
 test "each site keeps its own best, and its link plays that dive" {
   tab = open_game()
   tab.click("Dive")
-  surface_after(tab, 550ms)
+  pause_and_surface(tab, after: 550ms)
   tab.click("Dive sites")
   tab.click("Lightning Point")
   expect not tab.is_visible("Watch your best here")
   tab.click("Dive")
-  surface_after(tab, 550ms)
+  pause_and_surface(tab, after: 550ms)
   (score, code) = (text_of(tab, ".score dd:not(.standing)"), text_of(tab, "code"))
   tab.click("Dive sites")
   expect text_of(tab, "label:has(.best) strong") == "The Island | Lightning Point"
@@ -115,7 +96,7 @@ test "two tabs that dive at once keep the better score" {
   second.click("Dive")
   wait(550ms)
   second.press("escape")
-  surface_after(first, 500ms)
+  pause_and_surface(first, after: 500ms)
   second.click("Surface now")
   expect text_of(second, ".score dd") == "31 | Your best is 60"
 }
@@ -124,7 +105,7 @@ test "a dive still ends properly when nothing can be saved" {
   tab = open_game()
   tab.set_storage_full(true)
   tab.click("Dive")
-  surface_after(tab, 550ms)
+  pause_and_surface(tab, after: 550ms)
   expect text_of(tab, "h1") == "Back at the surface"
 }
 
@@ -139,8 +120,7 @@ test "Race again after Race your best here is against the best as it now stands"
   tab.click("Dive sites")
   expect text_of(tab, ".best") == "Best 1,814"
   tab.click("Race your best here")
-  surface_after(tab, 10_800ms)
-  wait(1s)
+  surface_from_race(tab, after: 10_800ms)
   expect verdict(tab) == "2,844 | New best | Won by 1,030 | Rival 1,814"
   tab.click("Race again")
   wait(20s)
@@ -150,8 +130,7 @@ test "Race again after Race your best here is against the best as it now stands"
 // Races again, surfaces after this long, and returns the verdict.
 fn raced_again(tab: BrowserTab, time: Duration) -> Text {
   tab.click("Race again")
-  surface_after(tab, time)
-  wait(1s)
+  surface_from_race(tab, after: time)
   verdict(tab)
 }
 
@@ -159,24 +138,21 @@ test "a race against the best follows it each time, and one against a watched di
   set_time_limit(120s)
   tab = open_game()
   tab.click("Dive")
-  surface_after(tab, 550ms)
+  pause_and_surface(tab, after: 550ms)
   tab.click("Dive sites")
   tab.click("Race your best here")
-  surface_after(tab, 0s)
-  wait(1s)
+  surface_from_race(tab)
   expect raced_again(tab, 1050ms) == "60 | New best | Won by 29 | Rival 31"
   expect raced_again(tab, 550ms) == "31 | Your best is 60 | Lost by 29 | Rival 60"
   tab.click("Replay")
   tab.click("Try to beat it")
-  surface_after(tab, 0s)
-  wait(1s)
+  surface_from_race(tab)
   expect raced_again(tab, 0s) == "0 | Your best is 60 | Lost by 31 | Rival 31"
 }
 
 test "a rival's dive doesn't become the player's best" {
   tab = racing(short_dive)
-  surface_after(tab, 0s)
-  wait(1s)
+  surface_from_race(tab)
   expect verdict(tab) == "0 | Lost by 481 | Rival 481"
   tab.click("Dive sites")
   expect text_of(tab, ".best") == "" and not tab.is_visible("Race your best here")
@@ -185,13 +161,12 @@ test "a rival's dive doesn't become the player's best" {
 test "a best that can't be read gets a reason, and starts no race" {
   tab = open_game()
   tab.click("Dive")
-  surface_after(tab, 550ms)
+  pause_and_surface(tab, after: 550ms)
   code = text_of(tab, "code")
   kept = tab.stored(:local, "logbook") else panic("the best wasn't saved")
   tab.click("Dive sites")
   tab.click("Race your best here")
-  surface_after(tab, 0s)
-  wait(1s)
+  surface_from_race(tab)
   tab.store(:local, "logbook", kept.replace(code, "XH236S025U5p"))
   expect raced_again(tab, 0s) == "0 | Your best is 31 | Lost by 31 | Rival 31"
   tab.click("Dive sites")

@@ -1,5 +1,5 @@
 import test_tabs { BrowserTab, css, wait }
-import ../helpers { open_game, text_of }
+import ../helpers { open_game, pause_and_surface, recording_shown, text_of }
 import ../rules/recording { Recording }
 import ../rules/replay_code
 
@@ -29,14 +29,6 @@ test "Space, Enter, a click and a tap all steer" {
   }
 
   expect has_steered(tab)
-}
-
-// Ends the dive a moment later, and reads its presses from the replay code.
-fn presses_made(tab: BrowserTab) -> List<Int> {
-  wait(300ms)
-  tab.click("Pause")
-  tab.click("Surface now")
-  replay_code.read(text_of(tab, "code")).presses.map(press => Int(press))
 }
 
 type Button = key(name: Text) | mouse | finger
@@ -71,7 +63,8 @@ test "a press lands on the tick when the button goes down, however long it's hel
   let_go(tab, button)
 
   // The Island starts at depth 50, and half a second is 15 ticks.
-  expect presses_made(tab) == [65]
+  pause_and_surface(tab, after: 300ms)
+  expect recording_shown(tab).presses == [65]
 }
 
 test "a tap steers from each corner of the stage, even through a gauge" {
@@ -83,7 +76,8 @@ test "a tap steers from each corner of the stage, even through a gauge" {
     wait(200ms)
   }
 
-  expect presses_made(tab) == [65, 71, 77, 83]
+  pause_and_surface(tab, after: 300ms)
+  expect recording_shown(tab).presses == [65, 71, 77, 83]
 }
 
 test "the right button, other keys and the corner's buttons don't steer" {
@@ -92,7 +86,8 @@ test "the right button, other keys and the corner's buttons don't steer" {
   tab.press("x")
   tab.press_in("Mute", each("space", "enter"))
   expect tab.attribute("Mute", "aria-pressed") == "true"
-  expect presses_made(tab) == []
+  pause_and_surface(tab, after: 300ms)
+  expect recording_shown(tab).presses == []
 }
 
 test "the key that starts a dive doesn't steer it, even if it's held" {
@@ -134,7 +129,9 @@ test "P pauses, and a fresh press of it carries on without steering" {
   tab.key_up("p")
   expect tab.is_visible("Paused")
   tab.press("p")
-  expect not tab.is_visible("Paused") and presses_made(tab) == []
+  expect not tab.is_visible("Paused")
+  pause_and_surface(tab, after: 300ms)
+  expect recording_shown(tab).presses == []
 }
 
 test "no key that's held into a pause ends it, and pressing that key afresh does" {
@@ -212,9 +209,8 @@ test "going to another window pauses the dive, each time, and no tick passes mea
     expect not tab.is_visible("Paused")
   }
 
-  tab.click("Pause")
-  tab.click("Surface now")
-  expect replay_code.read(text_of(tab, "code")).end == 95
+  pause_and_surface(tab)
+  expect recording_shown(tab).end == 95
 }
 
 test "a replay pauses too, when it's hidden or its window is left" {

@@ -1,7 +1,8 @@
 import test_tabs { BoundingBox, BrowserTab, css, wait }
 import ../helpers {
-  copied_link, expect_leads_over_short_dive, mirrored_dive, open_game, racing, short_dive,
-  standings, text_of, verdict,
+  circle_radius, copied_link, expect_leads_over_short_dive, mirrored_dive, open_game,
+  pause_and_surface, racing, recording_shown, short_dive, skip_to_end, standings, surface_from_race,
+  text_of, verdict,
 }
 import ../rules/replay_code
 
@@ -46,11 +47,8 @@ test "the key that starts a race doesn't steer it, and the next press does" {
   tab.press_in("Try to beat it", key)
   wait(510ms)
   tab.press(key)
-  wait(300ms)
-  tab.click("Pause")
-  tab.click("Surface now")
-  wait(1s)
-  expect replay_code.read(text_of(tab, "code")).presses == [345]
+  surface_from_race(tab, after: 300ms)
+  expect recording_shown(tab).presses == [345]
 }
 
 test "the rival pauses with the player, and its whole dive counts if the player surfaces" {
@@ -90,8 +88,7 @@ test "the same dive is tied all the way, and the plain Dive button has no rival"
   tab.click("Dive sites")
   tab.click("Dive")
   expect standings(tab) == "0"
-  tab.click("Pause")
-  tab.click("Surface now")
+  pause_and_surface(tab)
   expect verdict(tab) == "0 | Your best is 7" and text_of(tab, ".primary") == "Dive again"
   expect copied_link(tab) == "dive={text_of(tab, "code")}"
 }
@@ -99,7 +96,7 @@ test "the same dive is tied all the way, and the plain Dive button has no rival"
 fn covers_circle(box: BoundingBox, stage: BoundingBox) -> Bool {
   (x, y) = (stage.width / 2.0, stage.height / 2.0)
   (dx, dy) = (x.clamp(box.x, box.x + box.width) - x, y.clamp(box.y, box.y + box.height) - y)
-  dx.hypot(dy) < 0.46 * min(stage.width, stage.height)
+  dx.hypot(dy) < circle_radius(stage)
 }
 
 fn expect_gauges_in_the_clear(tab: BrowserTab) {
@@ -175,12 +172,8 @@ fn press_twice(tab: BrowserTab) {
   wait(1300ms)
 }
 
-fn surfaced(tab: BrowserTab) -> Text {
-  tab.click("Pause")
-  tab.click("Surface now")
-  wait(1s)
-  "{text_of(tab, "header .caption, code")} | {verdict(tab)}"
-}
+// Returns the caption of the results, the code and the verdict.
+fn summary(tab: BrowserTab) -> Text { "{text_of(tab, "header .caption, code")} | {verdict(tab)}" }
 
 test "the same presses make another dive counterclockwise, and the site has one best" {
   set_time_limit(180s)
@@ -188,25 +181,28 @@ test "the same presses make another dive counterclockwise, and the site has one 
   tab.click("Lightning Point")
   tab.click("Dive")
   press_twice(tab)
-  expect surfaced(tab) == "Lightning Point | {short_dive} | 481 | New best"
+  pause_and_surface(tab)
+  expect summary(tab) == "Lightning Point | {short_dive} | 481 | New best"
   tab.click("Dive sites")
   tab.click("Counterclockwise")
   tab.click("Dive")
   press_twice(tab)
-  expect surfaced(tab) == "Lightning Point · Counterclockwise | {mirrored_dive} | 540 | New best"
+  pause_and_surface(tab)
+  expect summary(tab) == "Lightning Point · Counterclockwise | {mirrored_dive} | 540 | New best"
   tab.click("Dive again")
   press_twice(tab)
   tab.set_frame_rate(5)
   wait(25s)
   expect text_of(tab, "h1, .score dd") == "Lost at sea | 7,395 | New best"
-  expect replay_code.read(text_of(tab, "code")).end == 1075
+  expect recording_shown(tab).end == 1075
 
   // The best keeps its own direction when the choice changes.
   tab.click("Dive sites")
   tab.click("Clockwise")
   expect text_of(tab, ".best") == "Best 7,395"
   tab.click("Race your best here")
-  expect surfaced(tab)
+  surface_from_race(tab)
+  expect summary(tab)
     == "Lightning Point | gI135K00 | 0 | Your best is 7,395 | Lost by 7,395 | Rival 7,395"
 }
 
@@ -219,18 +215,17 @@ test "a rival and a replay turn their own way, and each button that starts a rac
   tab = open_game()
   tab.click(choice)
   tab.visit("/?dive={rival}")
-  tab.click("Skip to the end")
-  wait(1s)
+  skip_to_end(tab)
   expect text_of(tab, "code") == rival
   for button in ["Try to beat it", "Race again"] {
     tab.click(button)
     press_twice(tab)
-    expect surfaced(tab).ends_with(result) and copied_link(tab) == "dive={own}&rival={rival}"
+    surface_from_race(tab)
+    expect summary(tab).ends_with(result) and copied_link(tab) == "dive={own}&rival={rival}"
   }
 
   friend = open_game("/?{copied_link(tab)}", browser: "friend")
-  friend.click("Skip to the end")
-  wait(1s)
+  skip_to_end(friend)
   expect text_of(friend, "code, .verdict > *") == text_of(tab, "code, .verdict > *")
   expect friend.stored(:local, "pointer") is none
   friend.close()
@@ -238,7 +233,8 @@ test "a rival and a replay turn their own way, and each button that starts a rac
   tab.click("Dive sites")
   tab.click("Race your best here")
   press_twice(tab)
-  expect surfaced(tab).contains("Tied") and copied_link(tab) == "dive={own}&rival={own}"
+  surface_from_race(tab)
+  expect summary(tab).contains("Tied") and copied_link(tab) == "dive={own}&rival={own}"
 }
 
 test "a choice in another tab doesn't turn round a dive that's under way, and holds for the next" {
@@ -252,10 +248,12 @@ test "a choice in another tab doesn't turn round a dive that's under way, and ho
   other.close()
   if is_paused { tab.click("Carry on") }
   press_twice(tab)
-  expect surfaced(tab) == "Lightning Point | {short_dive} | 481 | New best"
+  pause_and_surface(tab)
+  expect summary(tab) == "Lightning Point | {short_dive} | 481 | New best"
   tab.click("Dive again")
   press_twice(tab)
-  expect surfaced(tab) == "Lightning Point · Counterclockwise | {mirrored_dive} | 540 | New best"
+  pause_and_surface(tab)
+  expect summary(tab) == "Lightning Point · Counterclockwise | {mirrored_dive} | 540 | New best"
 }
 
 test "the choice holds for the visit even if it can't be saved" {
@@ -264,7 +262,8 @@ test "the choice holds for the visit even if it can't be saved" {
   tab.click("Counterclockwise")
   tab.click("Dismiss")
   tab.click("Dive")
-  expect surfaced(tab).starts_with("The Island · Counterclockwise")
+  pause_and_surface(tab)
+  expect summary(tab).starts_with("The Island · Counterclockwise")
 }
 
 // Some real screens, and then upright phones from the shortest that's promised to a tall one.
@@ -315,8 +314,7 @@ test "the labels of a replay, and of a race that's being judged, are in the clea
   tab = open_game("/?dive={replay_code.example}", has_touch: true)
   expect_advice_in_the_clear(tab, "Replay")
   tab.click("Try to beat it")
-  tab.click("Pause")
-  tab.click("Surface now")
+  pause_and_surface(tab)
   expect_advice_in_the_clear(tab, "Playing out the rival's dive…")
 }
 
@@ -341,5 +339,5 @@ test "on a phone with its browser's bars showing, nothing lies over the rival's 
   tab.click("Carry on")
   wait(17s)
   expect verdict(tab) == "1,814 | New best | Lost by 99 | Rival 1,913"
-  expect replay_code.read(text_of(tab, "code")).end == 855
+  expect recording_shown(tab).end == 855
 }

@@ -1,5 +1,5 @@
 import test_tabs { css, role, wait }
-import ../helpers { open_game, text_of }
+import ../helpers { drifting_in_the_valley, open_game, text_of }
 import ../rules/dive { Dive }
 
 with test_tabs
@@ -77,10 +77,7 @@ test "drifting into the set brings a warning, and the air falls" {
 
 test "drifting out to sea brings its own warning" {
   set_time_limit(120s)
-  tab = open_game()
-  tab.set_frame_rate(5)
-  tab.click("Seahorse Valley")
-  tab.click("Dive")
+  tab = drifting_in_the_valley()
   wait(15s)
   expect text_of(tab, "#advice") == "Blank water is closing in"
 }

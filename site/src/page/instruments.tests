@@ -1,6 +1,6 @@
 import math { tau }
-import test_tabs { BoundingBox, BrowserTab, css, wait }
-import ../helpers { mirrored_dive, open_game, racing, short_dive, text_of }
+import test_tabs { BrowserTab, css, wait }
+import ../helpers { color_at, mirrored_dive, open_game, racing, short_dive, text_of }
 import ../rules/plane { View }
 import ../rules/replay_code
 
@@ -20,7 +20,7 @@ fn paused_at(code: Str, depth: Int) -> BrowserTab {
 // Says whether the stage is the rival's green on each side of a place that's given in radii.
 fn is_marked(tab: BrowserTab, right: F64, down: F64) -> List<Bool> {
   [(0.025, 0.0), (-0.025, 0.0), (0.0, 0.025), (0.0, -0.025)].map(((dx, dy)) => {
-    color = tab.color_at(css("#stage"), 150.0 + 138.0 * (right + dx), 200.0 + 138.0 * (down + dy))
+    color = color_at(tab, right + dx, down + dy)
     color.r < 130 and color.g > 230 and color.b < 120
   })
 }
@@ -79,9 +79,7 @@ fn run_for(tab: BrowserTab, ticks: Int) {
 
 // A thin white line is smoothed to a little under 255. The place is given in radii.
 fn is_white(tab: BrowserTab, right: F64, down: F64) -> Bool {
-  BoundingBox { width, height, .. } = tab.bounding_box(css("#stage"))
-  radius = 0.46 * min(width, height)
-  color = tab.color_at(css("#stage"), width / 2.0 + radius * right, height / 2.0 + radius * down)
+  color = color_at(tab, right, down)
   min(color.r, min(color.g, color.b)) > 225
 }
 

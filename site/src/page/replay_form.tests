@@ -20,8 +20,7 @@ test "a pasted link plays, and presses don't disturb it" {
 test "after a friend's replay, the player can dive at the same site" {
   tab = open_game("/?dive={short_dive}")
   tab.press("escape")
-  tab.click("Skip to the end")
-  wait(1s)
+  skip_to_end(tab)
   tab.click("Try to beat it")
   expect text_of(tab, "#score, #zoom") == "0 | ×21"
   expect tab.is_visible("Steer toward the pointer") and tab.address() == "/"

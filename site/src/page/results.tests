@@ -1,33 +1,21 @@
 import test_tabs { BoundingBox, BrowserTab, TestColor, css, wait }
-import ../helpers { open_game, racing, text_of }
+import ../helpers {
+  drifted_from_the_valley, drifting_in_the_valley, open_game, pause_and_surface, racing,
+  skip_to_end, surface_from_race, text_of,
+}
 import ../picture/patch { Axis, Patch }
 import ../rules/plane { View }
 import ../rules/postcards
 import ../rules/recording { Recording }
 import ../rules/replay_code
-import ../rules/session { Session }
 
 with test_tabs
 
-fn drifted_from_the_valley() -> Session {
-  var session = Session.play(:seahorses, :clockwise)
-  session.skip_to_end()
-  session
-}
-
-fn lost_in_the_valley() -> BrowserTab {
-  tab = open_game()
-  tab.set_frame_rate(5)
-  tab.click("Seahorse Valley")
-  tab.click("Dive")
-  wait(18s)
-  tab
-}
-
 test "a dive that drifts off the coast ends with its figures and five postcards" {
   set_time_limit(120s)
-  tab = lost_in_the_valley()
-  dive = drifted_from_the_valley().dive()
+  tab = drifting_in_the_valley()
+  wait(18s)
+  dive = drifted_from_the_valley()
   expect dive.depth() == 1075
   expect text_of(tab, "h1") == "Lost at sea"
   expect text_of(tab, "dd") == "{dive.tally.score.with_commas()} | New best | ×21,000 | 15 s | 0"
@@ -58,8 +46,9 @@ fn middle_of(tab: BrowserTab, selector: Str) -> TestColor {
 
 test "each postcard shows its own view, and a click puts that on the stage" {
   set_time_limit(120s)
-  tab = lost_in_the_valley()
-  cards = postcards.choose(drifted_from_the_valley().dive().sights)
+  tab = drifting_in_the_valley()
+  wait(18s)
+  cards = postcards.choose(drifted_from_the_valley().sights)
   for i, card in cards {
     expect is_in_middle(middle_of(tab, ".strip li:nth-child({i + 1}) canvas"), card.view)
   }
@@ -88,8 +77,7 @@ test "late presses don't throw the results away" {
 test "surfacing at once still gives a postcard, which can be saved" {
   tab = open_game()
   tab.click("Dive")
-  tab.press("escape")
-  tab.click("Surface now")
+  pause_and_surface(tab)
   wait(1s)
   expect text_of(tab, "h1") == "Back at the surface"
   expect text_of(tab, ".strip strong, .strip small") == "×1.6 | Size of the Earth"
@@ -102,7 +90,8 @@ test "surfacing at once still gives a postcard, which can be saved" {
 
 test "diving again starts afresh at the same site" {
   set_time_limit(120s)
-  tab = lost_in_the_valley()
+  tab = drifting_in_the_valley()
+  wait(18s)
   tab.click("Dive again")
   expect text_of(tab, "#score, #zoom") == "0 | ×256"
 }
@@ -134,8 +123,7 @@ test "on a phone, the heading, the score, Copy link, the main button and a postc
   tab = open_game(has_touch: true)
   if each(true, false) {
     tab.click("Watch an example")
-    tab.click("Skip to the end")
-    wait(1s)
+    skip_to_end(tab)
     expect text_of(tab, "h1, .score dd, .primary") == "The sea floor | 143,998 | Try to beat it"
   } else {
     tab.click("Dive")
@@ -187,8 +175,7 @@ test "in any window, the results begin with what matters most, and it's plain if
 
   // A touch screen has larger buttons.
   tab = open_game("/?dive={code}", has_touch: each(true, false))
-  tab.click("Skip to the end")
-  wait(1s)
+  skip_to_end(tab)
   for (width, height) in windows {
     tab.resize(width, height)
     tab.scroll_by(css(".panel"), 0.0, -2000.0)
@@ -202,10 +189,7 @@ test "in any window, the results begin with what matters most, and it's plain if
 
 fn lost_by_far(has_touch: Bool) -> BrowserTab {
   tab = racing(replay_code.example, has_touch: has_touch)
-  wait(4450ms)
-  tab.click("Pause")
-  tab.click("Surface now")
-  wait(1s)
+  surface_from_race(tab, after: 4450ms)
   expect text_of(tab, ".verdict strong, .primary") == "Lost by 143,739 | Race again"
   tab
 }
@@ -213,8 +197,7 @@ fn lost_by_far(has_touch: Bool) -> BrowserTab {
 // A six-figure score leaves the verdict the least room.
 fn won_by_far(has_touch: Bool) -> BrowserTab {
   tab = open_game("/?dive={replay_code.example}&rival=HN106I00", has_touch: has_touch)
-  tab.click("Skip to the end")
-  wait(1s)
+  skip_to_end(tab)
   expect text_of(tab, ".verdict strong, .primary") == "Won by 143,991 | Try to beat it"
   tab
 }
@@ -241,8 +224,7 @@ test "in any window, Counterclockwise is in view beside the site's name, and pus
   script = Recording { site: :seahorses, direction: :counterclockwise, presses: [], end: 700 }
   code = replay_code.write(script)
   tab = open_game("/?dive={code}&rival={code}", has_touch: each(true, false))
-  tab.click("Skip to the end")
-  wait(1s)
+  skip_to_end(tab)
   expect text_of(tab, "header .caption") == "Seahorse Valley · Counterclockwise · Replay"
   for (width, height) in windows {
     tab.resize(width, height)

@@ -1,6 +1,6 @@
 import math { tau }
 import test_tabs { BrowserTab, css, wait }
-import ../helpers { open_game, text_of }
+import ../helpers { circle_radius, open_game, text_of }
 import ../picture/patch { Axis, Patch }
 import ../rules/camera { Camera }
 import ../rules/orbit
@@ -41,7 +41,7 @@ fn blend(from: F64, to: F64, share: F64) -> F64 { from + (to - from) * share }
 // Returns how far the stage's colors are from the model's, on average, out of 255.
 fn error_on_stage(tab: BrowserTab, view: View) -> F64 {
   box = tab.bounding_box(css("#stage"))
-  radius = 0.46 * min(box.width, box.height)
+  radius = circle_radius(box)
   units_per_pixel = F64(plane.widest_radius) / (F64(view.depth) / 75.0).exp2() / radius
   level = view.depth / 75
   next_share = max(F64(view.depth % 75) / 75.0 - 0.4, 0.0) / 0.6

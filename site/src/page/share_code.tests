@@ -1,5 +1,5 @@
 import test_tabs { BrowserTab, css, wait }
-import ../helpers { copied_link, open_game, short_dive, standings, text_of }
+import ../helpers { copied_link, open_game, pause_and_surface, short_dive, standings, text_of }
 
 with test_tabs
 
@@ -15,9 +15,7 @@ test "a friend with another screen and frame rate sees the very same dive" {
     tab.press("space")
   }
 
-  wait(500ms)
-  tab.press("escape")
-  tab.click("Surface now")
+  pause_and_surface(tab, after: 500ms)
   tab.click("Copy code")
   code = tab.copied() else panic("nothing was copied")
   expect code == text_of(tab, "code") and tab.is_visible("Code copied")
@@ -45,8 +43,7 @@ test "a friend with another screen and frame rate sees the same leads and the sa
     leads[text_of(tab, "#zoom")] = standings(tab).replace("You", "This dive")
   }
 
-  tab.press("escape")
-  tab.click("Surface now")
+  pause_and_surface(tab)
   friend = open_game("/?{copied_link(tab)}", browser: "friend")
   friend.resize(420, 240, pixel_ratio: 2.0)
   friend.set_frame_rate(7)

@@ -1,14 +1,12 @@
 import test_tabs { BrowserTab, css, role, wait }
-import ../helpers { open_game, text_of }
+import ../helpers { open_game, pause_and_surface, text_of }
 
 with test_tabs
 
 fn with_a_best(has_touch: Bool) -> BrowserTab {
   tab = open_game(has_touch: has_touch)
   tab.click("Dive")
-  wait(550ms)
-  tab.click("Pause")
-  tab.click("Surface now")
+  pause_and_surface(tab, after: 550ms)
   tab.reload()
   tab
 }
