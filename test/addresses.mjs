@@ -1,7 +1,8 @@
 #!/usr/bin/env node
 // Opens a friend's link at odd addresses. A page test is always served at the top of its site.
 import assert from "node:assert/strict";
-import { click, home, run, runCases, send, serveFrom, stepTheClock, texts, until } from "./support/chromium.mjs";
+import { click, home, run, runCases, send, serveFrom, texts } from "./support/chromium.mjs";
+import { copyLink, skipToEnd, stepTheClock, untilResults } from "./support/game.mjs";
 
 const { origin } = new URL(home);
 
@@ -13,17 +14,13 @@ async function raceFrom(page, folder) {
   await stepTheClock();
   await click("Try to beat it");
   await run(() => window.runFrames(75, 250));
-  await until(() => document.querySelector("code") !== null);
+  await untilResults();
   const outcome = () => texts(".score > dd:first-of-type, .verdict strong, .toast, [role=alert]");
   assert.deepEqual(await outcome(), ["1,814", "Won by 1,333"]);
   assert.equal(await run(() => location.href), origin + page);
 
-  await run(() => (navigator.clipboard.writeText = async (text) => (window.copied = text)));
-  await click("Copy link");
-  await until(() => window.copied !== undefined);
-  await send("Page.navigate", { url: await run(() => window.copied) });
-  await click("Skip to the end");
-  await until(() => document.querySelector("code") !== null);
+  await send("Page.navigate", { url: await copyLink() });
+  await skipToEnd();
   assert.deepEqual(await outcome(), ["1,814", "Won by 1,333"]);
 }
 

@@ -4,9 +4,11 @@
 // picture.
 import assert from "node:assert/strict";
 import {
-  choose, click, home, openWithSteppedClock, press, resize, run, runCases, send, served, texts, until, untilIdle, watch,
-  withhold,
+  click, home, press, resize, run, runCases, send, served, texts, until, withhold,
 } from "./support/chromium.mjs";
+import {
+  choose, copyLink, openWithSteppedClock, skipToEnd, surface, untilIdle, untilResults, watch,
+} from "./support/game.mjs";
 
 async function play() {
   await send("Page.navigate", { url: home });
@@ -34,15 +36,13 @@ async function play() {
   assert.equal(await run(() => window.notes), notes);
 
   console.log("The example reaches the sea floor with the score that it has outside a browser.");
-  await click("Skip to the end");
-  await until(() => document.querySelector("code") !== null);
+  await skipToEnd();
   assert.deepEqual(await texts("h1, dd"), ["The sea floor", "143,998", "×1.1 trillion", "98 s", "37"]);
 
   console.log("The saved picture has each postcard, pixel for pixel.");
   await run(() => {
     const create = URL.createObjectURL;
     URL.createObjectURL = (file) => create((window.saved = file));
-    navigator.clipboard.writeText = async (text) => (window.copied = text);
   });
   await click("Save postcards");
   await until(() => window.saved !== undefined);
@@ -60,9 +60,7 @@ async function play() {
 
   console.log("A link leads to the site's own folder, and the address stays there afterward.");
   const [code] = await texts("code");
-  await click("Copy link");
-  await until(() => window.copied !== undefined);
-  const link = await run(() => window.copied);
+  const link = await copyLink();
   assert.equal(link, `${home}?dive=${code}`);
   await send("Page.navigate", { url: link });
   await click("Skip to the end");
@@ -86,9 +84,7 @@ function pressAfterFrames(milliseconds) {
 
 // Ends the dive, and reads its presses from the replay code.
 async function pressesMade() {
-  await click("Pause");
-  await click("Surface now");
-  await until(() => document.querySelector("code") !== null);
+  await surface();
   const [code] = await texts("code");
   const digits = "0123456789ABCDEFGHIJKLMNOPQRSTUVWXYZabcdefghijklmnopqrstuvwxyz";
   const words = code.match(/../g).map(([high, low]) => 62 * digits.indexOf(high) + digits.indexOf(low));
@@ -134,7 +130,6 @@ async function race() {
       window.pitches.push(Math.round(this.frequency.value));
       start.call(this, when);
     };
-    navigator.clipboard.writeText = async (text) => (window.copied = text);
   });
   await click("Watch an example");
 
@@ -149,18 +144,13 @@ async function race() {
 
   console.log("Its winner is found though no worker answers, and its link gives the same winner.");
   await holdPainters();
-  await click("Pause");
-  await click("Surface now");
-  await until(() => document.querySelector("code") !== null);
+  await surface();
   const [code, verdict] = [await texts("code"), await texts(".verdict > *")];
   assert.equal(verdict[1], "Rival 143,998");
-  await click("Copy link");
-  await until(() => window.copied !== undefined);
-  const link = await run(() => window.copied);
+  const link = await copyLink();
   assert(link.startsWith(`${home}?dive=${code}&rival=Jk10mO`), link);
   await send("Page.navigate", { url: link });
-  await click("Skip to the end");
-  await until(() => document.querySelector("code") !== null);
+  await skipToEnd();
   assert.deepEqual(await texts(".verdict > *"), verdict);
 }
 
@@ -244,7 +234,7 @@ async function diveBlind() {
   await expectWaiting();
   await click("Carry on");
   await run(() => window.runFrames(60, 250));
-  await until(() => document.querySelector("code") !== null);
+  await untilResults();
   assert.deepEqual(await texts("h1, .score dd:not(.standing), code"), ["Swallowed by the black", "7", "HN106I00"]);
 
   console.log("A replay pauses too, and can be skipped to its end.");
@@ -252,8 +242,7 @@ async function diveBlind() {
   await send("Page.navigate", { url: `${home}?dive=IF136S025U5p` });
   await untilNotice(true);
   assert.deepEqual(await texts("dialog[open] h2"), ["Paused"]);
-  await click("Skip to the end");
-  await until(() => document.querySelector("code") !== null);
+  await skipToEnd();
   assert.deepEqual(await texts(".score dd:not(.standing)"), ["481"]);
 
   // The friend's code leaves the address as the player's own dive starts, even though that waits.
@@ -352,8 +341,7 @@ async function refuseToCopy() {
   };
   for (const [label, refuse] of Object.entries(refusals)) {
     await send("Page.navigate", { url: `${home}?dive=IF136S025U5p` });
-    await click("Skip to the end");
-    await until(() => document.querySelector("code") !== null);
+    await skipToEnd();
     await run(refuse);
     await run((wanted) => {
       getSelection().selectAllChildren(document.querySelector("h1"));

@@ -2,9 +2,8 @@
 // Restarts Chromium's graphics process under the built site, which wipes its canvases. Only
 // screenshots are compared, since reading a canvas back can move it out of that process.
 import assert from "node:assert/strict";
-import {
-  click, openWithSteppedClock, resize, run, runCases, send, texts, until, untilIdle, watch,
-} from "./support/chromium.mjs";
+import { click, resize, run, runCases, send, texts, until } from "./support/chromium.mjs";
+import { openWithSteppedClock, untilIdle, watch } from "./support/game.mjs";
 
 async function screenshot() {
   return (await send("Page.captureScreenshot", { optimizeForSpeed: true })).data;

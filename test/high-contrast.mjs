@@ -1,9 +1,8 @@
 #!/usr/bin/env node
 // Looks at the built site with forced colors, which a page test can't turn on.
 import assert from "node:assert/strict";
-import {
-  choose, click, openWithSteppedClock, photograph, resize, run, runCases, send, until, watch,
-} from "./support/chromium.mjs";
+import { click, photograph, resize, run, runCases, send, until } from "./support/chromium.mjs";
+import { choose, openWithSteppedClock, skipToEnd, watch } from "./support/game.mjs";
 
 // This is WCAG's ratio, which runs from 1 to 21. It asks 3 of a drawing, and 4.5 of text.
 function contrast(...colors) {
@@ -62,8 +61,7 @@ async function fillTheBars(theme) {
 
 async function showTheChart() {
   await watch("?dive=IF136S025U5p&rival=pUW36S025U5p");
-  await click("Skip to the end");
-  await until(() => document.querySelector("figure") !== null);
+  await skipToEnd();
   await run(() => document.querySelector("figure").scrollIntoView());
 }
 

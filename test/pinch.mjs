@@ -1,7 +1,8 @@
 #!/usr/bin/env node
 // Pinches the built site on an emulated phone. A page test has no way to zoom.
 import assert from "node:assert/strict";
-import { choose, click, openWithSteppedClock, resize, run, runCases, send, texts, until } from "./support/chromium.mjs";
+import { click, resize, run, runCases, send, texts, until } from "./support/chromium.mjs";
+import { choose, openWithSteppedClock, surface, untilResults } from "./support/game.mjs";
 
 async function openPhone(width, height) {
   await resize(width, height, { mobile: true });
@@ -63,7 +64,7 @@ async function waitAt(tick) {
 }
 
 async function outcome() {
-  await until(() => document.querySelector("code") !== null);
+  await untilResults();
   return texts("h1, .score dd:not(.standing), code");
 }
 
@@ -105,8 +106,7 @@ async function diveWithAZoomedPause() {
   await waitAt(350);
   await tapAt(361);
   await runTo(400);
-  await click("Pause");
-  await click("Surface now");
+  await surface();
   assert.deepEqual(await outcome(), ["Back at the surface", "481", "IF136S025U5p"]);
 }
 

@@ -116,15 +116,6 @@ export function click(label) {
   }, label);
 }
 
-// Chooses a site or a direction on the first screen.
-export function choose(name) {
-  return until((wanted) => {
-    const label = [...document.querySelectorAll("label strong")].find((each) => each.textContent === wanted);
-    label?.click();
-    return label !== undefined;
-  }, name);
-}
-
 const keys = {
   Enter: { code: "Enter", windowsVirtualKeyCode: 13, text: "\r" },
   Escape: { code: "Escape", windowsVirtualKeyCode: 27 },
@@ -137,16 +128,6 @@ export async function press(key) {
 
 export function texts(selector) {
   return run((css) => [...document.querySelectorAll(css)].map((each) => each.textContent), selector);
-}
-
-// Puts a code or a link in the first screen's form, and watches it.
-export async function watch(text) {
-  await run((pasted) => {
-    const field = document.querySelector("#pasted");
-    field.value = pasted;
-    field.dispatchEvent(new InputEvent("input", { bubbles: true }));
-  }, text);
-  await click("Watch");
 }
 
 // Returns the colors that are on the screen where this element is, in rows of [red, green, blue].
@@ -175,52 +156,6 @@ async function openTab() {
   await send("Runtime.enable");
   await send("Emulation.setFocusEmulationEnabled", { enabled: true });
   await send("Page.setDownloadBehavior", { behavior: "deny" });
-}
-
-export async function openWithSteppedClock() {
-  await send("Page.navigate", { url: home });
-  await until(() => document.querySelector("#pasted") !== null);
-  await stepTheClock();
-}
-
-// Makes the page's clock stand still, except that `runFrames` gives some of the browser's real frames
-// a length. That returns between two frames, as a person's press would come.
-export async function stepTheClock() {
-  await run(async () => {
-    const request = requestAnimationFrame;
-    let [real, now, lengths] = [0, performance.now(), []];
-    window.requestAnimationFrame = (callback) =>
-      request((time) => {
-        if (time !== real) [real, now] = [time, now + (lengths.pop() ?? 0)];
-        callback(now);
-      });
-    window.runFrames = async (count, milliseconds) => {
-      lengths = Array(count).fill(milliseconds);
-      while (lengths.length > 0) await new Promise(request);
-      await new Promise((resolve) => setTimeout(resolve));
-    };
-
-    // The pointer is all that's drawn turned, and it goes round once in 64 ticks.
-    const rotate = CanvasRenderingContext2D.prototype.rotate;
-    CanvasRenderingContext2D.prototype.rotate = function (angle) {
-      window.tickShown = Math.floor((angle * 32) / Math.PI + 1e-6);
-      window.isMirrored = this.getTransform().a < 0;
-      rotate.call(this, angle);
-    };
-    await window.runFrames(3, 0);
-  });
-}
-
-// Waits until nothing has been painted for a second.
-export function untilIdle() {
-  return run(async () => {
-    // It takes a frame for the stage to ask for tiles, and on a busy machine that can be slow.
-    await window.runFrames(3, 0);
-    const create = createImageBitmap;
-    let last = performance.now();
-    window.createImageBitmap = (pixels) => ((last = performance.now()), create(pixels));
-    while (performance.now() < last + 1000) await new Promise((resolve) => setTimeout(resolve, 50));
-  });
 }
 
 // Runs the cases in turn, and ends the script.
