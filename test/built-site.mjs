@@ -4,16 +4,14 @@
 // picture.
 import assert from "node:assert/strict";
 import {
-  click, home, press, resize, run, runCases, send, served, texts, until, withhold,
+  browserTest, click, filesServed, home, navigate, press, resize, run, send, texts, until, withhold,
 } from "./support/chromium.mjs";
 import {
   choose, copyLink, openWithSteppedClock, skipToEnd, surface, untilIdle, untilResults, watch,
 } from "./support/game.mjs";
 
-async function play() {
-  await send("Page.navigate", { url: home });
-
-  console.log("A dive plays notes until it's muted.");
+browserTest("A dive plays notes until it's muted", async () => {
+  await navigate(home);
   await run(() => {
     const start = OscillatorNode.prototype.start;
     window.notes = 0;
@@ -34,12 +32,21 @@ async function play() {
     await until((before) => document.querySelector("#score").textContent !== before, score);
   }
   assert.equal(await run(() => window.notes), notes);
+});
 
-  console.log("The example reaches the sea floor with the score that it has outside a browser.");
+async function skipTheExample() {
+  await navigate(home);
+  await click("Watch an example");
   await skipToEnd();
-  assert.deepEqual(await texts("h1, dd"), ["The sea floor", "143,998", "×1.1 trillion", "98 s", "37"]);
+}
 
-  console.log("The saved picture has each postcard, pixel for pixel.");
+browserTest("The example reaches the sea floor with the score that it has outside a browser", async () => {
+  await skipTheExample();
+  assert.deepEqual(await texts("h1, dd"), ["The sea floor", "143,998", "×1.1 trillion", "98 s", "37"]);
+});
+
+browserTest("The saved picture has each postcard, pixel for pixel", async () => {
+  await skipTheExample();
   await run(() => {
     const create = URL.createObjectURL;
     URL.createObjectURL = (file) => create((window.saved = file));
@@ -57,19 +64,19 @@ async function play() {
     });
   });
   assert.deepEqual(matches, [true, true, true, true, true]);
+});
 
-  console.log("A link leads to the site's own folder, and the address stays there afterward.");
+browserTest("A link leads to the site's own folder, and the address stays there afterward", async () => {
+  await skipTheExample();
   const [code] = await texts("code");
   const link = await copyLink();
   assert.equal(link, `${home}?dive=${code}`);
-  await send("Page.navigate", { url: link });
+  await navigate(link);
   await click("Skip to the end");
   await click("Try to beat it");
   await until(() => location.search === "");
   assert.equal(await run(() => location.href), home);
-
-  assert(served.some((file) => file.endsWith(".wasm")), "the painter should run as Wasm");
-}
+});
 
 // Presses after a few frames, and returns the tick that the stage was showing.
 function pressAfterFrames(milliseconds) {
@@ -91,37 +98,28 @@ async function pressesMade() {
   return words.slice(4);
 }
 
-async function aim() {
-  console.log("At any frame rate, a press goes where the pointer is shown, however the dive began.");
-  await openWithSteppedClock();
-
-  // Clockwise comes last, since the browser keeps the choice for the other cases.
-  for (const direction of ["Counterclockwise", "Clockwise"]) {
-    await aimTurning(direction);
-    await click("Dive sites");
-  }
-}
-
-async function aimTurning(direction) {
-  await choose(direction);
-  const isMirrored = direction === "Counterclockwise";
-  for (const start of ["Dive", "Dive again"]) {
-    await click(start);
-    const shown = [];
-    for (const milliseconds of [203, 7, 17, 41, 900]) {
-      shown.push(await pressAfterFrames(milliseconds));
-      await click("Pause");
-      await click("Carry on");
-      shown.push(await pressAfterFrames(milliseconds));
+for (const direction of ["Clockwise", "Counterclockwise"]) {
+  browserTest(`${direction}, a press goes where the pointer is shown, at any frame rate and from any start`, async () => {
+    await openWithSteppedClock();
+    await choose(direction);
+    const isMirrored = direction === "Counterclockwise";
+    for (const start of ["Dive", "Dive again"]) {
+      await click(start);
+      const shown = [];
+      for (const milliseconds of [203, 7, 17, 41, 900]) {
+        shown.push(await pressAfterFrames(milliseconds));
+        await click("Pause");
+        await click("Carry on");
+        shown.push(await pressAfterFrames(milliseconds));
+      }
+      assert.deepEqual(await pressesMade(), shown);
+      assert.equal(await run(() => window.isMirrored), isMirrored);
+      assert.equal((await texts("header .caption"))[0].includes("Counterclockwise"), isMirrored);
     }
-    assert.deepEqual(await pressesMade(), shown);
-    assert.equal(await run(() => window.isMirrored), isMirrored);
-    assert.equal((await texts("header .caption"))[0].includes("Counterclockwise"), isMirrored);
-  }
+  });
 }
 
-async function race() {
-  console.log("A race that's begun during a replay has a note for its first press.");
+browserTest("A race that's begun during a replay has a note for its first press", async () => {
   await openWithSteppedClock();
   await run(() => {
     const start = OscillatorNode.prototype.start;
@@ -132,30 +130,32 @@ async function race() {
     };
   });
   await click("Watch an example");
-
-  // The first case left the game muted.
-  await click("Mute");
   await until(() => window.runFrames(1, 250).then(() => window.pitches.length > 0));
   await run(() => window.runFrames(12, 250));
   await click("Try to beat it");
   await run(() => (window.pitches = []));
   await pressAfterFrames(50);
   await until(() => window.pitches.includes(1319));
+});
 
-  console.log("Its winner is found though no worker answers, and its link gives the same winner.");
+browserTest("A race's winner is found though no worker answers, and its link gives the same winner", async () => {
+  await openWithSteppedClock();
+  await click("Watch an example");
+  await run(() => window.runFrames(12, 250));
+  await click("Try to beat it");
+  await pressAfterFrames(50);
   await holdPainters();
   await surface();
   const [code, verdict] = [await texts("code"), await texts(".verdict > *")];
   assert.equal(verdict[1], "Rival 143,998");
   const link = await copyLink();
   assert(link.startsWith(`${home}?dive=${code}&rival=Jk10mO`), link);
-  await send("Page.navigate", { url: link });
+  await navigate(link);
   await skipToEnd();
   assert.deepEqual(await texts(".verdict > *"), verdict);
-}
+});
 
-async function freeTiles() {
-  console.log("Old tiles are freed on the way down.");
+browserTest("Old tiles are freed on the way down", async () => {
   await openWithSteppedClock();
   await run(() => {
     const [create, close] = [createImageBitmap, ImageBitmap.prototype.close];
@@ -180,7 +180,7 @@ async function freeTiles() {
     const kept = await run(() => window.made - window.freed);
     assert(kept < 2 * 700, `${kept} images are kept at level ${level}`);
   }
-}
+});
 
 // The middle row of the first view goes through the set, where there's no blue.
 function untilIslandShows() {
@@ -191,17 +191,22 @@ function untilIslandShows() {
   });
 }
 
-async function loseThePainter() {
-  console.log("The page says so while any part of the painter is missing, and recovers by itself.");
+browserTest("The painter runs as Wasm", async () => {
+  await openWithSteppedClock();
+  await untilIslandShows();
+  assert(filesServed().some((file) => file.endsWith(".wasm")));
+});
+
+browserTest("The page says so while any part of the painter is missing, and recovers by itself", async () => {
   for (const part of [/\.wasm$/, /worker.*\.js$/]) {
     withhold(part);
-    await send("Page.navigate", { url: home });
+    await navigate(home);
     await until(() => document.querySelector("[role=alert]")?.textContent.includes("picture"));
     withhold(undefined);
     await until(() => document.querySelector("[role=alert]") === null);
     await untilIslandShows();
   }
-}
+});
 
 function untilNotice(isShown) {
   return until((wanted) => document.body.textContent.includes("picture couldn't be loaded") === wanted, isShown);
@@ -216,8 +221,7 @@ async function expectWaiting() {
   assert.equal(await run(() => window.tickShown), 50);
 }
 
-async function diveBlind() {
-  console.log("Without the picture a dive waits at its first tick, and then for its player.");
+browserTest("Without the picture a dive waits at its first tick, and then for its player", async () => {
   withhold(/\.wasm$/);
   await openWithSteppedClock();
   await untilNotice(true);
@@ -236,10 +240,11 @@ async function diveBlind() {
   await run(() => window.runFrames(60, 250));
   await untilResults();
   assert.deepEqual(await texts("h1, .score dd:not(.standing), code"), ["Swallowed by the black", "7", "HN106I00"]);
+});
 
-  console.log("A replay pauses too, and can be skipped to its end.");
+browserTest("Without the picture a replay pauses, and can be skipped to its end", async () => {
   withhold(/\.wasm$/);
-  await send("Page.navigate", { url: `${home}?dive=IF136S025U5p` });
+  await navigate(`${home}?dive=IF136S025U5p`);
   await untilNotice(true);
   assert.deepEqual(await texts("dialog[open] h2"), ["Paused"]);
   await skipToEnd();
@@ -248,8 +253,7 @@ async function diveBlind() {
   // The friend's code leaves the address as the player's own dive starts, even though that waits.
   await click("Try to beat it");
   await until(() => location.search === "" && document.querySelector("dialog[open]") !== null);
-  withhold(undefined);
-}
+});
 
 // Keeps the workers from getting any more jobs.
 function holdPainters() {
@@ -279,8 +283,7 @@ async function diveWithNoWorker() {
   await run(() => window.stopHolding());
 }
 
-async function goBlind() {
-  console.log("A dive that loses its picture pauses, and later goes on from the same tick.");
+browserTest("A dive that loses its picture pauses, and later goes on from the same tick", async () => {
   await diveWithNoWorker();
   await until(async () => {
     await window.runFrames(1, 100);
@@ -296,8 +299,9 @@ async function goBlind() {
   await click("Carry on");
   await run(() => window.runFrames(1, 100.1));
   assert.equal(await run(() => window.tickShown), tick + 3);
+});
 
-  console.log("Each way to start waits, and the picture comes back even if only a postcard missed it.");
+browserTest("Each way to start waits, and the picture comes back even if only a postcard missed it", async () => {
   await diveWithNoWorker();
   await click("Pause");
   for (const start of [["Dive again"], ["Dive sites", "Dive"]]) {
@@ -309,10 +313,9 @@ async function goBlind() {
   withhold(undefined);
   await untilNotice(false);
   await expectWaiting();
-}
+});
 
-async function paintSlowly() {
-  console.log("A dive goes on for as long as one worker paints, though no other can be loaded.");
+browserTest("A dive goes on for as long as one worker paints, though no other can be loaded", async () => {
   await send("Emulation.setHardwareConcurrencyOverride", { hardwareConcurrency: 4 });
   let workers = 0;
   withhold({ test: (path) => /worker.*\.js$/.test(path) && (workers += 1) > 1 });
@@ -324,11 +327,9 @@ async function paintSlowly() {
   });
   assert.deepEqual(await texts("dialog, [role=alert]"), []);
   assert(workers > 3, "the page should have tried for more workers");
-  withhold(undefined);
-}
+});
 
-async function refuseToCopy() {
-  console.log("A refused copy leaves just the code selected, and in view, with no need of a mouse.");
+browserTest("A refused copy leaves just the code selected, and in view, with no need of a mouse", async () => {
   await send("Browser.setPermission", { permission: { name: "clipboard-write" }, setting: "denied" });
   const refusals = {
     "Copy code": () => {},
@@ -340,7 +341,7 @@ async function refuseToCopy() {
     },
   };
   for (const [label, refuse] of Object.entries(refusals)) {
-    await send("Page.navigate", { url: `${home}?dive=IF136S025U5p` });
+    await navigate(`${home}?dive=IF136S025U5p`);
     await skipToEnd();
     await run(refuse);
     await run((wanted) => {
@@ -355,10 +356,9 @@ async function refuseToCopy() {
       return document.elementFromPoint(x + 1, bottom - 1)?.tagName === "CODE";
     });
   }
-}
+});
 
-async function paintAhead() {
-  console.log("Tiles are painted ahead of a gliding view, so a slow device has them in time.");
+browserTest("Tiles are painted ahead of a gliding view, so a slow device has them in time", async () => {
   await resize(1280, 800);
   await openWithSteppedClock();
   await watch("RG11L80J9iAdBkCiCmE3EOFAFPGJGuH3ICIGJ6JCJPJjKO");
@@ -384,7 +384,4 @@ async function paintAhead() {
     return { tick: window.tickShown, area: [...areas.values()].reduce((sum, area) => sum + area, 0) };
   });
   assert.deepEqual(covered, { tick: 1306, area: 1280 * 800 });
-  await send("Emulation.clearDeviceMetricsOverride");
-}
-
-await runCases(play, refuseToCopy, aim, race, freeTiles, paintAhead, loseThePainter, diveBlind, goBlind, paintSlowly);
+});

@@ -2,7 +2,7 @@
 // Restarts Chromium's graphics process under the built site, which wipes its canvases. Only
 // screenshots are compared, since reading a canvas back can move it out of that process.
 import assert from "node:assert/strict";
-import { click, resize, run, runCases, send, texts, until } from "./support/chromium.mjs";
+import { browserTest, click, resize, run, send, texts, until } from "./support/chromium.mjs";
 import { openWithSteppedClock, untilIdle, watch } from "./support/game.mjs";
 
 async function screenshot() {
@@ -35,15 +35,15 @@ function untilDeveloped() {
   return until(() => [...document.querySelectorAll("button:enabled")].some((each) => each.textContent === "Save postcards"));
 }
 
-async function firstScreen() {
-  console.log("The first screen's picture comes back.");
+browserTest("The first screen's picture comes back", async () => {
   await resize(1100, 500);
   await openWithSteppedClock();
   await expectRecovery();
-}
+});
 
-async function pausedDive() {
-  console.log("A paused dive's picture and sonar come back, and it carries on from the same tick.");
+browserTest("A paused dive's picture and sonar come back, and it carries on from the same tick", async () => {
+  await resize(1100, 500);
+  await openWithSteppedClock();
   await click("Dive");
   await run(() => window.runFrames(4, 250.1));
   await click("Pause");
@@ -53,17 +53,17 @@ async function pausedDive() {
   await click("Carry on");
   await run(() => window.runFrames(1, 100));
   assert.equal(await run(() => window.tickShown), 83);
-}
+});
 
-async function results() {
-  console.log("The example's five postcards and its big picture come back.");
+browserTest("The example's five postcards and its big picture come back", async () => {
+  await resize(1100, 500);
   await openWithSteppedClock();
   await click("Watch an example");
   await click("Skip to the end");
   await untilDeveloped();
   await expectRecovery();
   assert.deepEqual(await texts(".score dd:not(.standing)"), ["143,998"]);
-}
+});
 
 const race = "?dive=IF136S025U5p&rival=pUW36S025U5p";
 
@@ -78,8 +78,7 @@ const tour = [
   () => click("Dive sites"),
 ];
 
-async function atAnyMoment() {
-  console.log("A restart at any step of a visit, with painting under way, changes nothing that's seen.");
+browserTest("A restart at any step of a visit, with painting under way, changes nothing that's seen", async () => {
   await resize(320, 568);
   await openWithSteppedClock();
   const screens = [];
@@ -98,6 +97,4 @@ async function atAnyMoment() {
     // Both visits have to paint the same tiles, or a later screen could be sharper in one of them.
     await untilIdle();
   }
-}
-
-await runCases(firstScreen, pausedDive, results, atAnyMoment);
+});

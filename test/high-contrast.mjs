@@ -1,7 +1,7 @@
 #!/usr/bin/env node
 // Looks at the built site with forced colors, which a page test can't turn on.
 import assert from "node:assert/strict";
-import { click, photograph, resize, run, runCases, send, until } from "./support/chromium.mjs";
+import { browserTest, click, photograph, resize, run, send, until } from "./support/chromium.mjs";
 import { choose, openWithSteppedClock, skipToEnd, watch } from "./support/game.mjs";
 
 // This is WCAG's ratio, which runs from 1 to 21. It asks 3 of a drawing, and 4.5 of text.
@@ -18,6 +18,10 @@ async function open(theme) {
   await openWithSteppedClock();
 }
 
+function testInEachTheme(title, body) {
+  for (const theme of ["light", "dark"]) browserTest(`In a ${theme} theme, ${title}`, () => body(theme));
+}
+
 // Names the choices whose inside stands out from the page.
 async function marked() {
   const page = (await photograph(".panel"))[0][0];
@@ -30,8 +34,7 @@ async function marked() {
   return found;
 }
 
-async function markTheChoices(theme) {
-  console.log(`In a ${theme} theme, just the chosen site and direction are marked, wherever the focus is.`);
+testInEachTheme("just the chosen site and direction are marked, wherever the focus is", async (theme) => {
   await open(theme);
   await choose("Elephant Bay");
   await choose("Counterclockwise");
@@ -39,7 +42,7 @@ async function markTheChoices(theme) {
   assert.deepEqual(await marked(), ["Elephant Bay", "Counterclockwise"]);
   await run(() => document.querySelector("#pasted").focus());
   assert.deepEqual(await marked(), ["Elephant Bay", "Counterclockwise"]);
-}
+});
 
 // Runs a race at the Island until half of its air is gone.
 async function runShortOfAir() {
@@ -48,8 +51,7 @@ async function runShortOfAir() {
   await until(() => document.getAnimations().length === 0);
 }
 
-async function fillTheBars(theme) {
-  console.log(`In a ${theme} theme, the full part of each bar stands out from the empty part.`);
+testInEachTheme("the full part of each bar stands out from the empty part", async (theme) => {
   await open(theme);
   await runShortOfAir();
   for (const name of ["Air", "Depth"]) {
@@ -57,7 +59,7 @@ async function fillTheBars(theme) {
     const middle = rows[rows.length >> 1];
     assert(contrast(middle[5], middle.at(-8)) >= 4.5, `${name} is ${middle[5]} on ${middle.at(-8)}`);
   }
-}
+});
 
 async function showTheChart() {
   await watch("?dive=IF136S025U5p&rival=pUW36S025U5p");
@@ -76,15 +78,14 @@ async function strengthOf(selector, index) {
   return shown.reduce((most, color, i) => Math.max(most, contrast(color, hidden[i])), 1);
 }
 
-async function drawTheChart(theme) {
-  console.log(`In a ${theme} theme, the chart's lines and figures stand out.`);
+testInEachTheme("the chart's lines and figures stand out", async (theme) => {
   await open(theme);
   await showTheChart();
   for (let i = 0; i < 5; i += 1) {
     const strength = await strengthOf("figure :is(polyline, text)", i);
     assert(strength >= 4.5, `part ${i} of the chart has a contrast of ${strength}`);
   }
-}
+});
 
 // These are all that's drawn without words, and the words inside a drawing.
 const drawings = "svg:not([role=img]), svg[role=img] :not(g), main :is(div, span):empty";
@@ -103,15 +104,13 @@ async function faintDrawings() {
   return faint;
 }
 
-async function drawEverything(theme) {
-  console.log(`In a ${theme} theme, every drawing on every screen stands out from what's behind it.`);
+testInEachTheme("every drawing on every screen stands out from what's behind it", async (theme) => {
   await open(theme);
   const first = await faintDrawings();
   await runShortOfAir();
   const dive = await faintDrawings();
   await click("Mute");
   dive.push(...(await faintDrawings()));
-  await click("Mute");
 
   // The sonar is a picture, whose colors need the dark ground that they were chosen for.
   const sonar = await photograph("#sonar");
@@ -120,10 +119,9 @@ async function drawEverything(theme) {
   await open(theme);
   await showTheChart();
   assert.deepEqual({ first, dive, results: await faintDrawings() }, { first: [], dive: [], results: [] });
-}
+});
 
-async function markEveryState(theme) {
-  console.log(`In a ${theme} theme, every control that can be on or off shows which it is.`);
+testInEachTheme("every control that can be on or off shows which it is", async (theme) => {
   const controls = "label:has([type=radio]), [aria-pressed]";
   for (const reach of [undefined, runShortOfAir, showTheChart]) {
     await open(theme);
@@ -136,7 +134,7 @@ async function markEveryState(theme) {
       assert(changed.length > on.length / 20, `control ${i} of ${count} changes ${changed.length} pixels`);
     }
   }
-}
+});
 
 // Turns a control on or off in the page's markup alone, so that nothing else on the screen changes.
 async function lookAt(selector, index, isOn) {
@@ -148,6 +146,3 @@ async function lookAt(selector, index, isOn) {
   }, selector, index, isOn);
   return (await photograph(selector, index)).flat();
 }
-
-const cases = [markTheChoices, fillTheBars, drawTheChart, drawEverything, markEveryState];
-await runCases(...["light", "dark"].flatMap((theme) => cases.map((each) => () => each(theme))));

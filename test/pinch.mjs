@@ -1,8 +1,8 @@
 #!/usr/bin/env node
 // Pinches the built site on an emulated phone. A page test has no way to zoom.
 import assert from "node:assert/strict";
-import { click, resize, run, runCases, send, texts, until } from "./support/chromium.mjs";
-import { choose, openWithSteppedClock, surface, untilResults } from "./support/game.mjs";
+import { browserTest, click, resize, run, send, texts, until } from "./support/chromium.mjs";
+import { choose, openWithSteppedClock, remember, surface, untilResults } from "./support/game.mjs";
 
 async function openPhone(width, height) {
   await resize(width, height, { mobile: true });
@@ -68,25 +68,28 @@ async function outcome() {
   return texts("h1, .score dd:not(.standing), code");
 }
 
-async function zoomTheFirstScreen() {
-  console.log("A dive from a first screen that's zoomed in waits, and pinching out doesn't steer it.");
+browserTest("A dive from a first screen that's zoomed in waits, and pinching out doesn't steer it", async () => {
   await openPhone(375, 667);
   await zoomIn();
   await click("Dive");
   await waitAt(50);
   await run(() => window.runFrames(60, 250));
   assert.deepEqual(await outcome(), ["Swallowed by the black", "7", "HN106I00"]);
+});
 
-  console.log("The results and the first screen can still be pinched in and out.");
+browserTest("The results and the first screen can still be pinched in and out after a dive", async () => {
+  await openPhone(375, 667);
+  await click("Dive");
+  await run(() => window.runFrames(60, 250));
+  await untilResults();
   await zoomIn();
   await zoomOut();
   await click("Dive sites");
   await zoomIn();
   await zoomOut();
-}
+});
 
-async function zoomTheMenuAndTheResults() {
-  console.log("A dive waits if the pause menu or the results were zoomed in, and scores the same.");
+browserTest("A dive waits if the pause menu or the results were zoomed in, and scores the same", async () => {
   await openPhone(375, 667);
   await choose("Lightning Point");
   await click("Dive");
@@ -95,7 +98,7 @@ async function zoomTheMenuAndTheResults() {
   await click("Dive again");
   await waitAt(330);
   await diveWithAZoomedPause();
-}
+});
 
 async function diveWithAZoomedPause() {
   await tapAt(340);
@@ -140,11 +143,11 @@ const waysIn = [
   [["Race your best here", ...surfacing], "Race again"],
 ];
 
-async function zoomEveryWayIn() {
-  console.log("However a dive is zoomed, it runs with all in view, or says on screen why it's waiting.");
+browserTest("However a dive is zoomed, it runs with all in view, or says on screen why it's waiting", async () => {
   const windows = [[375, 667], [320, 568], [800, 380], [414, 628]];
   const scales = [1.7, 1.03, 5, 1.002, 2.5];
   let turn = 0;
+  await remember({ logbook: { bests: { lightning: { score: 481, code: "IF136S025U5p" } } } });
   await openPhone(375, 667);
   await choose("Lightning Point");
   for (const [clicks, button] of [...waysIn, ...waysIn]) {
@@ -172,16 +175,13 @@ async function zoomEveryWayIn() {
     await send("Emulation.setPageScaleFactor", { pageScaleFactor: 1 });
     for (const label of [...surfacing, "Dive sites"]) await click(label);
   }
-}
+});
 
-async function zoomAReplay() {
-  console.log("A replay has nobody to steer it, so it plays on while it's zoomed in.");
+browserTest("A replay has nobody to steer it, so it plays on while it's zoomed in", async () => {
   await openPhone(375, 667);
   await zoomIn();
   await click("Watch an example");
   await runTo(60);
   await zoomOut();
   await runTo(70);
-}
-
-await runCases(zoomTheFirstScreen, zoomTheMenuAndTheResults, zoomEveryWayIn, zoomAReplay);
+});

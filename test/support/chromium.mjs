@@ -7,10 +7,11 @@ import { rm } from "node:fs/promises";
 import { createServer } from "node:http";
 import { tmpdir } from "node:os";
 import { extname, join } from "node:path";
+import { test } from "node:test";
 import { setTimeout as sleep } from "node:timers/promises";
 
 const { SITE, SKIP_FILE, CHROME, CHROME_PATH } = process.env;
-let folder = "/games/shore/";
+const usualFolder = "/games/shore/";
 const types = {
   ".css": "text/css",
   ".html": "text/html",
@@ -20,20 +21,25 @@ const types = {
   ".wasm": "application/wasm",
 };
 
-export const served = [];
-const missing = [];
-let withheld;
+// All that a case can change. Each gets a new one, with a Chromium of its own.
+let visit;
+
+export function filesServed() {
+  return visit.served;
+}
 
 // Refuses each path that passes the pattern's test, or none if there's no pattern.
 export function withhold(pattern) {
-  withheld = pattern;
+  visit.withheld = pattern;
 }
 
 export function serveFrom(path) {
-  folder = path;
+  visit.folder = path;
 }
 
 const server = createServer((request, response) => {
+  const { folder, withheld, served, missing } = visit;
+
   // Like many servers, this one takes a run of slashes as one.
   const path = request.url.split("?")[0].replace(/\/+/g, "/");
   if (withheld?.test(path)) return response.writeHead(503).end();
@@ -47,13 +53,11 @@ const server = createServer((request, response) => {
     missing.push(path);
     response.writeHead(404).end();
   }
-}).listen(0, "127.0.0.1");
+}).listen(0, "127.0.0.1").unref();
 
 await once(server, "listening");
-export const home = `http://127.0.0.1:${server.address().port}${folder}`;
+export const home = `http://127.0.0.1:${server.address().port}${usualFolder}`;
 
-// Chromium takes commands on one pipe and answers on another, and quits if they're closed.
-const profile = mkdtempSync(join(tmpdir(), "shore-"));
 const flags = [
   "--headless",
   "--mute-audio",
@@ -63,31 +67,80 @@ const flags = [
   "--disable-partial-raster", // Otherwise the same screen can differ by a few edge pixels.
   "--remote-debugging-pipe",
   "--window-size=640,480",
-  `--user-data-dir=${profile}`,
 ];
-const chromium = spawn(CHROME_PATH ?? CHROME ?? "chromium", flags, {
-  stdio: ["ignore", "ignore", "ignore", "pipe", "pipe"],
-});
 
-const waiting = new Map();
-const errors = [];
-let unread = "";
-chromium.stdio[4].setEncoding("utf8").on("data", (text) => {
-  const messages = (unread + text).split("\0");
-  unread = messages.pop();
-  for (const message of messages.map((each) => JSON.parse(each))) {
-    if (message.method === "Runtime.exceptionThrown") errors.push(message.params.exceptionDetails);
-    waiting.get(message.id)?.(message);
-  }
-});
+// Chromium takes commands on one pipe and answers on another, and quits if they're closed.
+function startVisit() {
+  const profile = mkdtempSync(join(tmpdir(), "shore-"));
+  const chromium = spawn(CHROME_PATH ?? CHROME ?? "chromium", [...flags, `--user-data-dir=${profile}`], {
+    stdio: ["ignore", "ignore", "ignore", "pipe", "pipe"],
+  });
 
-let sessionId;
+  const [waiting, errors] = [new Map(), []];
+  let unread = "";
+  chromium.stdio[4].setEncoding("utf8").on("data", (text) => {
+    const messages = (unread + text).split("\0");
+    unread = messages.pop();
+    for (const message of messages.map((each) => JSON.parse(each))) {
+      if (message.method === "Runtime.exceptionThrown") errors.push(message.params.exceptionDetails);
+      waiting.get(message.id)?.(message);
+    }
+  });
+  visit = { profile, chromium, waiting, errors, folder: usualFolder, served: [], missing: [] };
+}
+
+async function openTab() {
+  await once(visit.chromium, "spawn");
+  const { targetId } = await send("Target.createTarget", { url: "about:blank" });
+  visit.sessionId = (await send("Target.attachToTarget", { targetId, flatten: true })).sessionId;
+  await send("Runtime.enable");
+  await send("Emulation.setFocusEmulationEnabled", { enabled: true });
+  await send("Page.setDownloadBehavior", { behavior: "deny" });
+}
+
+async function endVisit() {
+  const { chromium, profile } = visit;
+  for (const pipe of chromium.stdio) pipe?.destroy();
+  if (chromium.pid && chromium.exitCode === null) await once(chromium, "exit");
+
+  // Chromium's helpers can go on writing to the profile for a moment.
+  await rm(profile, { recursive: true, force: true, maxRetries: 20 });
+}
+
+// Adds a case, which starts in a fresh browser. It also fails if the page throws, or asks for a file
+// that isn't there.
+export function browserTest(title, body) {
+  test(title, async (context) => {
+    startVisit();
+    const { missing, errors } = visit;
+    try {
+      await openTab();
+      await body();
+      assert.deepEqual({ missing, errors }, { missing: [], errors: [] });
+    } catch (error) {
+      if (visit.chromium.pid === undefined && error.code === "ENOENT") {
+        writeFileSync(SKIP_FILE, "Chromium wasn't found.");
+        return context.skip();
+      }
+      console.error({ missing, errors });
+      throw error;
+    } finally {
+      await endVisit();
+    }
+  });
+}
+
 export async function send(method, params = {}) {
+  const { chromium, waiting, sessionId } = visit;
   const id = waiting.size + 1;
   chromium.stdio[3].write(`${JSON.stringify({ id, sessionId, method, params })}\0`);
   const { result, error } = await new Promise((resolve) => waiting.set(id, resolve));
   assert.equal(error ?? result.exceptionDetails, undefined);
   return result;
+}
+
+export function navigate(url) {
+  return send("Page.navigate", { url });
 }
 
 // Runs a function in the page.
@@ -148,36 +201,4 @@ export async function photograph(selector, index = 0) {
 
 export function resize(width, height, { mobile = false } = {}) {
   return send("Emulation.setDeviceMetricsOverride", { width, height, deviceScaleFactor: 1, mobile });
-}
-
-async function openTab() {
-  const { targetId } = await send("Target.createTarget", { url: "about:blank" });
-  ({ sessionId } = await send("Target.attachToTarget", { targetId, flatten: true }));
-  await send("Runtime.enable");
-  await send("Emulation.setFocusEmulationEnabled", { enabled: true });
-  await send("Page.setDownloadBehavior", { behavior: "deny" });
-}
-
-// Runs the cases in turn, and ends the script.
-export async function runCases(...cases) {
-  try {
-    await once(chromium, "spawn");
-    await openTab();
-    for (const each of cases) await each();
-    assert.deepEqual({ missing, errors }, { missing: [], errors: [] });
-  } catch (error) {
-    if (error.code === "ENOENT") writeFileSync(SKIP_FILE, "Chromium wasn't found.");
-    else {
-      console.error(error, { missing, errors });
-      process.exitCode = 1;
-    }
-  } finally {
-    for (const pipe of chromium.stdio) pipe?.destroy();
-    if (chromium.pid && chromium.exitCode === null) await once(chromium, "exit");
-    server.close();
-
-    // Chromium's helpers can go on writing to the profile for a moment.
-    await rm(profile, { recursive: true, force: true, maxRetries: 20 });
-    process.exit();
-  }
 }

@@ -1,8 +1,16 @@
 // The steps that the scripts in test/ take in the game.
-import { click, home, run, send, until } from "./chromium.mjs";
+import { click, home, navigate, run, until } from "./chromium.mjs";
+
+// Leaves these in the browser's storage, as an earlier visit would have.
+export async function remember(values) {
+  await navigate(home);
+  await run((saved) => {
+    for (const [key, value] of Object.entries(saved)) localStorage.setItem(key, JSON.stringify(value));
+  }, values);
+}
 
 export async function openWithSteppedClock() {
-  await send("Page.navigate", { url: home });
+  await navigate(home);
   await until(() => document.querySelector("#pasted") !== null);
   await stepTheClock();
 }
