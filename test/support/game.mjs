@@ -99,3 +99,24 @@ export async function copyLink() {
   await until(() => window.copied !== undefined);
   return run(() => window.copied);
 }
+
+// Presses after a few frames, and returns the tick that the stage was showing.
+export function pressAfterFrames(milliseconds) {
+  return run(async (length) => {
+    await window.runFrames(4, length);
+    const shown = window.tickShown;
+    document.querySelector("#helm").dispatchEvent(new PointerEvent("pointerdown", { bubbles: true }));
+    await window.runFrames(2, 50);
+    return shown;
+  }, milliseconds);
+}
+
+// Keeps the workers from getting any more jobs.
+export function holdPainters() {
+  return run(() => {
+    const post = Worker.prototype.postMessage;
+    window.held = 0;
+    Worker.prototype.postMessage = () => (window.held += 1);
+    window.stopHolding = () => (Worker.prototype.postMessage = post);
+  });
+}
