@@ -1,7 +1,7 @@
 #!/usr/bin/env node
 // Pinches the built site on an emulated phone. A page test has no way to zoom.
 import assert from "node:assert/strict";
-import { browserTest, click, resize, run, send, texts, until } from "./support/chromium.mjs";
+import { browserTest, click, press, resize, run, send, texts, until } from "./support/chromium.mjs";
 import { choose, openWithSteppedClock, remember, surface, untilResults } from "./support/game.mjs";
 
 async function openPhone(width, height) {
@@ -184,4 +184,26 @@ browserTest("A replay has nobody to steer it, so it plays on while it's zoomed i
   await runTo(60);
   await zoomOut();
   await runTo(70);
+});
+
+browserTest("No key carries on a dive that's zoomed in, but it can be surfaced and replayed", async () => {
+  await openPhone(375, 667);
+  await click("Dive");
+  await runTo(80);
+  await click("Pause");
+  await send("Emulation.setPageScaleFactor", { pageScaleFactor: 1.7 });
+  await until(() => document.querySelector("[role=alert]") !== null);
+  for (const key of ["p", "Escape"]) {
+    await press(key);
+    await run(() => window.runFrames(4, 250));
+    assert.deepEqual(await texts("dialog[open] h2"), ["Paused"]);
+  }
+  await click("Surface now");
+  await untilResults();
+  assert.deepEqual(await texts(".score dd, code"), ["60", "New best", "6x101I00"]);
+  await click("Replay");
+  await run(() => window.runFrames(5, 250));
+  await untilResults();
+  assert.deepEqual(await texts(".score dd"), ["60", "Your best is 60"]);
+  assert((await run(() => visualViewport.scale)) > 1.6);
 });

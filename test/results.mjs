@@ -37,6 +37,15 @@ browserTest("The saved picture has each postcard, pixel for pixel", async () => 
   assert.deepEqual(matches, [true, true, true, true, true]);
 });
 
+browserTest("The saved picture is signed with the site and the score", async () => {
+  await navigate(`${home}?from=mail&dive=EBW2mO01Bc#top`);
+  await skipToEnd();
+  await run(() => (OffscreenCanvasRenderingContext2D.prototype.fillText = (words) => (window.lastWords = words)));
+  await click("Save postcards");
+  await until(() => window.lastWords !== undefined);
+  assert.equal(await run(() => window.lastWords), "Stay on the Shore · Elephant Bay · 107,432 points");
+});
+
 browserTest("A link leads to the site's own folder, and the address stays there afterward", async () => {
   await skipTheExample();
   const [code] = await texts("code");
