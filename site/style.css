@@ -33,10 +33,6 @@ main {
   grid-template: "panel stage" 1fr "panel strip" auto / auto minmax(0, 1fr);
 }
 
-.stage { grid-area: stage; position: relative; overflow: hidden }
-
-#stage { position: absolute; inset: 0; width: 100%; height: 100% }
-
 .panel {
   --panel-gap: 1.25rem;
   grid-area: panel;
@@ -68,52 +64,6 @@ button.large { min-height: 3rem; font-size: 1.1rem; font-weight: 650 }
   main:has(.strip) { grid-template-rows: minmax(clamp(15dvh, 100dvh - 35rem, 30dvh), 1fr) max-content max-content }
   .panel { justify-self: center; width: min(34rem, 100%); padding: 1.25rem; overflow: visible }
 }
-
-#helm {
-  position: absolute;
-  inset: 0;
-  width: 100%;
-  height: 100%;
-  border-radius: 0;
-  background: none;
-  outline: none;
-  touch-action: none;
-  -webkit-tap-highlight-color: transparent;
-}
-
-.corner { position: absolute; right: 1rem; bottom: 1rem; display: flex; gap: 0.5rem }
-
-.corner .challenge { position: absolute; right: 0; bottom: calc(100% + 0.5rem); width: 100%; border-radius: 2rem }
-
-.corner button:not(.challenge) {
-  padding: 0;
-  width: 3rem;
-  height: 3rem;
-  border: 0;
-  border-radius: 50%;
-  background: var(--glass);
-}
-
-@media (max-width: 700px), (max-height: 520px) {
-  .corner { right: 0.5rem; bottom: 0.5rem; gap: 0.25rem }
-  .corner button:not(.challenge) { width: 2.75rem; height: 2.75rem }
-}
-
-/* On the shortest phones, Try to beat it would touch the circle. */
-@media (22.5rem <= width <= 700px) and (max-aspect-ratio: 3 / 4) and (max-height: calc(92vw + 13rem)) {
-  .corner .challenge { bottom: calc(100% + 0.25rem); min-height: 2.5rem }
-}
-
-/* With forced colors, the look gives a pressed button an icon that's meant for this background. */
-@media (forced-colors: active) { .corner button[aria-pressed="true"] { background: Highlight } }
-
-.pause-menu[open] { display: grid; gap: 0.6rem; width: min(18rem, 90vw); background: var(--night); text-align: center }
-.pause-menu > * { margin: 0 }
-.pause-menu p { color: var(--alarm) }
-.pause-menu h2 { font-size: 1.8rem; font-weight: 500 }
-
-/* While the menu rises into place, it would carry off the notice that's fixed to the screen. */
-.pause-menu:has(.pinch-notice) { animation-duration: 0s }
 
 /* At the bottom, a toast would cover the buttons on a phone. */
 .toasts { --toasts-inset: 1rem 1rem auto auto }

@@ -13,11 +13,10 @@ const config = site.Config { base: "./", wasm: ["site/src/picture/patch"] }
 
 view Page() {
   <main class="dark" on.keydown={controls.hear_key(event)}>
-    <div class="stage">
-      <Stage/>
+    <Stage>
       if game.phase == :diving { <Controls/> }
       if game.is_under_way { <Hud/> }
-    </div>
+    </Stage>
     match game.phase {
       :choosing => <Title/>
       :over(outcome, album) => {

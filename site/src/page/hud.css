@@ -1,22 +1,22 @@
-/* Presses go through the gauges to the stage. */
+/* The measures here are set in stage.css. Presses go through the gauges to the stage. */
 .hud { position: absolute; inset: 0; pointer-events: none; user-select: none }
 
 .gauge {
   position: absolute;
   display: grid;
   gap: 0.15rem;
-  padding: 0.8rem 1rem;
+  padding: var(--gauge-padding-y) var(--gauge-padding-x);
   border-radius: 0.9rem;
   background: var(--glass);
   color: var(--mist);
-  font-size: 0.85rem;
+  font-size: var(--gauge-font);
   font-variant-numeric: tabular-nums;
 }
 
-.gauge strong { color: var(--foam); font-size: 1.7rem; line-height: 1.1; white-space: nowrap }
+.gauge strong { color: var(--foam); font-size: var(--figure-font); line-height: 1.1; white-space: nowrap }
 
-.score { top: 1rem; left: 1rem; width: 14rem; --fill: var(--lagoon) }
-.depth { top: 1rem; right: 1rem; width: 15rem; --fill: var(--mist) }
+.score { top: var(--edge); left: var(--edge); width: var(--score-width); --fill: var(--lagoon) }
+.depth { top: var(--edge); right: var(--edge); width: var(--depth-width); --fill: var(--mist) }
 
 /* These hang from the score. On a small phone there's room for just two lines above the circle. */
 .race { position: absolute; top: calc(100% + 2px); left: 0; display: grid; gap: 2px; justify-items: start }
@@ -26,19 +26,19 @@
   display: flex;
   align-items: baseline;
   gap: 0.35em;
-  padding-block: 0.4rem;
+  padding-block: var(--race-padding-y);
   line-height: 1.2;
   white-space: nowrap;
 }
 
-.race b { font-size: 1.3em }
+.race b { font-size: var(--race-figure-font) }
 #rival-news, #rival-score { color: var(--rival) }
 #lead-owner, #lead { color: var(--foam) }
 #lead.behind { color: var(--alarm) }
 
-.sonar { bottom: 1rem; left: 1rem; display: flex; align-items: center; gap: 0.9rem }
-.sonar canvas { width: 6rem; height: 6rem; border-radius: 50%; background: #16263d }
-.sonar div { display: grid; gap: 0.15rem; width: 5.1rem }
+.sonar { bottom: var(--edge); left: var(--edge); display: flex; align-items: center; gap: var(--sonar-gap) }
+.sonar canvas { width: var(--sonar-size); height: var(--sonar-size); border-radius: 50%; background: #16263d }
+.sonar div { display: grid; gap: 0.15rem; width: var(--sonar-words-width) }
 
 #shore { color: var(--sand) }
 .draining :is(#shore, #score) { color: var(--alarm) }
@@ -50,65 +50,23 @@
 
 #advice {
   position: absolute;
-  bottom: 13%;
-  left: 50%;
+  bottom: var(--advice-bottom);
+  left: var(--advice-left);
   width: max-content;
-  max-width: 92%;
+  max-width: var(--advice-room);
   margin: 0;
-  padding: 0.5rem 1.1rem;
-  translate: -50%;
-  border-radius: 2rem;
+  padding: var(--advice-padding);
+  translate: var(--advice-shift);
+  border-radius: var(--advice-rounding);
   background: var(--glass);
+  font-size: var(--advice-font, inherit);
   font-weight: 600;
+  line-height: var(--advice-line-height, inherit);
   text-align: center;
 }
 
+#advice.replay { bottom: var(--replay-bottom); left: var(--replay-left) }
 #advice:empty { opacity: 0 }
-
-@media (max-width: 700px), (max-height: 520px) {
-  .gauge { padding: 0.55rem 0.7rem; font-size: 0.72rem }
-  .gauge strong { font-size: 1.25rem }
-  .race .gauge { padding-block: 0.2rem }
-  .race b { font-size: 1.1em }
-  .score, .depth { top: 0.5rem; width: min(11rem, 50% - 0.75rem) }
-  .score, .sonar { left: 0.5rem }
-  .depth { right: 0.5rem }
-  .sonar { bottom: 0.5rem; gap: 0.6rem }
-  .sonar canvas { width: 4rem; height: 4rem }
-  .sonar div { width: 4.2rem }
-  #advice { font-size: 0.85rem }
-}
-
-@media (orientation: portrait) { #advice { bottom: 7.5rem } }
-
-/* That takes 10rem below the circle, whose radius is 46% of the width. A phone that has less has room
-   for two lines between the sonar and the right edge, above the buttons. */
-@media (22.5rem <= width <= 700px) and (max-aspect-ratio: 3 / 4) and (max-height: calc(92vw + 20rem)) {
-  #advice {
-    bottom: 3.5rem;
-    left: 11rem;
-    max-width: calc(100% - 11.5rem);
-    padding: 0.15rem 0.45rem;
-    translate: none;
-    border-radius: 0.6rem;
-    line-height: 1.15;
-  }
-
-  /* In a replay, Try to beat it has that place. */
-  #advice.replay { bottom: 5.9rem; left: 0.5rem }
-}
-
-/* A wide window has no room below the circle, whose radius is 46% of its height, so this goes beside it. */
-@media (min-aspect-ratio: 4 / 3) {
-  #advice {
-    bottom: 50%;
-    left: calc(50% + 46dvh + 0.5rem);
-    max-width: calc(50% - 46dvh - 1rem);
-    padding-inline: 0.75rem;
-    translate: 0 50%;
-    border-radius: 0.9rem;
-  }
-}
 
 /* Forced colors would give every background here the page's own color. */
 @media (forced-colors: active) {

@@ -51,24 +51,32 @@ pub view Hud() {
         <span id="mark">"Need {tally.mark(@level)}%"</span>
       </div>
     </div>
-    <p id="advice" class.replay={@advice == replay_label} role="status">{@advice}</p>
+    <p id="advice" class.replay={@advice == :replay} role="status">{@advice.words}</p>
   </div>
 }
 
-const replay_label = "Replay"
+table Advice  | words: Str {
+  skipping    | "Skipping to the end…"
+  judging     | "Playing out the rival's dive…"
+  replay      | "Replay"
+  in_black    | "The black is closing in"
+  at_sea      | "Blank water is closing in"
+  first_press | "Press when the pointer is over bright coast"
+  nothing     | ""
+}
 
-live advice = if game.phase == :skipping {
-  "Skipping to the end…"
+live advice: Advice = if game.phase == :skipping {
+  :skipping
 } else if game.phase is :judging(_) {
-  "Playing out the rival's dive…"
+  :judging
 } else if game.session.is_replay() {
-  replay_label
+  :replay
 } else if @air < tally.full_air * 3 / 4 and not @is_rich {
-  if @is_in_black { "The black is closing in" } else { "Blank water is closing in" }
+  if @is_in_black { :in_black } else { :at_sea }
 } else if not @has_pressed {
-  "Press when the pointer is over bright coast"
+  :first_press
 } else {
-  ""
+  :nothing
 }
 
 table news_of(ending: Ending?) -> Str {

@@ -13,18 +13,22 @@ import ./sea
 // A larger canvas would cost time on every frame, and the tiles are no sharper than this.
 const longest_short_side = 1300.0
 
-pub view Stage() {
-  <canvas
-    id="stage"
-    role="img"
-    aria-label="The Mandelbrot set"
-    on.mount={await animate(element)}
-  ></canvas>
+// The children are laid over the canvas, by the measures in stage.css.
+pub view Stage(children: view()) {
+  <div class="stage">
+    <canvas
+      id="stage"
+      role="img"
+      aria-label="The Mandelbrot set"
+      on.mount={await animate(element)}
+    ></canvas>
 
-  // A stage with no tiles looks just like blank water. The pause menu has a notice of its own.
-  if atlas.is_stalled and game.phase != :paused {
-    <p role="alert">"The picture couldn't be loaded. Still trying…"</p>
-  }
+    // A stage with no tiles looks just like blank water. The pause menu has a notice of its own.
+    if atlas.is_stalled and game.phase != :paused {
+      <p role="alert">"The picture couldn't be loaded. Still trying…"</p>
+    }
+    children()
+  </div>
 }
 
 // All that a frame depends on. While it stays the same, nothing is drawn.
